@@ -1,0 +1,34 @@
+fn parse(text: [u8]) -> Block {
+  var parser = Parser.new()
+  for line in text.split('\n') { parser.add_line(line) }
+  parser.end_file()
+  parser.finish()
+}
+
+test "blank lines end slices, and comments don't" {
+  block = parse("# a scan\n\n1 2\t3\n# between rows\n4,\t5 , 6 # note\n\n \n-7 8.5 9e1\n0 0 0\n\n")
+  expect block.grid == Grid { columns: 3, rows: 2, slices: 2 }
+  expect block.readings == [1, 2, 3, 4, 5, 6, -7, 8.5, 90, 0, 0, 0]
+}
+
+test "anything but a finite number is refused" {
+  word = each("bone", "nan", "inf", "-inf", "1e999", "1e101", "1;2")
+  expect parse("1 {word}") fails Problem.not_a_reading(word)
+}
+
+expect parse("2,65 2,70") fails Problem.not_a_reading("65 2")
+expect parse("1,,2") fails Problem.missing_reading
+expect parse("1,2,") fails Problem.missing_reading
+expect parse("1 2\n3") fails Problem.uneven_row(1, 2)
+expect parse("1\n2\n\n3") fails Problem.uneven_slice(2, 1, 2)
+expect parse("1\n\n2\n3\n\n4") fails Problem.uneven_slice(2, 2, 1)
+expect parse("# nothing\n\n") fails Problem.no_readings
+
+test "a damaged block is refused, or has every reading" (position: u16, new_byte: u8?) {
+  var text = copy "1 2\n3,4\n\n5 6 # c\n7 8\n".bytes
+  index = Int(position) % text.size
+  if new_byte is some(byte) { text[index] = byte } else { text.truncate(index) }
+  block = parse(text) catch _ { return }
+  words = text.split('\n').map(line => line.cut('#').0.replace(",", " ").words().count())
+  expect block.readings.size == words.sum()
+}
