@@ -1,0 +1,164 @@
+// Chooses the density that divides bone from stone, from the histogram of the readings.
+//
+// Bone may be well under a hundredth of a block. A method that balances two groups, such as Otsu's,
+// then cuts the stone in half, so this looks for a deep valley between two peaks.
+import parallel
+
+const max_bins = 64
+
+// This share of the readings at each end is left out of a histogram, so that a few wild ones can't
+// squeeze all the others into one bin.
+const outlier_share = 10_000
+
+// How many standard deviations of counting noise a peak has to rise above its valley.
+const min_significance = 4.0
+
+pub type Split =
+  | clear(threshold: F64)
+  | one_group
+  | several(thresholds: List<F64>)  // The readings fall into three or more groups.
+
+pub data Histogram { start: F64, bin_width: F64, counts: List<Int> }
+
+pub data Analysis { histogram: Histogram, split: Split }
+
+pub fn Histogram.edge(self, bin: Int) -> F64 { @start + F64(bin) * @bin_width }
+
+pub fn analyze(take readings: List<F64>) -> Analysis {
+  require not readings.is_empty()
+
+  parallel.sort_with(edit readings, (a, b) => a < b)
+  step = resolution(readings)
+  Analysis { histogram: histogram_of(readings, step), split: find_split(readings, step) }
+}
+
+fn find_split(sorted: [F64], step: F64) -> Split {
+  threshold = valley_threshold(sorted, step) else gap_threshold(sorted) else return :one_group
+
+  // Each side gets a histogram of its own, since two groups there may have shared a few bins.
+  middle = sorted.partition_point(reading => reading < threshold)
+  below = valley_threshold(sorted[..middle], step)
+  above = valley_threshold(sorted[middle..], step)
+  if below is none and above is none { return :clear(threshold) }
+  :several([below, some(threshold), above].filter_map(found => found))
+}
+
+// Returns the usual distance from one value to the next, such as 1 for whole numbers.
+fn resolution(sorted: [F64]) -> F64 {
+  var gaps = List<F64>()
+  for i in 1..sorted.size {
+    if sorted[i] > sorted[i - 1] { gaps.push(sorted[i] - sorted[i - 1]) }
+  }
+
+  if gaps.is_empty() { return 1 }
+  parallel.sort_with(edit gaps, (a, b) => a < b)
+  gaps[(gaps.size - 1) / 2]
+}
+
+// Each bin is a whole number of steps wide. Otherwise some would hold more of the possible values
+// than others, or none, and that would look like a valley.
+fn histogram_of(sorted: [F64], step: F64) -> Histogram {
+  outliers = sorted.size / outlier_share
+  low = sorted[outliers]
+  high = sorted[sorted.size - 1 - outliers]
+  span = high - low + step
+  narrowest = span / F64(max_bins)
+
+  // A step that's far too fine to matter is ignored, as dividing by it could overflow.
+  bin_width = if narrowest > step * 1e9 {
+    narrowest
+  } else {
+    max((narrowest / step).ceil(), 1) * step
+  }
+
+  var histogram = Histogram { start: low - step / 2, bin_width, counts: [] }
+  var counted = outliers
+  end = sorted.size - outliers
+  while counted < end {
+    edge = histogram.edge(histogram.counts.size + 1)
+    is_last = histogram.counts.size + 1 == max_bins
+    count = sorted[counted..end].partition_point(reading => is_last or reading < edge)
+    histogram.counts.push(count)
+    counted += count
+  }
+
+  histogram
+}
+
+// Returns the density at the bottom of the clearest valley, if any is clear.
+fn valley_threshold(sorted: [F64], step: F64) -> F64? {
+  if sorted.is_empty() { return none }
+  histogram = histogram_of(sorted, step)
+  heights = smoothed(histogram.counts)
+  var valleys = List<Valley>()
+  for bin in 0..heights.size {
+    if clear_valley_at(heights, bin) is some(found) { valleys.push(found) }
+  }
+
+  valley = try valleys.max_by(valley => valley.significance)
+
+  // The floor may be flat, as it is across empty bins, and then its middle is best.
+  floor = valleys.filter(other => other.floor == valley.floor and other.peaks == valley.peaks)
+  from = histogram.edge(floor[0].bin)
+  to = histogram.edge(floor[floor.size - 1].bin + 1)
+  round_number_between(from, to)
+}
+
+// `peaks` are the greatest heights to its left and to its right.
+data Valley { bin: Int, floor: Int, peaks: (Int, Int), significance: F64 }
+
+// A valley is clear if it's at most half as high as the peaks on both sides, and deeper than
+// chance would make it.
+fn clear_valley_at(heights: [Int], bin: Int) -> Valley? {
+  floor = heights[bin]
+  peaks = (try heights[..bin].max(), try heights[bin + 1..].max())
+  lower_peak = min(peaks.0, peaks.1)
+  if lower_peak == 0 or floor * 2 > lower_peak { return none }
+  significance = F64(lower_peak - floor) / (smoothing_variance * F64(lower_peak + floor)).sqrt()
+  if significance < min_significance { return none }
+  Valley { bin, floor, peaks, significance }
+}
+
+const smoothing_weights = [1, 2, 3, 2, 1]
+
+// The variance of a smoothed count, for each unit of its height.
+const smoothing_variance =
+  F64(smoothing_weights.sum(weight => weight * weight)) / F64(smoothing_weights.sum())
+
+fn smoothed(counts: [Int]) -> List<Int> {
+  List.filled_by(counts.size, bin => {
+    var height = 0
+    for i, weight in smoothing_weights {
+      if counts.get(bin + i - smoothing_weights.size / 2) is some(count) {
+        height += weight * count
+      }
+    }
+
+    height
+  })
+}
+
+// A small block has too few readings to make peaks. Its split is still clear if an empty gap covers
+// over half of their range, with at least a hundredth of them on each side.
+fn gap_threshold(sorted: [F64]) -> F64? {
+  fewest = sorted.size.ceil_div(100)
+  range = sorted[sorted.size - 1] - sorted[0]
+  for i in fewest..=sorted.size - fewest {
+    if (sorted[i] - sorted[i - 1]) * 2 > range {
+      return round_number_between(sorted[i - 1], sorted[i])
+    }
+  }
+
+  none
+}
+
+// Returns a number above `low` and at most `high` that's near their middle, and is easy to type.
+fn round_number_between(low: F64, high: F64) -> F64 {
+  middle = (low + high) / 2
+  for places in 0..=15 {
+    rounded = middle.round_to(places)
+    if rounded > low and (rounded - middle).abs() <= (high - low) / 4 { return rounded }
+  }
+
+  if middle > low { middle } else { high }
+}

@@ -1,0 +1,78 @@
+import random
+
+// Readings in a bell curve.
+data Group { count: Int, mean: F64, spread: F64 }
+
+const stone = Group { count: 20_000, mean: 100, spread: 8 }
+
+fn draw(groups: [Group], seed: Int = 1) -> List<F64> {
+  var rng = random.new(seed), readings = List<F64>()
+  for group in groups {
+    for _ in 0..group.count { readings.push(group.mean + group.spread * rng.normal()) }
+  }
+
+  readings
+}
+
+fn expect_split_between(readings: [F64], low: F64, high: F64) {
+  split = analyze(readings).split
+  :clear(threshold) = split else panic("the split is {split}")
+  expect low < threshold < high
+}
+
+test "bone is found whether it's half of the block or a four-hundredth" {
+  bone = Group { count: each(50, 500, 20_000), mean: 180, spread: 8 }
+  expect_split_between(draw([stone, bone], seed: each(1..4)), 125, 160)
+}
+
+test "the unit of density makes no difference" {
+  unit = each(1e-30, 0.01, 257.0, 1e90)
+  readings = draw([stone, Group { count: 500, mean: 180, spread: 8 }])
+  expect_split_between(
+    readings.map(reading => (reading.round() - 150) * unit),
+    -25 * unit,
+    10 * unit,
+  )
+}
+
+test "plain stone has no split, however it's rounded" {
+  group = Group { count: each(50, 1000, 30_000), mean: 100, spread: each(1.0, 3.0, 20.0) }
+  scale = each(1.0, 1.37, 1.9, 16.0)
+  readings = draw([group], seed: each(1..4)).map(reading => (reading.round() * scale).round())
+  expect analyze(readings).split == :one_group
+}
+
+test "bone that merges into the stone has no split" {
+  bone = Group { count: each(500, 20_000), mean: 118, spread: 8 }
+  expect analyze(draw([stone, bone])).split == :one_group
+}
+
+test "evenly spread readings have no split" {
+  expect analyze(List.filled_by(each(1, 3, 100, 5000), i => F64(i))).split == :one_group
+}
+
+test "a wild reading neither hides a split nor makes one" {
+  wild = Group { count: 1, mean: each(-9999.0, 1e30), spread: 0 }
+  expect_split_between(draw([stone, wild, Group { count: 500, mean: 180, spread: 8 }]), 125, 160)
+  expect analyze(draw([Group { ..stone, count: each(500, 20_000) }, wild])).split == :one_group
+}
+
+test "a third group, such as air or pyrite, is never taken for the split" {
+  third = Group { count: each(300, 40_000), mean: each(-1000.0, 0.0, 300.0, 9000.0), spread: 5 }
+  split = analyze(draw([stone, third, Group { count: 500, mean: 180, spread: 8 }])).split
+  expect split is :several(thresholds) and thresholds.size == 2
+}
+
+expect analyze([1, 1, 9, 1]).split == :clear(5)
+expect analyze([0, 1, 0, 0]).split == :clear(0.5)
+expect analyze([2.1, 2.2, 2.0, 2.8, 2.1, 3.0]).split == :clear(2.5)
+expect analyze([7, 7, 7]).split == :one_group
+
+test "a clear split has readings on both sides" (values: List<F64>, repeats: u8) {
+  usable = values.filter(value => value.abs() <= 1e100)
+  if usable.is_empty() { return }
+  readings = usable.flat_map(value => List.filled(Int(repeats) + 1, value))
+  if analyze(readings).split is :clear(threshold) {
+    expect usable.any(value => value < threshold) and usable.any(value => value >= threshold)
+  }
+}
