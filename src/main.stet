@@ -3,17 +3,37 @@ import cli
 import io
 import system
 import ./block { Block, Parser, Problem }
+import ./materials { BoneDensity, Rule }
+import ./report
+import ./split
 
 // Shows where a fossil lies inside a block, from slices of density readings.
 type Command =
-  | survey(slices: Slices)  // describe the block
+  | histogram(slices: Slices, HistogramOptions)  // chart the densities
+  | survey(slices: Slices, Scan)                 // describe the block
 
 type Slices = List<cli.FileOrDash> where it.size > 0
 
+data HistogramOptions {
+  air: F64?,  // leave out readings of this density or less
+}
+
+// How to interpret the readings.
+data Scan {
+  threshold: F64?,  // the density that divides bone from stone, if not chosen from the histogram
+  bone: BoneDensity = :denser,  // how bone compares with the stone
+  air: F64?,  // readings of this density or less are air
+}
+
 Command is cli.Cli
+HistogramOptions is cli.Cli { air as "--air DENSITY" }
+
+Scan is cli.Cli {
+  threshold as "-t --threshold DENSITY", bone as "--bone", air as "--air DENSITY"
+}
 
 // The ways that a run can fail. Each one holds the message for the user.
-type Failure = bad_input(Text) | write_failed(Text)
+type Failure = no_clear_split(Text) | bad_input(Text) | write_failed(Text)
 
 fn read_block(slices: Slices) -> Block {
   var parser = Parser.new()
@@ -39,6 +59,37 @@ fn read_block(slices: Slices) -> Block {
   parser.finish()
 }
 
+fn analyze_solid(block: Block, air: F64?) -> split.Analysis {
+  solid = block.readings.filter(reading => not materials.is_air(reading, air))
+  if solid.is_empty() {
+    fail Failure.bad_input("every reading is air, so --air is too high")
+  }
+
+  split.analyze(solid)
+}
+
+fn choose_rule(block: Block, scan: Scan) -> Rule {
+  threshold = scan.threshold else clear_threshold(analyze_solid(block, scan.air).split)
+  Rule { threshold, bone: scan.bone, air: scan.air }
+}
+
+fn clear_threshold(found: split.Split) -> F64 {
+  claim succeeds == (found is :clear(_))
+  claim if succeeds { found is :clear(threshold) and identical(result, threshold) }
+
+  request = "Look at `fossil histogram`, and give a threshold with --threshold"
+  match found {
+    :clear(threshold) => threshold
+    :one_group => fail Failure.no_clear_split(
+      "the densities show no clear split between bone and stone. {request}."
+    )
+    :several(valleys) => fail Failure.no_clear_split(
+      "the densities show no clear split, as they part at {valleys.map(at => "{at}").join(" and ")}. "
+        + "{request}. If the lightest group is air, leave it out with --air={valleys[0]}."
+    )
+  }
+}
+
 fn print(text: Str) {
   io.with_stdout(add => add(text)) catch e {
     fail Failure.write_failed("the output is incomplete: {e}")
@@ -47,9 +98,12 @@ fn print(text: Str) {
 
 fn run(command: Command) {
   match command {
-    :survey(slices) => {
-      grid = read_block(slices).grid
-      print("Block: {grid.columns} x {grid.rows} x {grid.slices} cells (columns x rows x slices)\n")
+    :histogram(slices, options) =>
+      print(report.histogram_chart(analyze_solid(read_block(slices), options.air).histogram))
+    :survey(slices, scan) => {
+      block = read_block(slices)
+      rule = choose_rule(block, scan)
+      print(report.block_line(block.grid) + report.rule_line(rule, scan.threshold is not none))
     }
   }
 }
@@ -62,6 +116,7 @@ fn main() -> u8 {
   command = cli.read<Command>("fossil") catch e { return cli.report(e) }
   run(command) catch failure {
     return match failure {
+      :no_clear_split(message) => report_error(1, message)
       :bad_input(message) => report_error(2, message)
       :write_failed(message) => report_error(3, message)
     }

@@ -29,3 +29,31 @@ test "a damaged file is refused, with the place of the damage" with scenarios {
     expect run_command("survey lost") == refusal(2, "\"lost\": no such file or folder")
   })
 }
+
+const ask_for_threshold = "Look at `fossil histogram`, and give a threshold with --threshold"
+
+test "with no clear split, it asks for a threshold and then uses it" with scenarios {
+  with_tool(() => {
+    write_file("ramp", "1 2 3 4 5")
+    expect run_command("survey ramp") == refusal(
+      1,
+      "the densities show no clear split between bone and stone. {ask_for_threshold}.",
+    )
+    expect run_command("histogram ramp").stdout.lines().size == 6
+    expect run_command("survey ramp -t 4").stdout.contains("Bone: density 4 or more (as given)\n")
+    expect run_command("survey ramp -t {each("nan", "inf", "x")}").exit_code == 2
+  })
+}
+
+test "air around the block makes a third group, until it's left out" with scenarios {
+  with_tool(() => {
+    write_file("block", "-50 -49 10 11 12 60 61\n".repeat(40))
+    advice = "{ask_for_threshold}. If the lightest group is air, leave it out with --air=-20."
+    expect run_command("survey block")
+      == refusal(1, "the densities show no clear split, as they part at -20 and 36. {advice}")
+    expect run_command("survey block --air=-20").stdout
+      .contains("Bone: density 36 or more (chosen from the histogram)\nAir: density -20 or less\n")
+    expect run_command("survey block --air 61")
+      == refusal(2, "every reading is air, so --air is too high")
+  })
+}

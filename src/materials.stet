@@ -1,0 +1,30 @@
+// Decides what each cell is made of.
+
+pub type Material = air | stone | bone
+
+// How bone compares with the stone around it.
+pub type BoneDensity = denser | lighter
+
+// Readings at or below `air` are the space around the block.
+pub data Rule { threshold: F64, bone: BoneDensity = :denser, air: F64? = none }
+
+pub fn is_air(reading: F64, air: F64?) -> Bool { air is some(limit) and reading <= limit }
+
+// A reading that equals the threshold goes with the denser material.
+pub fn Rule.material_of(self, reading: F64) -> Material {
+  if is_air(reading, @air) { return :air }
+  is_bone = match @bone {
+    :denser => reading >= @threshold
+    :lighter => reading < @threshold
+  }
+
+  if is_bone { :bone } else { :stone }
+}
+
+test "readings on and beside each limit" {
+  readings = [0.0, 0.1, 4.9, 5.0]
+  denser = Rule { threshold: 5, air: 0.0 }
+  lighter = Rule { ..denser, bone: :lighter }
+  expect readings.map(reading => denser.material_of(reading)) == [:air, :stone, :stone, :bone]
+  expect readings.map(reading => lighter.material_of(reading)) == [:air, :bone, :bone, :stone]
+}

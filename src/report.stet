@@ -1,0 +1,44 @@
+// The text that's printed for the preparator.
+import unicode
+import ./grid { Grid }
+import ./materials { Rule }
+import ./split { Histogram }
+
+const longest_bar = 40
+
+pub fn block_line(grid: Grid) -> Text {
+  "Block: {grid.columns} x {grid.rows} x {grid.slices} cells (columns x rows x slices)\n"
+}
+
+pub fn rule_line(rule: Rule, was_given: Bool) -> Text {
+  bone = match rule.bone {
+    :denser => "{rule.threshold} or more"
+    :lighter => "less than {rule.threshold}"
+  }
+
+  source = if was_given { "as given" } else { "chosen from the histogram" }
+  air = if rule.air is some(limit) { "Air: density {limit} or less\n" } else { "" }
+  "Bone: density {bone} ({source})\n{air}"
+}
+
+// The bars are on a log scale, since bone is often too rare to show up on a linear one.
+pub fn histogram_chart(histogram: Histogram) -> Text {
+  tallest = histogram.counts.max() else panic("a histogram has a bin")
+  places = (1 - histogram.bin_width.log10().floor()).to_int_clamped(0, 100)
+  var rows: List<List<Text>> = [["from", "cells", "log scale"]]
+  for bin, count in histogram.counts {
+    share = F64(count + 1).ln() / F64(tallest + 1).ln()
+    bar = "#".repeat((share * F64(longest_bar)).ceil().to_int_clamped(0, longest_bar))
+    rows.push([histogram.edge(bin).to_fixed(places), count.with_commas(), bar])
+  }
+
+  unicode.format_table(rows, [:right, :right])
+}
+
+expect histogram_chart(Histogram { start: 0.5, bin_width: 2, counts: [1599, 0, 38] }) == """
+  from  cells  log scale
+   0.5  1,599  ########################################
+   2.5      0
+   4.5     38  ####################
+
+  """
