@@ -24,6 +24,85 @@ pub fn Grid.cell_at(self, index: Int) -> Cell {
   Cell { x: index % @columns, y: line % @rows, z: line / @rows }
 }
 
+proof fn index_leads_back(grid: Grid, index: Int) {
+  require 0 <= index < grid.cell_count()
+  claim grid.has(grid.cell_at(index)) and grid.index_of(grid.cell_at(index)) == index
+}
+
+proof fn cell_leads_back(grid: Grid, cell: Cell) {
+  require grid.has(cell), grid.cell_count() > 0
+  claim 0 <= grid.index_of(cell) < grid.cell_count() and grid.cell_at(grid.index_of(cell)) == cell
+}
+
+// Whether two cells share a face, an edge or a corner, or are the same cell.
+pub spec fn Grid.touches(self, first: Int, second: Int) -> Bool {
+  is_beside(@cell_at(first), @cell_at(second))
+}
+
+// Returns the indexes of a cell and of those that touch it.
+pub fn Grid.neighborhood(self, index: Int) -> List<Int> {
+  require 0 <= index < @cell_count()
+  claim every other in result { 0 <= other < @cell_count() and @touches(index, other) }
+  claim every other in 0..@cell_count() {
+    if @touches(index, other) { result.has(other) }
+  } by {
+    index_leads_back(self, other)
+    prove @cells_around(@cell_at(index)).has(@cell_at(other))
+  }
+
+  cells = @cells_around(@cell_at(index))
+  prove every cell in cells {
+    0 <= @index_of(cell) < @cell_count() and @cell_at(@index_of(cell)) == cell
+  } by {
+    cell_leads_back(self, cell)
+  }
+
+  cells.map(cell => @index_of(cell))
+}
+
+spec fn is_beside(a: Cell, b: Cell) -> Bool {
+  (a.x - b.x).abs() <= 1 and (a.y - b.y).abs() <= 1 and (a.z - b.z).abs() <= 1
+}
+
+fn Grid.cells_around(self, center: Cell) -> List<Cell> {
+  claim every cell in result { @has(cell) and is_beside(center, cell) }
+  claim every cell: Cell {
+    if @has(cell) and is_beside(center, cell) { result.has(cell) }
+  }
+
+  var found = List<Cell>()
+  for z in center.z - 1..center.z + 2 {
+    invariant every cell in found { @has(cell) and is_beside(center, cell) }
+    invariant every cell: Cell {
+      if @has(cell) and is_beside(center, cell) and cell.z < z { found.has(cell) }
+    }
+
+    for y in center.y - 1..center.y + 2 {
+      invariant every cell in found { @has(cell) and is_beside(center, cell) }
+      invariant every cell: Cell {
+        if @has(cell) and is_beside(center, cell) and (cell.z < z or (cell.z == z and cell.y < y)) {
+          found.has(cell)
+        }
+      }
+
+      for x in center.x - 1..center.x + 2 {
+        invariant every cell in found { @has(cell) and is_beside(center, cell) }
+        invariant every cell: Cell {
+          if @has(cell)
+              and is_beside(center, cell)
+              and (cell.z < z or (cell.z == z and (cell.y < y or (cell.y == y and cell.x < x)))) {
+            found.has(cell)
+          }
+        }
+
+        if @has(Cell { x, y, z }) { found.push(Cell { x, y, z }) }
+      }
+    }
+  }
+
+  found
+}
+
 test "each index names one cell of the grid" {
   grid = Grid { columns: each(1..4), rows: each(1..4), slices: each(1..4) }
   for index in 0..grid.cell_count() {

@@ -1,0 +1,147 @@
+// Groups touching bone cells into numbered fragments.
+import ./grid { Grid }
+import ./materials { Material }
+
+// `numbers` has each cell's fragment, from 1 to `count`, or 0 if the cell isn't bone.
+pub data Numbering { numbers: List<Int>, count: Size }
+
+pub spec fn numbers_only_bone(numbering: Numbering, cells: [Material]) -> Bool {
+  numbering.numbers.size == cells.size and every i in 0..cells.size {
+    if cells[i] is :bone {
+      1 <= numbering.numbers[i] <= numbering.count
+    } else {
+      numbering.numbers[i] == 0
+    }
+  }
+}
+
+// Whether bone cells that touch have the same number.
+pub spec fn is_unbroken(grid: Grid, cells: [Material], numbers: [Int]) -> Bool {
+  numbers.size == cells.size and every a in 0..cells.size {
+    every b in 0..cells.size {
+      if cells[a] is :bone and cells[b] is :bone and grid.touches(a, b) { numbers[a] == numbers[b] }
+    }
+  }
+}
+
+// The largest fragment is number 1. Those of the same size go in the order of their first cells.
+pub fn find(grid: Grid, cells: [Material]) -> Numbering {
+  require cells.size == grid.cell_count()
+  claim numbers_only_bone(result, cells)
+  claim is_unbroken(grid, cells, result.numbers)
+
+  found = number_as_found(grid, cells)
+  ranks = ranks_by_size(cell_counts(found))
+  numbers = found.numbers.map(number => if number == 0 { 0 } else { ranks[number - 1] })
+  Numbering { numbers, count: found.count }
+}
+
+fn number_as_found(grid: Grid, cells: [Material]) -> Numbering {
+  require cells.size == grid.cell_count()
+  claim numbers_only_bone(result, cells)
+  claim is_unbroken(grid, cells, result.numbers)
+
+  var numbers = List.filled(cells.size, 0), count = 0
+  for start, material in cells {
+    invariant is_unbroken(grid, cells, numbers) and 0 <= count <= start
+    invariant every i in 0..cells.size {
+      0 <= numbers[i] <= count
+        and if cells[i] is :bone { i >= start or numbers[i] != 0 } else { numbers[i] == 0 }
+    }
+
+    if material is :bone and numbers[start] == 0 {
+      count += 1
+      flood(grid, cells, edit numbers, start, count)
+    }
+  }
+
+  Numbering { numbers, count }
+}
+
+// Gives `number` to the cell at `start`, and to all the bone that it's joined to.
+fn flood(grid: Grid, cells: [Material], edit numbers: [Int], start: Int, number: Int) {
+  proved require cells.size == grid.cell_count() and is_unbroken(grid, cells, numbers)
+  proved require 0 <= start < cells.size and cells[start] is :bone and numbers[start] == 0
+  proved require number > 0
+  claim is_unbroken(grid, cells, numbers) and numbers[start] == number
+  claim has_only_gained(cells, old numbers, numbers, number)
+
+  numbers[start] = number
+  var pending: List<Int> = [start]
+  while not pending.is_empty() {
+    invariant numbers[start] == number and has_only_gained(cells, old numbers, numbers, number)
+    invariant every i in pending { 0 <= i < cells.size and numbers[i] == number }
+    invariant is_spreading(grid, cells, numbers, number, pending, -1)
+
+    index = pending.remove(pending.size - 1)
+    neighbors = grid.neighborhood(index)
+    for at, other in neighbors {
+      invariant numbers[start] == number and has_only_gained(cells, old numbers, numbers, number)
+      invariant numbers[index] == number
+      invariant every i in pending { 0 <= i < cells.size and numbers[i] == number }
+      invariant is_spreading(grid, cells, numbers, number, pending, index)
+      invariant every i in neighbors[..at] {
+        if cells[i] is :bone { numbers[i] != 0 }
+      }
+
+      if cells[other] is :bone and numbers[other] == 0 {
+        numbers[other] = number
+        pending.push(other)
+      }
+    }
+  }
+}
+
+spec fn has_only_gained(cells: [Material], before: [Int], after: [Int], number: Int) -> Bool {
+  before.size == cells.size and after.size == cells.size and every i in 0..cells.size {
+    after[i] == before[i] or (cells[i] is :bone and after[i] == number)
+  }
+}
+
+// Like `is_unbroken`, but `number` has still to spread from the pending cells and the current one.
+spec fn is_spreading(
+  grid: Grid,
+  cells: [Material],
+  numbers: [Int],
+  number: Int,
+  pending: [Int],
+  current: Int,
+) -> Bool {
+  numbers.size == cells.size and every a in 0..cells.size {
+    every b in 0..cells.size {
+      if numbers[a] != 0 and cells[a] is :bone and cells[b] is :bone and grid.touches(a, b) {
+        numbers[b] == numbers[a]
+          or (numbers[b] == 0 and numbers[a] == number and (a == current or pending.has(a)))
+      }
+    }
+  }
+}
+
+// Returns how many cells each fragment has, starting with number 1.
+pub fn cell_counts(numbering: Numbering) -> List<Int> {
+  proved require every number in numbering.numbers { 0 <= number <= numbering.count }
+  claim result.size == numbering.count
+  claim every i in 0..result.size {
+    result[i] == numbering.numbers.count(number => number == i + 1)
+  }
+
+  claim result.sum() == numbering.numbers.count(number => number != 0)
+
+  var counts = List.filled(numbering.count, 0)
+  for number in numbering.numbers {
+    if number != 0 { counts[number - 1] += 1 }
+  }
+
+  counts
+}
+
+// Returns each size's place, where the largest is 1.
+fn ranks_by_size(sizes: [Int]) -> List<Int> {
+  claim result.size == sizes.size
+  claim every rank in result { 1 <= rank <= sizes.size }
+
+  order = List.filled_by(sizes.size, i => i).sorted_by(i => -sizes[i])
+  var ranks = List.filled(sizes.size, 1)
+  for place, i in order { ranks[i] = place + 1 }
+  ranks
+}
