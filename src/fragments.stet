@@ -5,13 +5,9 @@ import ./materials { Material }
 // `numbers` has each cell's fragment, from 1 to `count`, or 0 if the cell isn't bone.
 pub data Numbering { numbers: List<Int>, count: Size }
 
-pub spec fn numbers_only_bone(numbering: Numbering, cells: [Material]) -> Bool {
-  numbering.numbers.size == cells.size and every i in 0..cells.size {
-    if cells[i] is :bone {
-      1 <= numbering.numbers[i] <= numbering.count
-    } else {
-      numbering.numbers[i] == 0
-    }
+pub spec fn numbers_only_bone(cells: [Material], numbers: [Int], count: Int) -> Bool {
+  numbers.size == cells.size and every i in 0..cells.size {
+    if cells[i] is :bone { 1 <= numbers[i] <= count } else { numbers[i] == 0 }
   }
 }
 
@@ -27,7 +23,7 @@ pub spec fn is_unbroken(grid: Grid, cells: [Material], numbers: [Int]) -> Bool {
 // The largest fragment is number 1. Those of the same size go in the order of their first cells.
 pub fn find(grid: Grid, cells: [Material]) -> Numbering {
   require cells.size == grid.cell_count()
-  claim numbers_only_bone(result, cells)
+  claim numbers_only_bone(cells, result.numbers, result.count)
   claim is_unbroken(grid, cells, result.numbers)
 
   found = number_as_found(grid, cells)
@@ -38,7 +34,7 @@ pub fn find(grid: Grid, cells: [Material]) -> Numbering {
 
 fn number_as_found(grid: Grid, cells: [Material]) -> Numbering {
   require cells.size == grid.cell_count()
-  claim numbers_only_bone(result, cells)
+  claim numbers_only_bone(cells, result.numbers, result.count)
   claim is_unbroken(grid, cells, result.numbers)
 
   var numbers = List.filled(cells.size, 0), count = 0

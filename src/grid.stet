@@ -8,6 +8,14 @@ pub type Extent = Int where 1 <= it
 // A cell's place, counted from 0: x is its column, y its row and z its slice.
 pub data Cell { x: Int, y: Int, z: Int }
 
+pub fn Cell.min(self, other: Cell) -> Cell {
+  Cell { x: min(@x, other.x), y: min(@y, other.y), z: min(@z, other.z) }
+}
+
+pub fn Cell.max(self, other: Cell) -> Cell {
+  Cell { x: max(@x, other.x), y: max(@y, other.y), z: max(@z, other.z) }
+}
+
 pub data Grid { columns: Extent, rows: Extent, slices: Extent }
 
 pub fn Grid.cell_count(self) -> Int { @columns * @rows * @slices }

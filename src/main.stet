@@ -5,12 +5,14 @@ import system
 import ./block { Block, Parser, Problem }
 import ./materials { BoneDensity, Rule }
 import ./report
+import ./scale { Millimeters, Scale }
 import ./split
+import ./survey { Survey }
 
 // Shows where a fossil lies inside a block, from slices of density readings.
 type Command =
   | histogram(slices: Slices, HistogramOptions)  // chart the densities
-  | survey(slices: Slices, Scan)                 // describe the block
+  | survey(slices: Slices, Scan)                 // list the fragments of bone
 
 type Slices = List<cli.FileOrDash> where it.size > 0
 
@@ -23,13 +25,28 @@ data Scan {
   threshold: F64?,  // the density that divides bone from stone, if not chosen from the histogram
   bone: BoneDensity = :denser,  // how bone compares with the stone
   air: F64?,  // readings of this density or less are air
+  smallest: CellCount = 8,  // drop fragments of fewer cells as noise
+  cell: Millimeters?,  // a cell's size in millimeters
+  spacing: Millimeters?,  // the distance from one slice to the next, if it isn't the cell's size
+} where spacing is none or cell is not none, "--spacing needs --cell"
+
+type CellCount = Int where it >= 1, "has to be at least 1"
+
+fn Scan.scale(self) -> Scale {
+  across = @cell else return Scale {}
+  Scale { across, down: @spacing else across, is_known: true }
 }
 
 Command is cli.Cli
 HistogramOptions is cli.Cli { air as "--air DENSITY" }
 
 Scan is cli.Cli {
-  threshold as "-t --threshold DENSITY", bone as "--bone", air as "--air DENSITY"
+  threshold as "-t --threshold DENSITY",
+  bone as "--bone",
+  smallest as "--smallest CELLS",
+  cell as "--cell MM",
+  spacing as "--spacing MM",
+  air as "--air DENSITY"
 }
 
 // The ways that a run can fail. Each one holds the message for the user.
@@ -90,6 +107,22 @@ fn clear_threshold(found: split.Split) -> F64 {
   }
 }
 
+// `summary` says how big the block is, and what was taken for bone.
+data Examined { block: Block, survey: Survey, summary: Text }
+
+fn examine(slices: Slices, scan: Scan) -> Examined {
+  block = read_block(slices)
+  rule = choose_rule(block, scan)
+  survey = Survey(block, rule, scan.smallest)
+  if survey.cells.count(material => material is :bone)
+      > survey.cells.count(material => material is :stone) {
+    Log.line("fossil: warning: there's more bone than stone. Check --bone, --air and --threshold.")
+  }
+
+  summary = report.block_line(block.grid) + report.rule_line(rule, scan.threshold is not none)
+  Examined { block, survey, summary }
+}
+
 fn print(text: Str) {
   io.with_stdout(add => add(text)) catch e {
     fail Failure.write_failed("the output is incomplete: {e}")
@@ -101,9 +134,8 @@ fn run(command: Command) {
     :histogram(slices, options) =>
       print(report.histogram_chart(analyze_solid(read_block(slices), options.air).histogram))
     :survey(slices, scan) => {
-      block = read_block(slices)
-      rule = choose_rule(block, scan)
-      print(report.block_line(block.grid) + report.rule_line(rule, scan.threshold is not none))
+      examined = examine(slices, scan)
+      print(examined.summary + report.fragments_table(examined.survey, scan.scale()))
     }
   }
 }

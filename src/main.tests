@@ -57,3 +57,56 @@ test "air around the block makes a third group, until it's left out" with scenar
       == refusal(2, "every reading is air, so --air is too high")
   })
 }
+
+// One fragment of 3 cells, and two specks.
+const small_block = """
+  1 1 1 1 1 1
+  1 1 1 1 1 9
+  1 1 1 1 1 1
+
+  1 1 1 1 1 1
+  1 9 9 1 1 1
+  1 1 1 1 1 1
+
+  1 1 1 1 1 1
+  1 1 1 1 1 1
+  1 1 8 1 1 9
+  """
+
+test "a survey lists the fragments, and counts the noise" with scenarios {
+  with_tool(() => {
+    expect run_command("survey - --smallest 2", input: small_block) == CommandResult {
+      stdout: """
+        Block: 6 x 3 x 3 cells (columns x rows x slices)
+        Bone: density 5 or more (chosen from the histogram)
+        Kept: 1 fragment, 3 cells
+        Dropped as noise (under 2 cells each): 2 fragments, 2 cells
+        All bone: 5 cells
+
+        fragment   volume  columns  rows  slices
+               1  3 cells  2-3      2-3   2-3
+
+        """,
+    }
+  })
+}
+
+test "volumes are in cubic millimeters once a cell's size is known" with scenarios {
+  with_tool(() => {
+    write_file("block", small_block)
+    expect run_command("survey block --cell 2").stdout.contains("All bone: 40 mm³\n")
+    expect run_command("survey block --cell 2 --spacing 0.5").stdout.contains("All bone: 10 mm³\n")
+    expect run_command("survey block {each("--spacing 1", "--cell 0", "--smallest 0")}").exit_code
+      == 2
+  })
+}
+
+test "bone can be lighter than the stone, and a block that's mostly bone gets a warning"
+    with scenarios {
+  with_tool(() => {
+    write_file("block", "9 9 1 9 9")
+    lighter = run_command("survey block --bone lighter")
+    expect lighter.stdout.contains("All bone: 1 cell\n") and lighter.stderr == ""
+    expect run_command("survey block").stderr.contains("more bone than stone")
+  })
+}

@@ -2,7 +2,9 @@
 import unicode
 import ./grid { Grid }
 import ./materials { Rule }
+import ./scale { Scale }
 import ./split { Histogram }
+import ./survey { Count, Survey }
 
 const longest_bar = 40
 
@@ -19,6 +21,36 @@ pub fn rule_line(rule: Rule, was_given: Bool) -> Text {
   source = if was_given { "as given" } else { "chosen from the histogram" }
   air = if rule.air is some(limit) { "Air: density {limit} or less\n" } else { "" }
   "Bone: density {bone} ({source})\n{air}"
+}
+
+pub fn count_text(count: Count, scale: Scale) -> Text {
+  "{count.fragments.with_noun("fragment", "fragments")}, {scale.volume_text(count.cells)}"
+}
+
+// Rows, columns and slices are counted from 1 here.
+pub fn fragments_table(survey: Survey, scale: Scale) -> Text {
+  totals = survey.totals()
+  summary = """
+    Kept: {count_text(totals.kept, scale)}
+    Dropped as noise (under {survey.smallest.with_noun("cell", "cells")} each): {count_text(totals.noise, scale)}
+    All bone: {scale.volume_text(totals.kept.cells + totals.noise.cells)}
+
+    """
+  if totals.kept.fragments == 0 { return summary }
+
+  var rows: List<List<Text>> = [["fragment", "volume", "columns", "rows", "slices"]]
+  for fragment in survey.kept_fragments() {
+    (first, last) = (fragment.first, fragment.last)
+    rows.push([
+      "{fragment.number}",
+      scale.volume_text(fragment.size),
+      "{first.x + 1}-{last.x + 1}",
+      "{first.y + 1}-{last.y + 1}",
+      "{first.z + 1}-{last.z + 1}",
+    ])
+  }
+
+  "{summary}\n{unicode.format_table(rows, [:right, :right])}"
 }
 
 // The bars are on a log scale, since bone is often too rare to show up on a linear one.

@@ -1,0 +1,32 @@
+// The real size of a cell, and how lengths and volumes are shown.
+
+// From a nanometer to a kilometer.
+pub type Millimeters = F64 where 1e-6 <= it <= 1e6, "has to be from 0.000001 to 1000000"
+
+// `across` is a cell's size within a slice, and `down` is the distance from one slice to the next.
+// If they aren't known, both are 1 and lengths are in cells.
+pub data Scale { across: Millimeters = 1, down: Millimeters = 1, is_known: Bool = false }
+
+pub fn Scale.unit(self) -> Str {
+  if @is_known { "mm" } else { "cells" }
+}
+
+pub fn Scale.volume_text(self, cells: Int) -> Text {
+  if not @is_known {
+    return cells.with_commas() + if cells == 1 { " cell" } else { " cells" }
+  }
+
+  "{number_text(F64(cells) * @across * @across * @down)} mm³"
+}
+
+// Rounds to six significant digits, but keeps all of a whole part.
+pub fn number_text(value: F64) -> Text {
+  if value == 0 { return "0" }
+  places = (5 - value.abs().log10().floor()).to_int_clamped(0, 100)
+  text = value.to_fixed(places)
+  if places == 0 { text } else { text.without_trailing_zeros() }
+}
+
+expect Scale {}.volume_text(1234) == "1,234 cells"
+expect Scale { across: 0.1, down: 0.3, is_known: true }.volume_text(7) == "0.021 mm³"
+expect [0.0, 100.0, 0.1 * 3, 1234567.8].map(number_text) == ["0", "100", "0.3", "1234568"]

@@ -1,0 +1,78 @@
+// What was found in a block. Reports, maps and views only read it, so none can change a volume.
+import ./block { Block }
+import ./fragments
+import ./grid { Cell, Grid }
+import ./materials { Material, Rule }
+
+pub type Survey {
+  pub readonly grid: Grid,
+  pub readonly cells: List<Material>,
+  pub readonly numbers: List<Int>,  // Each cell's fragment, or 0 if it isn't bone.
+  pub readonly sizes: List<Int>,    // How many cells each fragment has, starting with number 1.
+  pub readonly smallest: Int,       // A fragment with fewer cells is noise.
+}
+  claim fragments.numbers_only_bone(@cells, @numbers, @sizes.size)
+  claim fragments.is_unbroken(@grid, @cells, @numbers)
+  claim every i in 0..@sizes.size { @sizes[i] == @numbers.count(number => number == i + 1) }
+  claim @sizes.sum() == @cells.count(material => material is :bone)
+
+pub fn Survey.new(block: Block, rule: Rule, smallest: Int) -> Survey {
+  claim result.grid == block.grid and result.smallest == smallest
+  claim result.cells == block.readings.map(reading => rule.material_of(reading))
+
+  cells = block.readings.map(reading => rule.material_of(reading))
+  numbering = fragments.find(block.grid, cells)
+  sizes = fragments.cell_counts(numbering)
+  proof bone_is_numbered(cells, numbering.numbers, numbering.count)
+  Survey { grid: block.grid, cells, numbers: take numbering.numbers, sizes, smallest }
+}
+
+proof fn bone_is_numbered(cells: [Material], numbers: [Int], count: Int) {
+  require fragments.numbers_only_bone(cells, numbers, count)
+  claim numbers.count(number => number != 0) == cells.count(material => material is :bone)
+
+  if cells.size > 0 {
+    bone_is_numbered(cells[..cells.size - 1], numbers[..cells.size - 1], count)
+  }
+}
+
+pub fn Survey.is_kept(self, number: Int) -> Bool { number != 0 and @sizes[number - 1] >= @smallest }
+
+pub data Count { fragments: Int, cells: Int }
+pub data Totals { kept: Count, noise: Count }
+
+pub fn Survey.totals(self) -> Totals {
+  claim result.kept.cells + result.noise.cells == @cells.count(material => material is :bone)
+  claim result.kept.fragments + result.noise.fragments == @sizes.size
+  claim result.noise.fragments == @sizes.count(size => size < @smallest)
+  claim result.noise.cells == @sizes.filter(size => size < @smallest).sum()
+
+  kept = @sizes.filter(size => size >= @smallest)
+  noise = @sizes.filter(size => size < @smallest)
+  Totals {
+    kept: Count { fragments: kept.size, cells: kept.sum() },
+    noise: Count { fragments: noise.size, cells: noise.sum() },
+  }
+}
+
+// `first` and `last` are opposite corners of the smallest box that holds it.
+pub data Fragment { number: Int, size: Int, first: Cell, last: Cell }
+
+pub fn Survey.kept_fragments(self) -> List<Fragment> {
+  var found = Map<Int, Fragment>()
+  for index, number in @numbers {
+    if not @is_kept(number) { continue }
+    cell = @grid.cell_at(index)
+    edit fragment = found.get_or_insert(number, Fragment {
+      number,
+      size: @sizes[number - 1],
+      first: cell,
+      last: cell,
+    })
+
+    fragment.first = fragment.first.min(cell)
+    fragment.last = fragment.last.max(cell)
+  }
+
+  found.values().sorted_by(fragment => fragment.number)
+}
