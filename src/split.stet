@@ -85,7 +85,7 @@ fn histogram_of(sorted: [F64], step: F64) -> Histogram {
   histogram
 }
 
-// Returns the density at the bottom of the clearest valley, if any is clear.
+// Returns the density in the middle of the clearest valley, if any is clear.
 fn valley_threshold(sorted: [F64], step: F64) -> F64? {
   if sorted.is_empty() { return none }
   histogram = histogram_of(sorted, step)
@@ -97,8 +97,10 @@ fn valley_threshold(sorted: [F64], step: F64) -> F64? {
 
   valley = try valleys.max_by(valley => valley.significance)
 
-  // The floor may be flat, as it is across empty bins, and then its middle is best.
-  floor = valleys.filter(other => other.floor == valley.floor and other.peaks == valley.peaks)
+  // Cells that are part bone and part stone make the floor wide and flat. Only chance decides where
+  // its lowest point is, so this takes the middle of all that's near that level.
+  level = valley.floor + (min(valley.peaks.0, valley.peaks.1) - valley.floor) / 4
+  floor = valleys.filter(other => other.floor <= level and other.peaks == valley.peaks)
   from = histogram.edge(floor[0].bin)
   to = histogram.edge(floor[floor.size - 1].bin + 1)
   round_number_between(from, to)

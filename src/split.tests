@@ -35,6 +35,13 @@ test "the unit of density makes no difference" {
   )
 }
 
+test "the threshold is in the middle of a flat valley, and not at its lowest point" {
+  var rng = random.new(each(1..9))
+  mixed_cells = List.filled_by(900, _ => 100 + 80 * rng.float())
+  peaks = draw([Group { ..stone, spread: 4 }, Group { count: 1000, mean: 180, spread: 4 }])
+  expect_split_between(peaks + mixed_cells, 136, 146)
+}
+
 test "plain stone has no split, however it's rounded" {
   group = Group { count: each(50, 1000, 30_000), mean: 100, spread: each(1.0, 3.0, 20.0) }
   scale = each(1.0, 1.37, 1.9, 16.0)
