@@ -9,6 +9,14 @@ const max_reading = 1e100
 
 pub data Block { grid: Grid, readings: List<F64> } where readings.size == grid.cell_count()
 
+// Passes a value for each cell to `add`, as text that a Parser can read.
+pub fn write_slices<T: Shown, E>(grid: Grid, values: [T], add: fn([u8]) fails E) {
+  for line, row in values.chunks(grid.columns).list() {
+    if line > 0 and line % grid.rows == 0 { add("\n") }
+    add(row.map(value => "{value}").join(" ") + "\n")
+  }
+}
+
 pub type Problem =
   | not_a_reading(Text)
   | missing_reading

@@ -32,3 +32,11 @@ test "a damaged block is refused, or has every reading" (position: u16, new_byte
   words = text.split('\n').map(line => line.cut('#').0.replace(",", " ").words().count())
   expect block.readings.size == words.sum()
 }
+
+test "a block that's written reads back the same" {
+  grid = Grid { columns: each(1..3), rows: each(1..3), slices: each(1..4) }
+  readings = List.filled_by(grid.cell_count(), i => F64(i) / 3 - 1)
+  var text = List<u8>()
+  write_slices(grid, readings, piece => text.extend(piece))
+  expect parse(text) == Block { grid, readings }
+}

@@ -2,8 +2,9 @@
 import cli
 import io
 import system
-import ./block { Block, Parser, Problem }
+import ./block { Block, Parser, Problem, write_slices }
 import ./materials { BoneDensity, Rule }
+import ./practice
 import ./report
 import ./scale { Millimeters, Scale }
 import ./split
@@ -11,10 +12,18 @@ import ./survey { Survey }
 
 // Shows where a fossil lies inside a block, from slices of density readings.
 type Command =
+  | invent(InventOptions)                        // make up a block to practice on
   | histogram(slices: Slices, HistogramOptions)  // chart the densities
   | survey(slices: Slices, Scan)                 // list the fragments of bone
 
 type Slices = List<cli.FileOrDash> where it.size > 0
+
+data InventOptions {
+  seed: Int = 1,                     // each seed gives a different fossil
+  columns: practice.Columns = 160,   // the block's length in cells
+  contrast: practice.Contrast = 70,  // how much denser the bone is than the stone
+  out: cli.File?,                    // save it here, and don't print it
+}
 
 data HistogramOptions {
   air: F64?,  // leave out readings of this density or less
@@ -38,6 +47,7 @@ fn Scan.scale(self) -> Scale {
 }
 
 Command is cli.Cli
+InventOptions is cli.Cli { out as "-o --out FILE" }
 HistogramOptions is cli.Cli { air as "--air DENSITY" }
 
 Scan is cli.Cli {
@@ -123,14 +133,19 @@ fn examine(slices: Slices, scan: Scan) -> Examined {
   Examined { block, survey, summary }
 }
 
-fn print(text: Str) {
-  io.with_stdout(add => add(text)) catch e {
-    fail Failure.write_failed("the output is incomplete: {e}")
-  }
+// Saves what `fill` adds, or prints it if there's no file.
+fn deliver(out: cli.File?, fill: fn(fn([u8]) fails io.Error) fails io.Error) {
+  io.save_or_print(out?.path(), fill) catch e { fail Failure.write_failed("can't write: {e}") }
 }
+
+fn print(text: Str) { deliver(none, add => add(text)) }
 
 fn run(command: Command) {
   match command {
+    :invent(options) => {
+      invented = practice.invent(options.seed, options.columns, options.contrast)
+      deliver(options.out, add => write_slices(invented.grid, invented.readings, add))
+    }
     :histogram(slices, options) =>
       print(report.histogram_chart(analyze_solid(read_block(slices), options.air).histogram))
     :survey(slices, scan) => {

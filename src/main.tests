@@ -1,5 +1,5 @@
 // These tests run the real main on a simulated machine.
-import server/scenarios { CommandResult, run_command, write_file }
+import server/scenarios { CommandResult, read_file, run_command, write_file }
 
 fn with_tool(scene: fn()) { scenarios.run(main, autostart: false, scene) }
 
@@ -108,5 +108,15 @@ test "bone can be lighter than the stone, and a block that's mostly bone gets a 
     lighter = run_command("survey block --bone lighter")
     expect lighter.stdout.contains("All bone: 1 cell\n") and lighter.stderr == ""
     expect run_command("survey block").stderr.contains("more bone than stone")
+  })
+}
+
+test "an invented block can be printed or saved, and then surveyed" with scenarios {
+  with_tool(() => {
+    printed = run_command("invent --columns 32").stdout
+    expect run_command("invent --columns 32 -o block") == CommandResult {}
+    expect read_file("block") == printed
+    expect run_command("survey block").stdout.starts_with("Block: 32 x 18 x 20 cells")
+    expect run_command("invent -o lost/block --columns 32").exit_code == 3
   })
 }
