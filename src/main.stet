@@ -3,6 +3,7 @@ import cli
 import io
 import system
 import ./block { Block, Parser, Problem, write_slices }
+import ./depth { Face }
 import ./materials { BoneDensity, Rule }
 import ./practice
 import ./report
@@ -15,6 +16,7 @@ type Command =
   | invent(InventOptions)                        // make up a block to practice on
   | histogram(slices: Slices, HistogramOptions)  // chart the densities
   | survey(slices: Slices, Scan)                 // list the fragments of bone
+  | depth(slices: Slices, Scan, DepthOptions)    // map the rock's thickness over the bone
 
 type Slices = List<cli.FileOrDash> where it.size > 0
 
@@ -27,6 +29,11 @@ data InventOptions {
 
 data HistogramOptions {
   air: F64?,  // leave out readings of this density or less
+}
+
+data DepthOptions {
+  face: Face,      // the face to map
+  out: cli.File?,  // save it here, and don't print it
 }
 
 // How to interpret the readings.
@@ -48,6 +55,7 @@ fn Scan.scale(self) -> Scale {
 
 Command is cli.Cli
 InventOptions is cli.Cli { out as "-o --out FILE" }
+DepthOptions is cli.Cli { face as "--face", out as "-o --out FILE" }
 HistogramOptions is cli.Cli { air as "--air DENSITY" }
 
 Scan is cli.Cli {
@@ -62,24 +70,43 @@ Scan is cli.Cli {
 // The ways that a run can fail. Each one holds the message for the user.
 type Failure = no_clear_split(Text) | bad_input(Text) | write_failed(Text)
 
-fn read_block(slices: Slices) -> Block {
+// Refuses an input that the output would replace, even one that's redirected to standard input.
+fn open_input(file: cli.FileOrDash, out: cli.File?) -> io.Reader {
+  refusal = Failure.bad_input("--out would overwrite the readings")
+  if file.path() is some(path) {
+    if out is some(output) and io.is_same_file(path, output.path()) { fail refusal }
+    return io.reader(path)
+  }
+
+  redirected = io.open_stdin() else return io.stdin()
+  if out is some(output)
+      and io.stat(output.path()) is some(existing)
+      and redirected.stat().is_same_file(existing) {
+    fail refusal
+  }
+
+  redirected.into_reader()
+}
+
+fn read_block(slices: Slices, out: cli.File? = none) -> Block {
   var parser = Parser.new()
   for file in slices {
     name = if file.file() is none { "standard input" } else { file.text() }
     var line_number = 0
     {
-      io.reader_or_stdin(file.path()).each_line(line => {
+      open_input(file, out).each_line(line => {
         line_number += 1
         parser.add_line(line)
       })
 
       parser.end_file()
     } catch e {
-      fail Failure.bad_input(match e {
-        Problem(:no_readings) => "{name}: {Problem.no_readings.message()}"
-        Problem(problem) => "{name}, line {line_number}: {problem.message()}"
-        io.Error(error) => "{error}"
-      })
+      fail match e {
+        Problem(:no_readings) => Failure.bad_input("{name}: {Problem.no_readings.message()}")
+        Problem(problem) => Failure.bad_input("{name}, line {line_number}: {problem.message()}")
+        io.Error(error) => Failure.bad_input("{error}")
+        Failure(failure) => failure
+      }
     }
   }
 
@@ -120,8 +147,8 @@ fn clear_threshold(found: split.Split) -> F64 {
 // `summary` says how big the block is, and what was taken for bone.
 data Examined { block: Block, survey: Survey, summary: Text }
 
-fn examine(slices: Slices, scan: Scan) -> Examined {
-  block = read_block(slices)
+fn examine(slices: Slices, scan: Scan, out: cli.File? = none) -> Examined {
+  block = read_block(slices, out)
   rule = choose_rule(block, scan)
   survey = Survey(block, rule, scan.smallest)
   if survey.cells.count(material => material is :bone)
@@ -150,7 +177,13 @@ fn run(command: Command) {
       print(report.histogram_chart(analyze_solid(read_block(slices), options.air).histogram))
     :survey(slices, scan) => {
       examined = examine(slices, scan)
-      print(examined.summary + report.fragments_table(examined.survey, scan.scale()))
+      maps = Face.all.map(face => depth.measure(examined.survey, face))
+      fragments = report.fragments_table(examined.survey, scan.scale())
+      print(examined.summary + fragments + report.cover_table(maps, scan.scale()))
+    }
+    :depth(slices, scan, options) => {
+      map = depth.measure(examine(slices, scan, options.out).survey, options.face)
+      deliver(options.out, add => add(map.csv(scan.scale())))
     }
   }
 }

@@ -86,6 +86,14 @@ test "a survey lists the fragments, and counts the noise" with scenarios {
         fragment   volume  columns  rows  slices
                1  3 cells  2-3      2-3   2-3
 
+        face    thinnest rock  over        at
+        top            1 cell  fragment 1  1.5 cells from the left, 1.5 cells from the back
+        bottom        0 cells  fragment 1  2.5 cells from the left, 0.5 cells from the front
+        front         0 cells  fragment 1  2.5 cells from the left, 2.5 cells from the top
+        back           1 cell  fragment 1  3.5 cells from the right, 1.5 cells from the top
+        left           1 cell  fragment 1  1.5 cells from the back, 1.5 cells from the top
+        right         3 cells  fragment 1  1.5 cells from the front, 1.5 cells from the top
+
         """,
     }
   })
@@ -118,5 +126,22 @@ test "an invented block can be printed or saved, and then surveyed" with scenari
     expect read_file("block") == printed
     expect run_command("survey block").stdout.starts_with("Block: 32 x 18 x 20 cells")
     expect run_command("invent -o lost/block --columns 32").exit_code == 3
+  })
+}
+
+test "a face's thicknesses come as CSV" with scenarios {
+  with_tool(() => {
+    expect run_command("depth - --face top --smallest 2 --cell 0.5", input: small_block)
+      == CommandResult { stdout: "-,-,-,-,-,-\n-,0.5,0.5,-,-,-\n-,-,1,-,-,-\n" }
+  })
+}
+
+test "the readings are never overwritten" with scenarios {
+  with_tool(() => {
+    write_file("a.csv", small_block)
+    write_file("b.csv", small_block)
+    expect run_command("depth a.csv b.csv --face top -o ./b.csv")
+      == refusal(2, "--out would overwrite the readings")
+    expect read_file("b.csv") == small_block
   })
 }

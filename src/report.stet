@@ -1,5 +1,6 @@
 // The text that's printed for the preparator.
 import unicode
+import ./depth { DepthMap }
 import ./grid { Grid }
 import ./materials { Rule }
 import ./scale { Scale }
@@ -51,6 +52,25 @@ pub fn fragments_table(survey: Survey, scale: Scale) -> Text {
   }
 
   "{summary}\n{unicode.format_table(rows, [:right, :right])}"
+}
+
+// Says where the bone comes nearest to each face. It's empty if there's no bone.
+pub fn cover_table(maps: [DepthMap], scale: Scale) -> Text {
+  var rows: List<List<Text>> = [["face", "thinnest rock", "over", "at"]]
+  for map in maps {
+    spot = map.thinnest() else return ""
+    size = map.face.cell_size(scale)
+    across = scale.length_text((F64(spot.across) + 0.5) * size.across)
+    down = scale.length_text((F64(spot.down) + 0.5) * size.down)
+    rows.push([
+      map.face.name,
+      scale.length_text(map.thickness(spot.cover, scale)),
+      "fragment {spot.cover.fragment}",
+      "{across} from the {map.face.beside}, {down} from the {map.face.above}",
+    ])
+  }
+
+  "\n{unicode.format_table(rows, [:left, :right])}"
 }
 
 // The bars are on a log scale, since bone is often too rare to show up on a linear one.

@@ -11,6 +11,10 @@ pub fn Scale.unit(self) -> Str {
   if @is_known { "mm" } else { "cells" }
 }
 
+pub fn Scale.length_text(self, length: F64) -> Text {
+  "{number_text(length)} {if length == 1 and not @is_known { "cell" } else { @unit() }}"
+}
+
 pub fn Scale.volume_text(self, cells: Int) -> Text {
   if not @is_known {
     return cells.with_commas() + if cells == 1 { " cell" } else { " cells" }

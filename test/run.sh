@@ -22,6 +22,17 @@ printf '1 1 1\n1 9 1\n' > tiny.txt
 expect_exit 0 "$PROGRAM" survey tiny.txt
 expect_text out 'Block: 3 x 2 x 1 cells'
 
+# The readings are safe even when they come through a redirection or a link.
+cp tiny.txt tiny.csv
+ln -s tiny.csv link.csv
+expect_exit 2 "$PROGRAM" depth - --face top -o tiny.csv < tiny.csv
+expect_text err 'would overwrite'
+expect_exit 2 "$PROGRAM" depth tiny.csv --face top -o link.csv
+expect_text err 'would overwrite'
+cmp tiny.txt tiny.csv
+expect_exit 0 "$PROGRAM" depth - --face top --smallest 1 -o top.csv < tiny.csv
+expect_text top.csv '-,0,-'
+
 expect_exit 2 "$PROGRAM" survey missing
 expect_text err 'no such file or folder'
 

@@ -1,0 +1,63 @@
+import ./sketches { survey_of }
+
+fn csv(sketch: Str, face: Face, smallest: Int = 1, scale: Scale = Scale {}) -> Text {
+  measure(survey_of(sketch, smallest), face).csv(scale).trim().replace("\n", " ")
+}
+
+// One bone cell, near the left, the back and the top.
+const lone_cell = "..... ..... ..... | ..... .#... ..... | ..... ..... ..... | ..... ..... ....."
+const corner_cell = "#.. ... | ... ..."
+
+test "each face is seen from outside" {
+  expect csv(corner_cell, :top) == "0,-,- -,-,-"
+  expect csv(corner_cell, :bottom) == "-,-,- 1,-,-"
+  expect csv(corner_cell, :front) == "1,-,- -,-,-"
+  expect csv(corner_cell, :back) == "-,-,0 -,-,-"
+  expect csv(corner_cell, :left) == "0,- -,-"
+  expect csv(corner_cell, :right) == "-,2 -,-"
+}
+
+test "thickness is in millimeters, with slices spaced differently from rows" {
+  scale = Scale { across: 0.5, down: 3, is_known: true }
+  thinnest = Face.all.map(face => {
+    map = measure(survey_of(lone_cell), face)
+    map.thinnest().map(spot => map.thickness(spot.cover, scale))
+  })
+
+  expect thinnest == [3.0, 6.0, 0.5, 0.5, 0.5, 1.5]
+}
+
+test "air isn't rock, and noise is" {
+  expect csv("__._#.##.", :left, smallest: 2) == "3"
+  expect csv("__._#.##.", :left, smallest: 1) == "1"
+  expect csv("__._#.##.", :left, smallest: 3) == "-"
+}
+
+test "the thinnest spot is the first of those with the least rock" {
+  expect measure(survey_of("#.... ..... ...## ...##"), :right).thinnest()
+    == Spot { across: 0, down: 0, cover: Cover { rock: 0, fragment: 1 } }
+  expect measure(survey_of("..."), :top).thinnest() is none
+}
+
+// The model starts from each bone cell, where the code starts from each spot on the face.
+test "no bone is nearer to a face than its map says" (marks: [Bool; 24], face: Face) {
+  rows = marks.chunks(4).map(row => row.map(is_bone => if is_bone { "#" } else { "." }).join(""))
+  map = measure(survey_of(rows.chunks(3).map(slice => slice.join(" ")).join("|")), face)
+  var expected = List.filled<Int?>(map.covers.size, none)
+  for index, is_bone in marks {
+    if not is_bone { continue }
+    (x, y, z) = (index % 4, index / 4 % 3, index / 12)
+    (spot, rock) = match face {
+      :top => (y * 4 + x, z)
+      :bottom => ((2 - y) * 4 + x, 1 - z)
+      :front => (z * 4 + x, 2 - y)
+      :back => (z * 4 + 3 - x, y)
+      :left => (z * 3 + y, x)
+      :right => (z * 3 + 2 - y, 3 - x)
+    }
+
+    expected[spot] = min(rock, expected[spot] else rock)
+  }
+
+  expect map.covers.map(cover => cover?.rock) == expected
+}
