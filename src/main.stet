@@ -4,6 +4,7 @@ import io
 import system
 import ./block { Block, Parser, Problem, write_slices }
 import ./depth { Face }
+import ./depth_sheet
 import ./materials { BoneDensity, Rule }
 import ./practice
 import ./report
@@ -32,9 +33,12 @@ data HistogramOptions {
 }
 
 data DepthOptions {
-  face: Face,      // the face to map
-  out: cli.File?,  // save it here, and don't print it
+  face: Face?,         // map only this face
+  format: MapFormat?,  // by default, it goes by the name after --out, or else is svg
+  out: cli.File?,      // save it here, and don't print it
 }
+
+type MapFormat = svg | csv
 
 // How to interpret the readings.
 data Scan {
@@ -55,7 +59,11 @@ fn Scan.scale(self) -> Scale {
 
 Command is cli.Cli
 InventOptions is cli.Cli { out as "-o --out FILE" }
-DepthOptions is cli.Cli { face as "--face", out as "-o --out FILE" }
+
+DepthOptions is cli.Cli {
+  face as "--face", format as "--format", out as "-o --out FILE"
+}
+
 HistogramOptions is cli.Cli { air as "--air DENSITY" }
 
 Scan is cli.Cli {
@@ -144,7 +152,7 @@ fn clear_threshold(found: split.Split) -> F64 {
   }
 }
 
-// `summary` says how big the block is, and what was taken for bone.
+// `summary` says how big the block is, what was taken for bone, and how much was dropped as noise.
 data Examined { block: Block, survey: Survey, summary: Text }
 
 fn examine(slices: Slices, scan: Scan, out: cli.File? = none) -> Examined {
@@ -156,7 +164,9 @@ fn examine(slices: Slices, scan: Scan, out: cli.File? = none) -> Examined {
     Log.line("fossil: warning: there's more bone than stone. Check --bone, --air and --threshold.")
   }
 
-  summary = report.block_line(block.grid) + report.rule_line(rule, scan.threshold is not none)
+  summary = report.block_line(block.grid)
+    + report.rule_line(rule, scan.threshold is not none)
+    + report.totals_lines(survey, scan.scale())
   Examined { block, survey, summary }
 }
 
@@ -166,6 +176,30 @@ fn deliver(out: cli.File?, fill: fn(fn([u8]) fails io.Error) fails io.Error) {
 }
 
 fn print(text: Str) { deliver(none, add => add(text)) }
+
+// The extension of the output's name, or "svg" if it's printed.
+fn implied_format(out: cli.File?) -> Text {
+  file = out else return "svg"
+  (file.text().cut_last('.').1 else "").lower_ascii()
+}
+
+fn map_depth(slices: Slices, scan: Scan, options: DepthOptions) {
+  format = options.format
+    else MapFormat.from_name(implied_format(options.out))
+    else fail Failure.bad_input("--out has to end in .svg or .csv, unless you give --format")
+  if format is :csv and options.face is none { fail Failure.bad_input("a CSV map needs --face") }
+
+  examined = examine(slices, scan, options.out)
+  faces = Face.all.filter(face => options.face is none or options.face == face)
+  maps = faces.map(face => depth.measure(examined.survey, face))
+  text = match format {
+    :svg => depth_sheet.draw(maps, scan.scale(), examined.summary)
+    :csv => maps[0].csv(scan.scale())
+  }
+
+  deliver(options.out, add => add(text))
+  io.print_error(examined.summary.trim_end())
+}
 
 fn run(command: Command) {
   match command {
@@ -181,10 +215,7 @@ fn run(command: Command) {
       fragments = report.fragments_table(examined.survey, scan.scale())
       print(examined.summary + fragments + report.cover_table(maps, scan.scale()))
     }
-    :depth(slices, scan, options) => {
-      map = depth.measure(examine(slices, scan, options.out).survey, options.face)
-      deliver(options.out, add => add(map.csv(scan.scale())))
-    }
+    :depth(slices, scan, options) => map_depth(slices, scan, options)
   }
 }
 

@@ -131,8 +131,21 @@ test "an invented block can be printed or saved, and then surveyed" with scenari
 
 test "a face's thicknesses come as CSV" with scenarios {
   with_tool(() => {
-    expect run_command("depth - --face top --smallest 2 --cell 0.5", input: small_block)
-      == CommandResult { stdout: "-,-,-,-,-,-\n-,0.5,0.5,-,-,-\n-,-,1,-,-,-\n" }
+    expect run_command(
+      "depth - --face top --format csv --smallest 2 --cell 0.5",
+      input: small_block,
+    )
+      == CommandResult {
+        stdout: "-,-,-,-,-,-\n-,0.5,0.5,-,-,-\n-,-,1,-,-,-\n",
+        stderr: """
+            Block: 6 x 3 x 3 cells (columns x rows x slices)
+            Bone: density 5 or more (chosen from the histogram)
+            Kept: 1 fragment, 0.375 mm³
+            Dropped as noise (under 2 cells each): 2 fragments, 0.25 mm³
+            All bone: 0.625 mm³
+
+            """,
+      }
   })
 }
 
@@ -143,5 +156,17 @@ test "the readings are never overwritten" with scenarios {
     expect run_command("depth a.csv b.csv --face top -o ./b.csv")
       == refusal(2, "--out would overwrite the readings")
     expect read_file("b.csv") == small_block
+  })
+}
+
+test "a map's format goes by its file's name" with scenarios {
+  with_tool(() => {
+    write_file("block", small_block)
+    expect run_command("depth block").stdout.starts_with("<svg ")
+    expect run_command("depth block -o MAP.SVG").stdout == ""
+    expect read_file("MAP.SVG") == run_command("depth block").stdout
+    expect run_command("depth block -o map.csv") == refusal(2, "a CSV map needs --face")
+    expect run_command("depth block -o map.png")
+      == refusal(2, "--out has to end in .svg or .csv, unless you give --format")
   })
 }

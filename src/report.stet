@@ -24,23 +24,28 @@ pub fn rule_line(rule: Rule, was_given: Bool) -> Text {
   "Bone: density {bone} ({source})\n{air}"
 }
 
-pub fn count_text(count: Count, scale: Scale) -> Text {
+fn count_text(count: Count, scale: Scale) -> Text {
   "{count.fragments.with_noun("fragment", "fragments")}, {scale.volume_text(count.cells)}"
 }
 
-// Rows, columns and slices are counted from 1 here.
-pub fn fragments_table(survey: Survey, scale: Scale) -> Text {
+pub fn totals_lines(survey: Survey, scale: Scale) -> Text {
   totals = survey.totals()
-  summary = """
+  smallest = survey.smallest.with_noun("cell", "cells")
+  """
     Kept: {count_text(totals.kept, scale)}
-    Dropped as noise (under {survey.smallest.with_noun("cell", "cells")} each): {count_text(totals.noise, scale)}
+    Dropped as noise (under {smallest} each): {count_text(totals.noise, scale)}
     All bone: {scale.volume_text(totals.kept.cells + totals.noise.cells)}
 
     """
-  if totals.kept.fragments == 0 { return summary }
+}
+
+// Rows, columns and slices are counted from 1 here. It's empty if no fragment was kept.
+pub fn fragments_table(survey: Survey, scale: Scale) -> Text {
+  fragments = survey.kept_fragments()
+  if fragments.is_empty() { return "" }
 
   var rows: List<List<Text>> = [["fragment", "volume", "columns", "rows", "slices"]]
-  for fragment in survey.kept_fragments() {
+  for fragment in fragments {
     (first, last) = (fragment.first, fragment.last)
     rows.push([
       "{fragment.number}",
@@ -51,7 +56,7 @@ pub fn fragments_table(survey: Survey, scale: Scale) -> Text {
     ])
   }
 
-  "{summary}\n{unicode.format_table(rows, [:right, :right])}"
+  "\n{unicode.format_table(rows, [:right, :right])}"
 }
 
 // Says where the bone comes nearest to each face. It's empty if there's no bone.

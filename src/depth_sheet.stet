@@ -1,0 +1,189 @@
+// Draws depth maps on one sheet, all to the same scale and with the same colors.
+import markup
+import ./depth { Cover, DepthMap }
+import ./scale { Scale, number_text }
+import ./svg { faint_ink, ink, label, px }
+
+// From the thinnest rock to the thickest. They get steadily darker, so they also work in gray.
+const band_colors: List<Text> = [
+  "#fff59b", "#fdd44f", "#fbae35", "#f68a34", "#ea6640", "#d64853",
+  "#b8346b", "#962c7e", "#722783", "#4f257b", "#2f2261", "#15183a",
+]
+
+const no_bone_color = "#d9d2c5"
+const margin = 56.0
+const heading_height = 140.0
+const caption_height = 100.0
+const longest_side = 440.0
+const narrowest_panel = 290.0  // This leaves room for the caption.
+
+data Style {
+  scale: Scale,
+  zoom: F64,           // pixels for each unit of length
+  band: F64,           // the thickness that one color spans
+  skipped_bands: F64,  // how many whole bands of rock cover all the bone
+}
+
+fn real_size(map: DepthMap, scale: Scale) -> (F64, F64) {
+  cell = map.face.cell_size(scale)
+  (F64(map.width) * cell.across, F64(map.height) * cell.down)
+}
+
+// Thin rock is what matters, so the colors are spent on that, and the thickest fifth of the spots
+// may share the last one.
+fn style_for(maps: [DepthMap], scale: Scale) -> Style {
+  var longest = 0.0, thicknesses = List<F64>()
+  for map in maps {
+    (width, height) = real_size(map, scale)
+    longest = max(longest, max(width, height))
+    thicknesses.append(
+      map.covers.filter_map(spot => spot.map(cover => map.thickness(cover, scale)))
+    )
+  }
+
+  zoom = longest_side * (if maps.size == 1 { 2.0 } else { 1.0 }) / longest
+  finest = min(scale.across, scale.down)
+  thicknesses.sort_by(thickness => thickness)
+  thinnest = thicknesses.first() else return Style { scale, zoom, band: finest, skipped_bands: 0 }
+  span = thicknesses[thicknesses.size * 4 / 5] - thinnest
+  band = svg.round_step(max(span / F64(band_colors.size - 1), finest))
+  Style { scale, zoom, band, skipped_bands: (thinnest / band).floor() }
+}
+
+// Rounds down, so that a color never promises more rock than there is.
+fn Style.band_of(self, map: DepthMap, cover: Cover) -> Int {
+  bands = (map.thickness(cover, @scale) / @band).floor() - @skipped_bands
+  bands.to_int_clamped(0, band_colors.size - 1)
+}
+
+fn Style.start_of(self, band: Int) -> F64 { (@skipped_bands + F64(band)) * @band }
+
+// Opposite faces come in pairs, and each pair makes a column.
+pub fn draw(maps: [DepthMap], scale: Scale, footnote: Str) -> Text {
+  require not maps.is_empty()
+
+  style = style_for(maps, scale)
+  title = "Thickness of the rock over the bone"
+  var parts: List<Html> = [label(margin, 44, title, size: 24), legend(maps, style)]
+  tallest = maps.map(map => real_size(map, scale).1).max() else panic("there's a map")
+  row_height = tallest * style.zoom + caption_height
+  var left = margin
+  for pair in maps.chunks(2) {
+    for row, map in pair {
+      parts.push(panel(map, style, left, heading_height + F64(row) * row_height))
+    }
+
+    left += max(real_size(pair[0], scale).0 * style.zoom, narrowest_panel) + margin
+  }
+
+  bottom = heading_height + F64(min(maps.size, 2)) * row_height
+  parts.push(svg.footnote(margin, bottom - 20, footnote))
+  svg.document(max(left, 880), bottom + svg.footnote_height(footnote), title, parts)
+}
+
+fn legend(maps: [DepthMap], style: Style) -> Html {
+  bands = maps.flat_map(
+    map => map.covers.filter_map(spot => spot.map(cover => style.band_of(map, cover)))
+  )
+  thickest =
+    bands.max() else return label(margin, 80, "No fragment was kept, so there's nothing to map.")
+  swatch = 46.0
+  var parts = List<Html>()
+  for band in 0..=thickest {
+    x = margin + F64(band) * swatch
+    parts.push(svg.rectangle(x, 64, swatch, 18, band_colors[band]))
+    parts.push(label(x, 98, number_text(style.start_of(band)), size: 12, anchor: :middle))
+  }
+
+  end = margin + F64(thickest + 1) * swatch
+  parts.push(label(end - 16, 98, "{style.scale.unit()} or more", size: 12))
+  parts.push(svg.rectangle(end + 72, 64, 26, 18, no_bone_color))
+  parts.push(label(end + 106, 78, "no fragment below"))
+  Html.join(parts)
+}
+
+fn panel(map: DepthMap, style: Style, left: F64, top: F64) -> Html {
+  (width, height) = real_size(map, style.scale)
+  cell = map.face.cell_size(style.scale)
+  (cell_width, cell_height) = (cell.across * style.zoom, cell.down * style.zoom)
+  var parts: List<Html> = [
+    label(0, -10, "{map.face.name.upper_ascii()}", size: 15),
+    label(
+      76,
+      -10,
+      "{map.face.above} edge up, {map.face.beside} edge on the left",
+      size: 12,
+      color: faint_ink,
+    ),
+    svg.rectangle(0, 0, width * style.zoom, height * style.zoom, no_bone_color),
+    """
+      <g transform="scale({cell_width} {cell_height})" shape-rendering="crispEdges">{bands(map, style)}</g>
+
+      """,
+    rulers(width, height, style),
+  ]
+
+  if map.thinnest() is some(spot) {
+    (x, y) = ((F64(spot.across) + 0.5) * cell_width, (F64(spot.down) + 0.5) * cell_height)
+    for (color, stroke) in [("white", 4.5), (ink, 2.0)] {
+      parts.push(
+        "<circle cx='{px(x)}' cy='{px(y)}' r='7' fill='none' stroke='{color}' stroke-width='{stroke}'/>"
+      )
+    }
+
+    thickness = style.scale.length_text(map.thickness(spot.cover, style.scale))
+    caption = "Thinnest at the ring: {thickness}, over fragment {spot.cover.fragment}"
+    parts.push(label(0, height * style.zoom + 40, caption))
+  }
+
+  """
+    <g id="{map.face.name}" transform="translate({px(left)} {px(top)})">{Html.join(parts)}</g>
+
+    """
+}
+
+// Makes one path for each color, of the runs of cells that have it.
+fn bands(map: DepthMap, style: Style) -> Html {
+  var paths = List.filled<Text>(band_colors.size, "")
+  spots = map.covers.map(spot => spot.map(cover => style.band_of(map, cover)))
+  for y, row in spots.chunks(map.width).list() {
+    var x = 0
+    for run in row.chunks_by(band => band) {
+      if run[0] is some(band) { paths[band].add("M{x} {y}h{run.size}v1h-{run.size}z") }
+      x += run.size
+    }
+  }
+
+  var parts = List<Html>()
+  for band, path in paths {
+    if not path.is_empty() {
+      parts.push("<path fill='{band_colors[band]}' d='{path}'/>\n")
+    }
+  }
+
+  Html.join(parts)
+}
+
+// Marks distances from the map's left and upper edges.
+fn rulers(width: F64, height: F64, style: Style) -> Html {
+  step = svg.round_step(45 / style.zoom)
+  bottom = height * style.zoom
+  var parts = List<Html>(), mark = 0
+  while F64(mark) * step <= max(width, height) {
+    distance = F64(mark) * step
+    at = distance * style.zoom
+    if distance <= width {
+      parts.push(svg.line(at, bottom, at, bottom + 5, faint_ink))
+      parts.push(label(at, bottom + 18, number_text(distance), 11, faint_ink, :middle))
+    }
+
+    if distance <= height {
+      parts.push(svg.line(-5, at, 0, at, faint_ink))
+      parts.push(label(-8, at + 4, number_text(distance), 11, faint_ink, :end))
+    }
+
+    mark += 1
+  }
+
+  Html.join(parts)
+}

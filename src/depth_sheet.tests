@@ -1,0 +1,39 @@
+import ./depth { Face }
+import ./scale { Millimeters }
+import ./sketches { survey_of }
+
+fn sheet(sketch: Str, faces: [Face], scale: Scale = Scale {}) -> Text {
+  survey = survey_of(sketch)
+  draw(faces.map(face => depth.measure(survey, face)), scale, footnote: "")
+}
+
+test "each run of cells gets the color of its thickness" {
+  drawn = sheet("##... ..... | ..#.. ..... | ..... ....#", [:top])
+  expect drawn.contains("<path fill='{band_colors[0]}' d='M0 0h2v1h-2z'/>")
+  expect drawn.contains("<path fill='{band_colors[1]}' d='M2 0h1v1h-1z'/>")
+  expect drawn.contains("<path fill='{band_colors[2]}' d='M4 1h1v1h-1z'/>")
+  expect drawn.count("<path") == 3
+  expect drawn.contains("Thinnest at the ring: 0 cells, over fragment 1")
+}
+
+test "a color never promises more rock than there is" (
+  rocks: [u8; 7],
+  across: Millimeters,
+  down: Millimeters,
+) {
+  scale = Scale { across, down, is_known: true }
+  covers = rocks.map(rock => Cover { rock, fragment: 1 })
+  map = DepthMap { face: :left, width: 7, height: 1, covers: covers.map(cover => some(cover)) }
+  style = style_for([map], scale)
+  for cover in covers {
+    band = style.band_of(map, cover)
+    in_bands = F64(cover.rock) * across / style.band - style.skipped_bands
+    expect F64(band) <= in_bands
+    expect in_bands < F64(band + 1) or band == band_colors.size - 1
+  }
+}
+
+test "every face gets a panel, even with no bone" {
+  drawn = sheet(each("..", "#."), Face.all, Scale { across: each(1e-6, 1e6), is_known: true })
+  for face in Face.all { expect drawn.contains("<g id=\"{face.name}\"") }
+}
