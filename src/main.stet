@@ -3,10 +3,12 @@ import cli
 import io
 import system
 import ./block { Block, Parser, Problem, write_slices }
+import ./camera { Camera, Viewpoint }
 import ./depth { Face }
 import ./depth_sheet
 import ./materials { BoneDensity, Rule }
 import ./practice
+import ./render
 import ./report
 import ./scale { Millimeters, Scale }
 import ./split
@@ -17,6 +19,7 @@ type Command =
   | invent(InventOptions)                        // make up a block to practice on
   | histogram(slices: Slices, HistogramOptions)  // chart the densities
   | survey(slices: Slices, Scan)                 // list the fragments of bone
+  | view(slices: Slices, Scan, ViewOptions)      // draw the fossil through the stone
   | depth(slices: Slices, Scan, DepthOptions)    // map the rock's thickness over the bone
 
 type Slices = List<cli.FileOrDash> where it.size > 0
@@ -30,6 +33,14 @@ data InventOptions {
 
 data HistogramOptions {
   air: F64?,  // leave out readings of this density or less
+}
+
+data ViewOptions {
+  turn: F64 = 25,  // how far to walk around the block, from its front toward its right
+  tilt: F64 = 20,  // how far above level to look from
+  opacity: render.Opacity = 55,  // how much light the stone stops
+  width: camera.Width = 960,  // the picture's width
+  out: cli.File?,  // save it here, and don't print it
 }
 
 data DepthOptions {
@@ -59,6 +70,14 @@ fn Scan.scale(self) -> Scale {
 
 Command is cli.Cli
 InventOptions is cli.Cli { out as "-o --out FILE" }
+
+ViewOptions is cli.Cli {
+  turn as "--turn DEGREES",
+  tilt as "--tilt DEGREES",
+  opacity as "--opacity PERCENT",
+  width as "--width PIXELS",
+  out as "-o --out FILE"
+}
 
 DepthOptions is cli.Cli {
   face as "--face", format as "--format", out as "-o --out FILE"
@@ -183,6 +202,15 @@ fn implied_format(out: cli.File?) -> Text {
   (file.text().cut_last('.').1 else "").lower_ascii()
 }
 
+fn draw_view(slices: Slices, scan: Scan, options: ViewOptions) {
+  examined = examine(slices, scan, options.out)
+  viewpoint = Viewpoint { turn: options.turn, tilt: options.tilt }
+  camera = Camera(examined.block.grid, scan.scale(), viewpoint, options.width)
+  view = render.render(examined.survey, examined.block.readings, camera, options.opacity)
+  deliver(options.out, add => add(view.picture.ppm()))
+  io.print_error(examined.summary.trim_end())
+}
+
 fn map_depth(slices: Slices, scan: Scan, options: DepthOptions) {
   format = options.format
     else MapFormat.from_name(implied_format(options.out))
@@ -215,6 +243,7 @@ fn run(command: Command) {
       fragments = report.fragments_table(examined.survey, scan.scale())
       print(examined.summary + fragments + report.cover_table(maps, scan.scale()))
     }
+    :view(slices, scan, options) => draw_view(slices, scan, options)
     :depth(slices, scan, options) => map_depth(slices, scan, options)
   }
 }

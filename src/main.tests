@@ -1,5 +1,5 @@
 // These tests run the real main on a simulated machine.
-import server/scenarios { CommandResult, read_file, run_command, write_file }
+import server/scenarios { CommandResult, read_file, read_file_bytes, run_command, write_file }
 
 fn with_tool(scene: fn()) { scenarios.run(main, autostart: false, scene) }
 
@@ -168,5 +168,19 @@ test "a map's format goes by its file's name" with scenarios {
     expect run_command("depth block -o map.csv") == refusal(2, "a CSV map needs --face")
     expect run_command("depth block -o map.png")
       == refusal(2, "--out has to end in .svg or .csv, unless you give --format")
+  })
+}
+
+test "a view is a PPM picture, which changes with the viewpoint" with scenarios {
+  with_tool(() => {
+    write_file("block", small_block)
+    expect run_command("view block --smallest 2 --width 40 -o a.ppm").exit_code == 0
+    expect run_command("view block --smallest 2 --width 40 --turn -70 -o b.ppm").exit_code == 0
+    picture = read_file_bytes("a.ppm") else panic("it wasn't saved")
+    header = "P6\n40 30\n255\n"
+    expect picture.starts_with(header) and picture.size == header.size + 40 * 30 * 3
+    expect read_file_bytes("b.ppm") != picture
+    refused = each("--turn nan", "--tilt inf", "--width 15", "--opacity 100")
+    expect run_command("view block {refused}").exit_code == 2
   })
 }

@@ -16,7 +16,7 @@ const greatest_stone_level: u8 = 100
 pub data Voxel {
   blurred: u8,  // how much of the neighborhood is in a kept fragment
   level: u8,
-  stone: u8,  // 0 for air, and otherwise higher for denser stone
+  stone: u8,  // 0 for air or kept bone, and otherwise higher for denser stone
 }
 
 pub type Volume { grid: Grid, voxels: List<Voxel> }
@@ -42,7 +42,7 @@ pub fn Volume.new(survey: Survey, readings: [F64]) -> Volume {
       } else {
         min(blurred[i], greatest_stone_level)
       },
-      stone: if survey.cells[i] is :air {
+      stone: if survey.cells[i] is :air or mask[i] > 0 {
         0
       } else {
         u8((128 + 50 * deviations).to_int_clamped(1, 255))
@@ -86,6 +86,20 @@ pub fn cell_of(point: Vector) -> Cell {
     y: whole.y.to_int_clamped(-limit, limit),
     z: whole.z.to_int_clamped(-limit, limit),
   }
+}
+
+// Returns the fragment that a point on the surface belongs to. The cells around a point all touch,
+// so there's only one.
+pub fn fragment_near(survey: Survey, point: Vector) -> Int {
+  first = cell_of(point - vec3(0.5, 0.5, 0.5))
+  for corner in 0..8 {
+    cell = Cell { x: first.x + corner % 2, y: first.y + corner / 2 % 2, z: first.z + corner / 4 }
+    if not survey.grid.has(cell) { continue }
+    number = survey.numbers[survey.grid.index_of(cell)]
+    if survey.is_kept(number) { return number }
+  }
+
+  panic("the surface is always beside a kept cell")
 }
 
 // Outside the block, there's only air.

@@ -17,7 +17,7 @@ test "noise looks like stone, and air is empty" {
   volume = volume_of("_#..##", smallest: 2)
   expect volume.voxels.map(voxel => F64(voxel.level) >= surface_level)
     == [false, false, false, false, true, true]
-  expect volume.voxels.map(voxel => voxel.stone) == [0, 128, 128, 128, 128, 128]
+  expect volume.voxels.map(voxel => voxel.stone) == [0, 128, 128, 128, 0, 0]
 }
 
 test "outward points away from the bone" {
