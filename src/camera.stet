@@ -12,7 +12,8 @@ pub type Pixel = vectors.Vec2<F64>
 // In degrees. `turn` goes from the front toward the right, and `tilt` up from level.
 pub data Viewpoint { turn: F64, tilt: F64 }
 
-pub type Width = u16 where it >= 16, "has to be at least 16"
+// A much wider picture would overflow the length of a PNG's data.
+pub type Width = Int where 16 <= it <= 30_000, "has to be from 16 to 30000"
 
 // The share of the picture's width or height that the block fills.
 const fill = 0.9
@@ -38,7 +39,7 @@ pub fn Camera.new(grid: Grid, scale: Scale, viewpoint: Viewpoint, width: Width) 
   corner = vec3(F64(grid.columns), F64(grid.rows), F64(grid.slices))
   cell_size = vec3<F64>(scale.across, scale.across, scale.down)
   size = corner.times(cell_size)
-  height = Int(width) * 3 / 4
+  height = width * 3 / 4
   zoom = fill * min(F64(width) / size.dot(right.abs()), F64(height) / size.dot(down.abs()))
   Camera { width, height, zoom, corner, cell_size, right, down, forward: right.cross(down) }
 }

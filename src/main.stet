@@ -13,6 +13,7 @@ import ./report
 import ./scale { Millimeters, Scale }
 import ./split
 import ./survey { Survey }
+import ./view_sheet
 
 // Shows where a fossil lies inside a block, from slices of density readings.
 type Command =
@@ -40,6 +41,7 @@ data ViewOptions {
   tilt: F64 = 20,  // how far above level to look from
   opacity: render.Opacity = 55,  // how much light the stone stops
   width: camera.Width = 960,  // the picture's width
+  format: ViewFormat?,  // by default, it goes by the name after --out, or else is svg
   out: cli.File?,  // save it here, and don't print it
 }
 
@@ -49,6 +51,7 @@ data DepthOptions {
   out: cli.File?,      // save it here, and don't print it
 }
 
+type ViewFormat = svg | ppm
 type MapFormat = svg | csv
 
 // How to interpret the readings.
@@ -76,6 +79,7 @@ ViewOptions is cli.Cli {
   tilt as "--tilt DEGREES",
   opacity as "--opacity PERCENT",
   width as "--width PIXELS",
+  format as "--format",
   out as "-o --out FILE"
 }
 
@@ -203,11 +207,21 @@ fn implied_format(out: cli.File?) -> Text {
 }
 
 fn draw_view(slices: Slices, scan: Scan, options: ViewOptions) {
+  format = options.format
+    else ViewFormat.from_name(implied_format(options.out))
+    else fail Failure.bad_input("--out has to end in .svg or .ppm, unless you give --format")
+
   examined = examine(slices, scan, options.out)
   viewpoint = Viewpoint { turn: options.turn, tilt: options.tilt }
   camera = Camera(examined.block.grid, scan.scale(), viewpoint, options.width)
   view = render.render(examined.survey, examined.block.readings, camera, options.opacity)
-  deliver(options.out, add => add(view.picture.ppm()))
+  file = match format {
+    :svg =>
+      view_sheet.draw(view, camera, examined.survey, scan.scale(), examined.summary).into_bytes()
+    :ppm => view.picture.ppm()
+  }
+
+  deliver(options.out, add => add(file))
   io.print_error(examined.summary.trim_end())
 }
 

@@ -171,7 +171,7 @@ test "a map's format goes by its file's name" with scenarios {
   })
 }
 
-test "a view is a PPM picture, which changes with the viewpoint" with scenarios {
+test "a view can be a PPM picture, which changes with the viewpoint" with scenarios {
   with_tool(() => {
     write_file("block", small_block)
     expect run_command("view block --smallest 2 --width 40 -o a.ppm").exit_code == 0
@@ -182,5 +182,17 @@ test "a view is a PPM picture, which changes with the viewpoint" with scenarios 
     expect read_file_bytes("b.ppm") != picture
     refused = each("--turn nan", "--tilt inf", "--width 15", "--opacity 100")
     expect run_command("view block {refused}").exit_code == 2
+  })
+}
+
+test "changing the viewpoint never changes a volume" (turn: i16, tilt: i16) with scenarios {
+  with_tool(() => {
+    write_file("block", small_block)
+    options = "--smallest 1 --cell 2 --spacing 3"
+    viewed = run_command("view block {options} --width 16 --turn {turn} --tilt {tilt}")
+    volumes = viewed.stdout.lines().filter(line => line.contains("font-size=\"14\""))
+    expect volumes.map(line => line.cut('>').1)
+      == ["36 mm³</text>", "12 mm³</text>", "12 mm³</text>"]
+    expect viewed.stderr.contains("All bone: 60 mm³\n")
   })
 }
