@@ -17,11 +17,12 @@ import ./view_sheet
 
 // Shows where a fossil lies inside a block, from slices of density readings.
 type Command =
-  | invent(InventOptions)                        // make up a block to practice on
+  | invent(InventOptions)  // make up a block to practice on
   | histogram(slices: Slices, HistogramOptions)  // chart the densities
-  | survey(slices: Slices, Scan)                 // list the fragments of bone
-  | view(slices: Slices, Scan, ViewOptions)      // draw the fossil through the stone
-  | depth(slices: Slices, Scan, DepthOptions)    // map the rock's thickness over the bone
+  | survey(slices: Slices, Scan)  // list the fragments of bone
+  | view(slices: Slices, Scan, ViewOptions)  // draw the fossil through the stone
+  | depth(slices: Slices, Scan, DepthOptions)  // map the rock's thickness over the bone
+  | labels(slices: Slices, Scan)  // print each cell's fragment number, or 0 if it isn't bone
 
 type Slices = List<cli.FileOrDash> where it.size > 0
 
@@ -259,6 +260,11 @@ fn run(command: Command) {
     }
     :view(slices, scan, options) => draw_view(slices, scan, options)
     :depth(slices, scan, options) => map_depth(slices, scan, options)
+    :labels(slices, scan) => {
+      examined = examine(slices, scan)
+      deliver(none, add => write_slices(examined.survey.grid, examined.survey.numbers, add))
+      io.print_error(examined.summary.trim_end())
+    }
   }
 }
 

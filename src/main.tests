@@ -196,3 +196,22 @@ test "changing the viewpoint never changes a volume" (turn: i16, tilt: i16) with
     expect viewed.stderr.contains("All bone: 60 mm³\n")
   })
 }
+
+test "every bone cell has a label, and noise has the last numbers" with scenarios {
+  with_tool(() => {
+    expect run_command("labels - --smallest 2", input: small_block).stdout == """
+      0 0 0 0 0 0
+      0 0 0 0 0 2
+      0 0 0 0 0 0
+
+      0 0 0 0 0 0
+      0 1 1 0 0 0
+      0 0 0 0 0 0
+
+      0 0 0 0 0 0
+      0 0 0 0 0 0
+      0 0 1 0 0 3
+
+      """
+  })
+}
