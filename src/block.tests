@@ -40,3 +40,7 @@ test "a block that's written reads back the same" {
   write_slices(grid, readings, piece => text.extend(piece))
   expect parse(text) == Block { grid, readings }
 }
+
+expect is_shuffled(["scan7/s1.csv", "scan7/s10.csv", "scan7/s2.csv"])
+expect not is_shuffled(["s1.csv", "s2.csv", "s10.csv"]) and not is_shuffled(["s10", "s9", "s8"])
+expect not is_shuffled(["s1", "s3", "middle", "s2"])

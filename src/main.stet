@@ -2,7 +2,7 @@
 import cli
 import io
 import system
-import ./block { Block, Parser, Problem, write_slices }
+import ./block { Block, Parser, Problem, is_shuffled, write_slices }
 import ./camera { Camera, Viewpoint }
 import ./depth { Face }
 import ./depth_sheet
@@ -121,6 +121,10 @@ fn open_input(file: cli.FileOrDash, out: cli.File?) -> io.Reader {
 }
 
 fn read_block(slices: Slices, out: cli.File? = none) -> Block {
+  if is_shuffled(slices.map(file => file.text())) {
+    Log.line("fossil: warning: the files are stacked as given, but their numbers are out of order.")
+  }
+
   var parser = Parser.new()
   for file in slices {
     name = if file.file() is none { "standard input" } else { file.text() }

@@ -215,3 +215,11 @@ test "every bone cell has a label, and noise has the last numbers" with scenario
       """
   })
 }
+
+test "files that a shell has put out of order get a warning" with scenarios {
+  with_tool(() => {
+    for name in ["s1", "s2", "s10"] { write_file(name, "1 1 9") }
+    expect run_command("survey s1 s10 s2").stderr.contains("their numbers are out of order")
+    expect run_command("survey s1 s2 s10").stderr == ""
+  })
+}
