@@ -20,7 +20,7 @@ pub fn Scale.volume_text(self, cells: Int) -> Text {
     return cells.with_commas() + if cells == 1 { " cell" } else { " cells" }
   }
 
-  "{number_text(F64(cells) * @across * @across * @down)} mm³"
+  "{number_text(F64(cells) * @across * @across * @down).with_commas()} mm³"
 }
 
 // Rounds to six significant digits, but keeps all of a whole part.
@@ -32,5 +32,6 @@ pub fn number_text(value: F64) -> Text {
 }
 
 expect Scale {}.volume_text(1234) == "1,234 cells"
+expect Scale { across: 1.5, down: 1, is_known: true }.volume_text(1001) == "2,252.25 mm³"
 expect Scale { across: 0.1, down: 0.3, is_known: true }.volume_text(7) == "0.021 mm³"
 expect [0.0, 100.0, 0.1 * 3, 1234567.8].map(number_text) == ["0", "100", "0.3", "1234568"]

@@ -10,7 +10,7 @@ import ./survey { Fragment, Survey }
 import ./svg { faint_ink, ink, label, px }
 
 const most_listed = 20
-const list_width = 400.0
+const list_width = 440.0
 const row_height = 26.0
 const light_ink = "#e6d9c3"
 
@@ -85,7 +85,7 @@ fn face_name(face: Face, seen_by: Camera) -> Html {
   if normal.dot(seen_by.forward) > -0.2 { return "" }
   half = seen_by.corner.scale(0.5)
   sides = Face.all.map(outward).filter(side => side.dot(normal) == 0)
-  spots = sides.map(side => seen_by.project(half + (normal + side.scale(0.8)).times(half)))
+  spots = sides.map(side => seen_by.project(half + (normal + side.scale(0.74)).times(half)))
   at = spots.max_by(spot => (spot - seen_by.project(half)).length()) else panic("a face has edges")
   label(at.x, at.y + 4, face.name.upper_ascii(), 12, light_ink, :middle)
 }
