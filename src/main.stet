@@ -159,6 +159,12 @@ fn analyze_solid(block: Block, air: F64?) -> split.Analysis {
 }
 
 fn choose_rule(block: Block, scan: Scan) -> Rule {
+  // A threshold is never a guess: it's the one that was given, or that of a clear split.
+  claim if scan.threshold is some(given) { succeeds and identical(result.threshold, given) }
+  claim if succeeds and scan.threshold is none {
+    analyze_solid(block, scan.air).split is :clear(found) and identical(result.threshold, found)
+  }
+
   threshold = scan.threshold else clear_threshold(analyze_solid(block, scan.air).split)
   Rule { threshold, bone: scan.bone, air: scan.air }
 }
