@@ -57,7 +57,6 @@ spec fn solid_cells(survey: Survey, line: [Int]) -> Int {
 
 // `line` has the indexes of the cells that a drill would pass through. Noise counts as rock.
 fn cover_along(survey: Survey, line: [Int]) -> Cover? {
-  require every index in line { 0 <= index < survey.cells.size }
   claim (result is none) == every index in line { not is_fossil(survey, index) }
 
   // Taking away that much rock cuts into no fragment, and it does lay one bare.
