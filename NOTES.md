@@ -6,6 +6,7 @@ The spec leaves these open. Each has the answer that the program uses for now.
 - **What counts as touching?** Cells that share a face, an edge or a corner, so that a thin, slanting plate of bone stays in one piece.
 - **What is noise?** A fragment of fewer than 8 cells, unless the preparator chooses another size. It counts as stone in the maps, so a real splinter that small gets no protection from them.
 - **What if the densities fall into three groups,** as with air around the block? The program doesn't guess which is bone. It says so and asks.
+- **What if the only two groups are air and rock?** Densities alone can't tell that from stone and bone, so without `--air` the whole rock comes out as one fragment. There's a warning whenever bone outnumbers stone, but none if the air is the larger part.
 
 ## Rules that must always hold
 1. Every bone cell belongs to exactly one numbered fragment, and no other cell belongs to any. Bone cells that touch are in the same fragment.
@@ -13,4 +14,17 @@ The spec leaves these open. Each has the answer that the program uses for now.
 3. When the densities show no clear split, I'm told so and asked for a threshold. I never get a guess.
 4. Changing the viewpoint never changes a fragment's volume.
 5. If I chip away only as much rock as the map shows, I never cut into a kept fragment.
-6. My readings are never overwritten, and a damaged file is refused and not half read.
+6. My readings are never overwritten. A file with an unreadable reading, or an uneven row or slice, is refused and not half read.
+
+## Other rules
+- A split is clear if the histogram has just one valley that's at most half as high as the peaks on both sides, and too deep to be chance. The threshold goes in the middle of its floor.
+- With no such valley, as in a tiny block, a split is also clear if an empty gap covers over half of the readings' range, with at least 1% of them on each side.
+- The lowest and highest 0.01% of the readings are left out of the histogram, but not out of the block. So a fossil that's a smaller share than that needs `--threshold`.
+- A reading that equals the threshold goes with the denser material.
+- Fragments are numbered from the largest, and ties go in the order written. Noise has the last numbers, so `--smallest` renumbers nothing.
+- Thickness is measured straight in from a face, and doesn't count air. It says nothing about chipping at a slant.
+- A map's colors round down, and the last one stands for that thickness or more.
+- A view has no perspective, and is zoomed to fit the block. Its bone is smoothed, which changes no volume or thickness. An SVG view lists the 20 largest fragments.
+- `view`, `depth` and `labels` print the threshold and the totals on standard error.
+- A row with commas is split only at them, so decimal commas are refused where spaces separate the readings. So are an empty file and a reading beyond ±1e100.
+- Files are stacked in the order given. There's a warning if their numbers go neither up nor down.
