@@ -39,7 +39,8 @@ fn number_as_found(grid: Grid, cells: [Material]) -> Numbering {
 
   var numbers = List.filled(cells.size, 0), count = 0
   for start, material in cells {
-    invariant is_unbroken(grid, cells, numbers) and 0 <= count <= start
+    // Between floods, each fragment is either wholly numbered or not yet begun.
+    invariant is_unbroken(grid, cells, numbers)
     invariant every i in 0..cells.size {
       0 <= numbers[i] <= count
         and if cells[i] is :bone { i >= start or numbers[i] != 0 } else { numbers[i] == 0 }
@@ -66,14 +67,11 @@ fn flood(grid: Grid, cells: [Material], edit numbers: [Int], start: Int, number:
   var pending: List<Int> = [start]
   while not pending.is_empty() {
     invariant numbers[start] == number and has_only_gained(cells, old numbers, numbers, number)
-    invariant every i in pending { 0 <= i < cells.size and numbers[i] == number }
     invariant is_spreading(grid, cells, numbers, number, pending, -1)
 
     index = pending.remove(pending.size - 1)
     neighbors = grid.neighborhood(index)
     for at, other in neighbors {
-      invariant numbers[start] == number and has_only_gained(cells, old numbers, numbers, number)
-      invariant numbers[index] == number
       invariant every i in pending { 0 <= i < cells.size and numbers[i] == number }
       invariant is_spreading(grid, cells, numbers, number, pending, index)
       invariant every i in neighbors[..at] {

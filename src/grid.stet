@@ -37,11 +37,6 @@ proof fn index_leads_back(grid: Grid, index: Int) {
   claim grid.has(grid.cell_at(index)) and grid.index_of(grid.cell_at(index)) == index
 }
 
-proof fn cell_leads_back(grid: Grid, cell: Cell) {
-  require grid.has(cell), grid.cell_count() > 0
-  claim 0 <= grid.index_of(cell) < grid.cell_count() and grid.cell_at(grid.index_of(cell)) == cell
-}
-
 // Whether two cells share a face, an edge or a corner, or are the same cell.
 pub spec fn Grid.touches(self, first: Int, second: Int) -> Bool {
   is_beside(@cell_at(first), @cell_at(second))
@@ -55,14 +50,11 @@ pub fn Grid.neighborhood(self, index: Int) -> List<Int> {
     if @touches(index, other) { result.has(other) }
   } by {
     index_leads_back(self, other)
-    prove @cells_around(@cell_at(index)).has(@cell_at(other))
   }
 
   cells = @cells_around(@cell_at(index))
   prove every cell in cells {
     0 <= @index_of(cell) < @cell_count() and @cell_at(@index_of(cell)) == cell
-  } by {
-    cell_leads_back(self, cell)
   }
 
   cells.map(cell => @index_of(cell))
@@ -80,21 +72,8 @@ fn Grid.cells_around(self, center: Cell) -> List<Cell> {
 
   var found = List<Cell>()
   for z in center.z - 1..center.z + 2 {
-    invariant every cell in found { @has(cell) and is_beside(center, cell) }
-    invariant every cell: Cell {
-      if @has(cell) and is_beside(center, cell) and cell.z < z { found.has(cell) }
-    }
-
     for y in center.y - 1..center.y + 2 {
-      invariant every cell in found { @has(cell) and is_beside(center, cell) }
-      invariant every cell: Cell {
-        if @has(cell) and is_beside(center, cell) and (cell.z < z or (cell.z == z and cell.y < y)) {
-          found.has(cell)
-        }
-      }
-
       for x in center.x - 1..center.x + 2 {
-        invariant every cell in found { @has(cell) and is_beside(center, cell) }
         invariant every cell: Cell {
           if @has(cell)
               and is_beside(center, cell)

@@ -23,17 +23,7 @@ pub fn Survey.new(block: Block, rule: Rule, smallest: Int) -> Survey {
   cells = block.readings.map(reading => rule.material_of(reading))
   numbering = fragments.find(block.grid, cells)
   sizes = fragments.cell_counts(numbering)
-  proof bone_is_numbered(cells, numbering.numbers, numbering.count)
   Survey { grid: block.grid, cells, numbers: take numbering.numbers, sizes, smallest }
-}
-
-proof fn bone_is_numbered(cells: [Material], numbers: [Int], count: Int) {
-  require fragments.numbers_only_bone(cells, numbers, count)
-  claim numbers.count(number => number != 0) == cells.count(material => material is :bone)
-
-  if cells.size > 0 {
-    bone_is_numbered(cells[..cells.size - 1], numbers[..cells.size - 1], count)
-  }
 }
 
 pub fn Survey.is_kept(self, number: Int) -> Bool { number != 0 and @sizes[number - 1] >= @smallest }
