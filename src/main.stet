@@ -7,6 +7,7 @@ import ./camera { Camera, Viewpoint }
 import ./depth { Face }
 import ./depth_sheet
 import ./materials { BoneDensity, Rule }
+import ./outputs
 import ./practice
 import ./render
 import ./report
@@ -206,7 +207,37 @@ fn examine(slices: Slices, scan: Scan, out: cli.File? = none) -> Examined {
 
 // Saves what `fill` adds, or prints it if there's no file.
 fn deliver(out: cli.File?, fill: fn(fn([u8]) fails io.Error) fails io.Error) {
-  io.save_or_print(out?.path(), fill) catch e { fail Failure.write_failed("can't write: {e}") }
+  save_or_print(out?.path(), fill) catch e {
+    fail if e.reason is :exists {
+      Failure.bad_input("{e.path} may hold readings. Remove it first, or give --out another name")
+    } else {
+      Failure.write_failed("can't write: {e}")
+    }
+  }
+}
+
+// Fails with `exists` if that could replace readings, whether or not this run has read them.
+fn save_or_print(out: Path?, fill: fn(fn([u8]) fails io.Error) fails io.Error) {
+  path = out else return io.with_stdout(fill)
+  if io.stat_no_follow(path) is none and save_if_free(path, fill) { return }
+  if not may_replace(path) { fail io.error(path, :exists) }
+  io.save_or_print(path, fill)
+}
+
+// Returns false if the name is taken, even by a file that another program saves meanwhile.
+fn save_if_free(path: Path, fill: fn(fn([u8]) fails io.Error) fails io.Error) -> Bool {
+  var contents = List<u8>()
+  fill(piece => contents.extend(piece))
+  io.save_new(path, contents) catch io.Error { reason: :exists, .. } { return false }
+  true
+}
+
+// A pipe or a terminal holds nothing to lose, and a folder can't be written.
+fn may_replace(path: Path) -> Bool {
+  existing = io.stat(path) else return true
+  if existing.kind is :pipe | :socket | :char_device | :folder { return true }
+  file = io.open(path)
+  outputs.is_expendable(file.reader(max_bytes: outputs.sample_size).read_all())
 }
 
 fn print(text: Str) { deliver(none, add => add(text)) }

@@ -1,5 +1,7 @@
 // These tests run the real main on a simulated machine.
-import server/scenarios { CommandResult, read_file, read_file_bytes, run_command, write_file }
+import server/scenarios {
+  CommandResult, check_concurrent, read_file, read_file_bytes, run_command, write_file,
+}
 
 fn with_tool(scene: fn()) { scenarios.run(main, autostart: false, scene) }
 
@@ -153,9 +155,48 @@ test "the readings are never overwritten" with scenarios {
   with_tool(() => {
     write_file("a.csv", small_block)
     write_file("b.csv", small_block)
-    expect run_command("depth a.csv b.csv --face top -o ./b.csv")
+    command = each("depth --face top", "depth --format svg", "view --format ppm --width 16")
+    expect run_command("{command} a.csv b.csv -o {each("a.csv", "./b.csv")}")
       == refusal(2, "--out would overwrite the readings")
-    expect read_file("b.csv") == small_block
+    expect read_file("a.csv") == small_block and read_file("b.csv") == small_block
+  })
+}
+
+// Every way to save a file. Those that read a block take it from the file "block".
+const saving_commands: List<Text> = [
+  "invent --columns 32",
+  "view block --width 16 --format svg",
+  "view block --width 16 --format ppm",
+  "depth block --format svg",
+  "depth block --format csv --face top",
+]
+
+test "a scan that the command wasn't given is kept too, even a damaged one" with scenarios {
+  with_tool(() => {
+    scan = each(small_block, "1,1\n1,9\n", "# Block 7\n1 x\n")
+    write_file("block", small_block)
+    write_file("scan", scan)
+    expect run_command("{each(saving_commands)} -o scan")
+      == refusal(2, "scan may hold readings. Remove it first, or give --out another name")
+    expect read_file("scan") == scan
+  })
+}
+
+test "a picture or a map can be drawn again under the same name" with scenarios {
+  with_tool(() => {
+    write_file("block", small_block)
+    command = each(saving_commands[1..])
+    expect run_command("{command} -o drawn").exit_code == 0
+    expect run_command("{command} --smallest 1 -o drawn").exit_code == 0
+    expect run_command("{command} --smallest 1 -o fresh").exit_code == 0
+    expect read_file_bytes("drawn") == read_file_bytes("fresh")
+  })
+}
+
+test "a block that's saved while a map is being made is kept" with scenarios {
+  with_tool(() => {
+    write_file("block", small_block)
+    check_concurrent("depth block --format svg -o same", "invent --columns 32 -o same")
   })
 }
 

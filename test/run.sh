@@ -33,6 +33,25 @@ cmp tiny.txt tiny.csv
 expect_exit 0 "$PROGRAM" depth - --face top --smallest 1 -o top.csv < tiny.csv
 expect_text top.csv '-,0,-'
 
+# So are readings that come through a pipe, or that the command wasn't given.
+cat tiny.csv | expect_exit 2 "$PROGRAM" depth - --face top -o tiny.csv
+expect_text err 'may hold readings'
+expect_exit 2 "$PROGRAM" invent --columns 32 -o link.csv
+expect_text err 'may hold readings'
+cmp tiny.txt tiny.csv
+
+# With its name forgotten, -o takes the first of the slices.
+cp tiny.txt slice1.csv
+cp tiny.txt slice2.csv
+expect_exit 2 "$PROGRAM" depth --face top -o slice*.csv
+expect_text err 'may hold readings'
+cmp tiny.txt slice1.csv
+
+# An output can still be a device or a pipe.
+expect_exit 0 "$PROGRAM" invent --columns 32 -o /dev/null
+expect_exit 0 "$PROGRAM" invent --columns 32 -o /dev/stdout
+"$PROGRAM" invent --columns 32 -o /dev/stdout | cmp - out
+
 expect_exit 2 "$PROGRAM" survey missing
 expect_text err 'no such file or folder'
 
