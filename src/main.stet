@@ -16,6 +16,17 @@ import ./split
 import ./survey { Survey }
 import ./view_sheet
 
+// No command, present or future, replaces a file that hasn't just been judged expendable.
+claim never uses files except [files.read, io.save_new, io.save_or_print]
+claim before io.save_or_print(out, _) { out is some(path) and last may_replace(path) returned true }
+
+// No command surveys a block by a threshold that didn't come from `choose_rule`.
+claim before Survey.new(block, rule, _) {
+  last choose_rule(examined, _) returned chosen
+    and identical(examined, block)
+    and identical(chosen, rule)
+}
+
 // Shows where a fossil lies inside a block, from slices of density readings.
 type Command =
   | invent(InventOptions)  // make up a block to practice on
