@@ -20,11 +20,28 @@ pub spec fn is_unbroken(grid: Grid, cells: [Material], numbers: [Int]) -> Bool {
   }
 }
 
+// Whether cells share a number only if they're joined by bone. If a fragment had two parts that
+// didn't touch, some other unbroken numbering would tell them apart.
+pub spec fn is_joined(grid: Grid, cells: [Material], numbers: [Int]) -> Bool {
+  every other: List<Int> {
+    if is_unbroken(grid, cells, other) { splits_no_fragment(numbers, other) }
+  }
+}
+
+pub spec fn splits_no_fragment(numbers: [Int], other: [Int]) -> Bool {
+  numbers.size == other.size and every a in 0..numbers.size {
+    every b in 0..numbers.size {
+      if numbers[a] != 0 and numbers[a] == numbers[b] { other[a] == other[b] }
+    }
+  }
+}
+
 // The largest fragment is number 1. Those of the same size go in the order of their first cells.
 pub fn find(grid: Grid, cells: [Material]) -> Numbering {
   require cells.size == grid.cell_count()
   claim numbers_only_bone(cells, result.numbers, result.count)
   claim is_unbroken(grid, cells, result.numbers)
+  claim is_joined(grid, cells, result.numbers)
 
   found = number_as_found(grid, cells)
   ranks = ranks_by_size(cell_counts(found))
@@ -36,11 +53,13 @@ fn number_as_found(grid: Grid, cells: [Material]) -> Numbering {
   require cells.size == grid.cell_count()
   claim numbers_only_bone(cells, result.numbers, result.count)
   claim is_unbroken(grid, cells, result.numbers)
+  claim is_joined(grid, cells, result.numbers)
 
   var numbers = List.filled(cells.size, 0), count = 0
   for start, material in cells {
     // Between floods, each fragment is either wholly numbered or not yet begun.
     invariant is_unbroken(grid, cells, numbers)
+    invariant is_joined(grid, cells, numbers)
     invariant every i in 0..cells.size {
       0 <= numbers[i] <= count
         and if cells[i] is :bone { i >= start or numbers[i] != 0 } else { numbers[i] == 0 }
@@ -59,7 +78,8 @@ fn number_as_found(grid: Grid, cells: [Material]) -> Numbering {
 fn flood(grid: Grid, cells: [Material], edit numbers: [Int], start: Int, number: Int) {
   proved require cells.size == grid.cell_count() and is_unbroken(grid, cells, numbers)
   proved require 0 <= start < cells.size and cells[start] is :bone and numbers[start] == 0
-  proved require number > 0
+  proved require number > 0 and not numbers.has(number) and is_joined(grid, cells, numbers)
+  claim is_joined(grid, cells, numbers)
   claim is_unbroken(grid, cells, numbers) and numbers[start] == number
   claim has_only_gained(cells, old numbers, numbers, number)
 
@@ -68,12 +88,15 @@ fn flood(grid: Grid, cells: [Material], edit numbers: [Int], start: Int, number:
   while not pending.is_empty() {
     invariant numbers[start] == number and has_only_gained(cells, old numbers, numbers, number)
     invariant is_spreading(grid, cells, numbers, number, pending, -1)
+    invariant is_joined(grid, cells, numbers)
+    invariant every i in pending { 0 <= i < cells.size and cells[i] is :bone }
 
     index = pending.remove(pending.size - 1)
     neighbors = grid.neighborhood(index)
     for at, other in neighbors {
       invariant every i in pending { 0 <= i < cells.size and numbers[i] == number }
       invariant is_spreading(grid, cells, numbers, number, pending, index)
+      invariant is_joined(grid, cells, numbers) and numbers[index] == number
       invariant every i in neighbors[..at] {
         if cells[i] is :bone { numbers[i] != 0 }
       }
@@ -133,9 +156,18 @@ pub fn cell_counts(numbering: Numbering) -> List<Int> {
 fn ranks_by_size(sizes: [Int]) -> List<Int> {
   claim result.size == sizes.size
   claim every rank in result { 1 <= rank <= sizes.size }
+  claim every a in 0..sizes.size {
+    every b in 0..sizes.size { (result[a] == result[b]) == (a == b) }
+  }
 
   order = List.filled_by(sizes.size, i => i).sorted_by(i => -sizes[i])
   var ranks = List.filled(sizes.size, 1)
-  for place, i in order { ranks[i] = place + 1 }
+  prove every i in 0..sizes.size { order.has(i) }
+  for place, i in order {
+    invariant every done in order[..place] { order[ranks[done] - 1] == done }
+
+    ranks[i] = place + 1
+  }
+
   ranks
 }
