@@ -6,13 +6,13 @@ import ./survey { Survey }
 
 // A face's map shows it from outside the block. `above` and `beside` name the faces that it meets
 // along the map's upper and left edges.
-pub table Face | above: Str | beside: Str {
-  top          | "back"     | "left"
-  bottom       | "front"    | "left"
-  front        | "top"      | "left"
-  back         | "top"      | "right"
-  left         | "top"      | "back"
-  right        | "top"      | "front"
+pub table Face | above: Face | beside: Face {
+  top          | :back       | :left
+  bottom       | :front      | :left
+  front        | :top        | :left
+  back         | :top        | :right
+  left         | :top        | :back
+  right        | :top        | :front
 }
 
 // Sizes in the three directions of a face: across its map, down its map, and into the block.
@@ -25,6 +25,8 @@ fn Face.axes<T: Copy>(self, x: T, y: T, z: T) -> Axes<T> {
     :left | :right => Axes { across: y, down: z, inward: x }
   }
 }
+
+fn Face.extent(self, grid: Grid) -> Axes<Int> { @axes<Int>(grid.columns, grid.rows, grid.slices) }
 
 pub fn Face.cell_size(self, scale: Scale) -> Axes<F64> {
   @axes<F64>(scale.across, scale.across, scale.down)
@@ -82,15 +84,121 @@ fn cover_along(survey: Survey, line: [Int]) -> Cover? {
 // `covers` goes row by row, and has none where there's no bone below.
 pub data DepthMap { face: Face, width: Int, height: Int, covers: List<Cover?> }
 
-pub fn measure(survey: Survey, face: Face) -> DepthMap {
-  grid = survey.grid
-  size = face.axes<Int>(grid.columns, grid.rows, grid.slices)
-  covers = parallel.filled_by(size.across * size.down, spot => {
-    line = List.filled_by(size.inward, inward => {
-      grid.index_of(face.cell(grid, spot % size.across, spot / size.across, inward))
-    })
+// The claims about a map start from a cell and look out toward the face, where the code starts from
+// the face and looks in. So they share none of its geometry.
 
-    cover_along(survey, line)
+// How many cells lie between a cell and a face.
+spec fn Face.distance(self, grid: Grid, cell: Cell) -> Int {
+  match self {
+    :top => cell.z
+    :bottom => grid.slices - 1 - cell.z
+    :back => cell.y
+    :front => grid.rows - 1 - cell.y
+    :left => cell.x
+    :right => grid.columns - 1 - cell.x
+  }
+}
+
+// A cell's place among the readings, as they're written.
+spec fn place_of(grid: Grid, x: Int, y: Int, z: Int) -> Int {
+  (z * grid.rows + y) * grid.columns + x
+}
+
+// The places of the cells between a face and a cell, from the outside in.
+spec fn Face.way_to(self, grid: Grid, cell: Cell) -> [Int] {
+  range_list(0, @distance(grid, cell)).map(step => {
+    (x, y, z) = match self {
+      :top => (cell.x, cell.y, step)
+      :bottom => (cell.x, cell.y, grid.slices - 1 - step)
+      :back => (cell.x, step, cell.z)
+      :front => (cell.x, grid.rows - 1 - step, cell.z)
+      :left => (step, cell.y, cell.z)
+      :right => (grid.columns - 1 - step, cell.y, cell.z)
+    }
+
+    place_of(grid, x, y, z)
+  })
+}
+
+// Whether a cell shows at a spot on the map, going by the faces that its edges are named for.
+spec fn Face.is_behind(self, grid: Grid, across: Int, down: Int, cell: Cell) -> Bool {
+  grid.has(cell) and @beside.distance(grid, cell) == across and @above.distance(grid, cell) == down
+}
+
+// Whether taking away the rock that's shown at a spot leaves all the kept bone behind it whole.
+spec fn is_safe(survey: Survey, face: Face, across: Int, down: Int, shown: Cover?) -> Bool {
+  opaque
+  every cell: Cell {
+    at = place_of(survey.grid, cell.x, cell.y, cell.z)
+    if face.is_behind(survey.grid, across, down, cell) and is_fossil(survey, at) {
+      shown is some(cover) and cover.rock <= solid_cells(survey, face.way_to(survey.grid, cell))
+    }
+  }
+}
+
+// Whether it lays bare the fragment that's shown there.
+spec fn is_exact(survey: Survey, face: Face, across: Int, down: Int, cover: Cover) -> Bool {
+  opaque
+  any cell: Cell {
+    at = place_of(survey.grid, cell.x, cell.y, cell.z)
+    face.is_behind(survey.grid, across, down, cell)
+      and is_fossil(survey, at)
+      and survey.numbers[at] == cover.fragment
+      and cover.rock == solid_cells(survey, face.way_to(survey.grid, cell))
+  }
+}
+
+fn cover_at(survey: Survey, face: Face, across: Int, down: Int) -> Cover? {
+  proved require 0 <= across < face.extent(survey.grid).across
+    and 0 <= down < face.extent(survey.grid).down
+  claim is_safe(survey, face, across, down, result)
+  claim if result is some(cover) { is_exact(survey, face, across, down, cover) }
+
+  grid = survey.grid
+  line = List.filled_by(
+    face.extent(grid).inward,
+    inward => grid.index_of(face.cell(grid, across, down, inward)),
+  )
+  prove every cell: Cell {
+    if face.is_behind(grid, across, down, cell) {
+      0 <= face.distance(grid, cell) < line.size
+        and line[face.distance(grid, cell)] == place_of(grid, cell.x, cell.y, cell.z)
+        and line[..face.distance(grid, cell)] == face.way_to(grid, cell)
+    }
+  } by {
+    cases face
+  }
+
+  prove every at in 0..line.size {
+    face.is_behind(grid, across, down, face.cell(grid, across, down, at))
+      and face.distance(grid, face.cell(grid, across, down, at)) == at
+  }
+
+  cover_along(survey, line)
+}
+
+pub fn measure(survey: Survey, face: Face) -> DepthMap {
+  claim result.face == face and result.covers.size == result.width * result.height
+
+  // The map covers the whole face.
+  claim every cell: Cell {
+    if survey.grid.has(cell) {
+      0 <= face.beside.distance(survey.grid, cell) < result.width
+        and 0 <= face.above.distance(survey.grid, cell) < result.height
+    }
+  }
+
+  // Chipping as deep as it shows cuts into no kept fragment, and does reach the one that it names.
+  claim every spot, shown in result.covers {
+    is_safe(survey, face, spot % result.width, spot / result.width, shown)
+      and if shown is some(cover) {
+        is_exact(survey, face, spot % result.width, spot / result.width, cover)
+      }
+  }
+
+  size = face.extent(survey.grid)
+  covers = parallel.filled_by(size.across * size.down, spot => {
+    cover_at(survey, face, spot % size.across, spot / size.across)
   })
 
   DepthMap { face, width: size.across, height: size.down, covers }
@@ -104,6 +212,19 @@ pub fn DepthMap.thickness(self, cover: Cover, scale: Scale) -> F64 {
 pub data Spot { across: Int, down: Int, cover: Cover }
 
 pub fn DepthMap.thinnest(self) -> Spot? {
+  claim (result is none) == every shown in @covers { shown is none }
+  claim if result is some(spot) and @width > 0 {
+    0 <= spot.across < @width
+      and @covers.get(spot.down * @width + spot.across) is some(some(cover))
+      and cover == spot.cover
+  }
+
+  claim if result is some(spot) {
+    every shown in @covers {
+      if shown is some(cover) { spot.cover.rock <= cover.rock }
+    }
+  }
+
   least = try @covers.filter_map(cover => cover?.rock).min()
   at = try @covers.find_where(cover => cover?.rock == least)
   Spot { across: at % @width, down: at / @width, cover: try @covers[at] }

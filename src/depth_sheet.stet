@@ -111,7 +111,7 @@ fn panel(map: DepthMap, style: Style, left: F64, top: F64) -> Html {
     label(
       76,
       -10,
-      "{map.face.above} edge up, {map.face.beside} edge on the left",
+      "{map.face.above.name} edge up, {map.face.beside.name} edge on the left",
       size: 12,
       color: faint_ink,
     ),

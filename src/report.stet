@@ -71,7 +71,7 @@ pub fn cover_table(maps: [DepthMap], scale: Scale) -> Text {
       map.face.name,
       scale.length_text(map.thickness(spot.cover, scale)),
       "fragment {spot.cover.fragment}",
-      "{across} from the {map.face.beside}, {down} from the {map.face.above}",
+      "{across} from the {map.face.beside.name}, {down} from the {map.face.above.name}",
     ])
   }
 

@@ -11,6 +11,7 @@ pub type Survey {
   pub readonly sizes: List<Int>,    // How many cells each fragment has, starting with number 1.
   pub readonly smallest: Int,       // A fragment with fewer cells is noise.
 }
+  claim @cells.size == @grid.columns * @grid.rows * @grid.slices
   claim fragments.numbers_only_bone(@cells, @numbers, @sizes.size)
   claim fragments.is_unbroken(@grid, @cells, @numbers)
   claim fragments.is_joined(@grid, @cells, @numbers)
