@@ -24,7 +24,7 @@ The spec leaves these open. Each has the answer that the program uses for now.
 - A reading that equals the threshold goes with the denser material.
 - Fragments are numbered from the largest, and ties go in the order written. Noise has the last numbers, so `--smallest` renumbers nothing.
 - Thickness is measured straight in from a face, and doesn't count air. It says nothing about chipping at a slant.
-- A map's colors round down, and the last one stands for that thickness or more.
+- A thickness is rounded down to six significant digits. A map's colors round down too, and the last one stands for that thickness or more.
 - A view has no perspective, and is zoomed to fit the block. Its bone is smoothed, which changes no volume or thickness. An SVG view lists the 20 largest fragments.
 - `view`, `depth` and `labels` print the threshold and the totals on standard error.
 - A row with commas is split only at them, so decimal commas are refused where spaces separate the readings. So are an empty file and a reading beyond ±1e100.

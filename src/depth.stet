@@ -1,7 +1,7 @@
 // Measures the rock that lies over the bone, straight in from each face of the block.
 import parallel
 import ./grid { Cell, Grid }
-import ./scale { Scale, number_text }
+import ./scale { Scale, number_text, rounded_down }
 import ./survey { Survey }
 
 // A face's map shows it from outside the block. `above` and `beside` name the faces that it meets
@@ -233,7 +233,7 @@ pub fn DepthMap.thinnest(self) -> Spot? {
 // A spot with no bone below it has a dash, since an empty field is easily read as 0.
 pub fn DepthMap.csv(self, scale: Scale) -> Text {
   fields = @covers.map(spot => if spot is some(cover) {
-    number_text(@thickness(cover, scale))
+    number_text(rounded_down(@thickness(cover, scale)))
   } else {
     "-"
   })

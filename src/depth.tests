@@ -27,6 +27,20 @@ test "thickness is in millimeters, with slices spaced differently from rows" {
   expect thinnest == [3.0, 6.0, 0.5, 0.5, 0.5, 1.5]
 }
 
+// The size of a cell is a whole number of nanometers here, so that the thickness is known exactly.
+type Nanometers = Int where 1 <= it <= 1_000_000_000
+
+test "a thickness loses only the digits after its sixth" (rock: u16, cell: Nanometers) {
+  exact = Int(rock) * cell
+  var last_digit = 1
+  while exact / last_digit >= 1_000_000 and last_digit < 1_000_000 { last_digit *= 10 }
+  kept = exact - exact % last_digit
+  expected = "{kept / 1_000_000}.{(kept % 1_000_000).zero_pad(6)}".without_trailing_zeros()
+
+  map = DepthMap { face: :top, width: 1, height: 1, covers: [Cover { rock, fragment: 1 }] }
+  expect map.csv(Scale { down: F64(cell) / 1e6, is_known: true }) == "{expected}\n"
+}
+
 test "air isn't rock, and noise is" {
   expect csv("__._#.##.", :left, smallest: 2) == "3"
   expect csv("__._#.##.", :left, smallest: 1) == "1"

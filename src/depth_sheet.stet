@@ -1,7 +1,7 @@
 // Draws depth maps on one sheet, all to the same scale and with the same colors.
 import markup
 import ./depth { Cover, DepthMap }
-import ./scale { Scale, number_text }
+import ./scale { Scale, number_text, rounded_down }
 import ./svg { faint_ink, ink, label, px }
 
 // From the thinnest rock to the thickest. They get steadily darker, so they also work in gray.
@@ -56,7 +56,7 @@ fn Style.band_of(self, map: DepthMap, cover: Cover) -> Int {
   bands.to_int_clamped(0, band_colors.size - 1)
 }
 
-fn Style.start_of(self, band: Int) -> F64 { (@skipped_bands + F64(band)) * @band }
+fn Style.start_of(self, band: Int) -> F64 { rounded_down((@skipped_bands + F64(band)) * @band) }
 
 // Opposite faces come in pairs, and each pair makes a column.
 pub fn draw(maps: [DepthMap], scale: Scale, footnote: Str) -> Text {
@@ -131,7 +131,7 @@ fn panel(map: DepthMap, style: Style, left: F64, top: F64) -> Html {
       )
     }
 
-    thickness = style.scale.length_text(map.thickness(spot.cover, style.scale))
+    thickness = style.scale.length_text(rounded_down(map.thickness(spot.cover, style.scale)))
     caption = "Thinnest at the ring: {thickness}, over fragment {spot.cover.fragment}"
     parts.push(label(0, height * style.zoom + 40, caption))
   }

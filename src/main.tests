@@ -151,6 +151,16 @@ test "a face's thicknesses come as CSV" with scenarios {
   })
 }
 
+test "a thickness is rounded down, wherever it's shown" with scenarios {
+  with_tool(() => {
+    write_file("block", "1 9 1")
+    options = "block --smallest 1 --cell 0.1234567"
+    expect run_command("depth {options} --face left --format csv").stdout == "0.123456\n"
+    expect run_command("depth {options} --face left").stdout.contains("ring: 0.123456 mm")
+    expect run_command("survey {options}").stdout.contains("0.123456 mm  fragment 1")
+  })
+}
+
 test "the readings are never overwritten" with scenarios {
   with_tool(() => {
     write_file("a.csv", small_block)

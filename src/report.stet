@@ -3,7 +3,7 @@ import unicode
 import ./depth { DepthMap }
 import ./grid { Grid }
 import ./materials { Rule }
-import ./scale { Scale }
+import ./scale { Scale, rounded_down }
 import ./split { Histogram }
 import ./survey { Count, Survey }
 
@@ -69,7 +69,7 @@ pub fn cover_table(maps: [DepthMap], scale: Scale) -> Text {
     down = scale.length_text((F64(spot.down) + 0.5) * size.down)
     rows.push([
       map.face.name,
-      scale.length_text(map.thickness(spot.cover, scale)),
+      scale.length_text(rounded_down(map.thickness(spot.cover, scale))),
       "fragment {spot.cover.fragment}",
       "{across} from the {map.face.beside.name}, {down} from the {map.face.above.name}",
     ])

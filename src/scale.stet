@@ -26,10 +26,23 @@ pub fn Scale.volume_text(self, cells: Int) -> Text {
 // Rounds to six significant digits, but keeps all of a whole part.
 pub fn number_text(value: F64) -> Text {
   if value == 0 { return "0" }
-  places = (5 - value.abs().log10().floor()).to_int_clamped(0, 100)
+  places = shown_places(value)
   text = value.to_fixed(places)
   if places == 0 { text } else { text.without_trailing_zeros() }
 }
+
+fn shown_places(value: F64) -> Int { (5 - value.abs().log10().floor()).to_int_clamped(0, 100) }
+
+// Drops the digits that `number_text` would round, so that a thickness never shows too much rock.
+// The allowance is for floating-point error, which makes 3 * 0.7 a little less than 2.1.
+pub fn rounded_down(thickness: F64) -> F64 {
+  if thickness == 0 { return 0 }
+  unit = F64(10).powi(shown_places(thickness))
+  (thickness * unit * (1 + 1e-15)).floor() / unit
+}
+
+expect [0.0, 0.1234567, 3 * 0.7, 0.9999999, 1234567.8].map(rounded_down)
+  == [0, 0.123456, 2.1, 0.999999, 1234567]
 
 expect Scale {}.volume_text(1234) == "1,234 cells"
 expect Scale { across: 1.5, down: 1, is_known: true }.volume_text(1001) == "2,252.25 mm³"
