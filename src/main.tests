@@ -2,6 +2,7 @@
 import server/scenarios {
   CommandResult, check_concurrent, read_file, read_file_bytes, run_command, write_file,
 }
+import ./model { Piece, Specimen, sides }
 
 fn with_tool(scene: fn()) { scenarios.run(main, autostart: false, scene) }
 
@@ -272,5 +273,62 @@ test "files that a shell has put out of order get a warning" with scenarios {
     for name in ["s1", "s2", "s10"] { write_file(name, "1 1 9") }
     expect run_command("survey s1 s10 s2").stderr.contains("their numbers are out of order")
     expect run_command("survey s1 s2 s10").stderr == ""
+  })
+}
+
+fn volume_of(pieces: [Piece]) -> Text {
+  "{"{pieces.sum(piece => piece.volume)}".with_commas()} mm³"
+}
+
+fn count_of(pieces: [Piece]) -> Text {
+  "{pieces.size.with_noun("fragment", "fragments")}, {volume_of(pieces)}"
+}
+
+// What a survey should print, without the padding between its columns.
+fn model_survey(specimen: Specimen) -> List<Text> {
+  pieces = specimen.pieces()
+  (kept, noise) = (pieces.filter(piece => piece.is_kept), pieces.filter(piece => not piece.is_kept))
+  var lines: List<Text> = [
+    "Block: {specimen.columns} x {specimen.rows} x {specimen.slices} cells (columns x rows x slices)",
+    "Bone: density 5 or more (as given)",
+    "Air: density 0 or less",
+    "Kept: {count_of(kept)}",
+    "Dropped as noise (under {specimen.smallest.with_noun("cell", "cells")} each): {count_of(noise)}",
+    "All bone: {volume_of(pieces)}",
+  ]
+
+  if kept.is_empty() { return lines }
+  lines.append(["", "fragment volume columns rows slices"])
+  for piece in kept {
+    lines.push("{piece.number} {volume_of([piece])} {piece.ranges}")
+  }
+
+  lines.append(["", "face thinnest rock over at"])
+  for side in sides {
+    spot = specimen.thinnest(side) else panic("a kept fragment lies under every face")
+    across = (F64(spot.across) + 0.5) * specimen.pitch(side.beside)
+    down = (F64(spot.down) + 0.5) * specimen.pitch(side.above)
+    lines.push(
+      "{side.face} {spot.rock} mm fragment {spot.fragment} "
+        + "{across} mm from the {side.beside}, {down} mm from the {side.above}"
+    )
+  }
+
+  lines
+}
+
+test "the survey, the labels and the CSV maps agree with a plain model" with scenarios {
+  specimen = Specimen(each(0..40))
+  with_tool(() => {
+    write_file("block", specimen.readings())
+    surveyed = run_command("survey block {specimen.options()}").stdout
+    expect surveyed.lines().map(line => line.words().list().join(" ")) == model_survey(specimen)
+    expect run_command("labels block {specimen.options()}").stdout == specimen.labels()
+    for side in sides {
+      rows =
+        specimen.map(side).map(row => row.map(spot => spot.map(burial => "{burial.rock}") else "-"))
+      expect run_command("depth block {specimen.options()} --face {side.face} --format csv").stdout
+        == rows.map(row => row.join(",") + "\n").join("")
+    }
   })
 }

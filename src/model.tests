@@ -1,0 +1,146 @@
+// Random blocks, and a slow, plain account of what's in them. It uses none of the program's code.
+import random
+
+// A reading of 0 is air, 1 is stone and 9 is bone. `fragment` is 0 unless it's bone.
+data Point { x: Int, y: Int, z: Int, reading: Int, fragment: Int = 0 }
+
+pub type Specimen {
+  pub columns: Int,
+  pub rows: Int,
+  pub slices: Int,
+  pub cell: F64,
+  pub spacing: F64,
+  pub smallest: Int,
+  points: List<Point>,
+}
+
+// These lengths give sums and products that print exactly.
+const lengths = [0.5, 1.0, 2.0, 3.0, 7.0]
+
+pub fn Specimen.new(seed: Int) -> Specimen {
+  var rng = random.new(seed), points = List<Point>()
+  (columns, rows, slices) = (rng.between(1, 7), rng.between(1, 5), rng.between(1, 5))
+  bone_percent = rng.between(5, 25)
+  for z in 0..slices {
+    for y in 0..rows {
+      for x in 0..columns {
+        reading = if rng.below(100) < bone_percent { 9 } else if rng.chance(0.2) { 0 } else { 1 }
+        points.push(Point { x, y, z, reading })
+      }
+    }
+  }
+
+  number_fragments(edit points)
+  (cell, spacing) = (lengths[rng.below(lengths.size)], lengths[rng.below(lengths.size)])
+  Specimen { columns, rows, slices, cell, spacing, smallest: rng.between(1, 3), points }
+}
+
+// Each bone cell in turn merges all the groups that it touches.
+fn number_fragments(edit points: List<Point>) {
+  var groups = List<List<Int>>()
+  for i, point in points {
+    if point.reading != 9 { continue }
+    touched = groups.filter(group => group.any(other => touch(point, points[other])))
+    groups.retain(group => not touched.has(group))
+    groups.push(touched.flat_map(group => copy group) + [i])
+  }
+
+  for place, group in groups.sorted_by(group => (-group.size, group.sorted()[0])) {
+    for i in group { points[i].fragment = place + 1 }
+  }
+}
+
+fn touch(a: Point, b: Point) -> Bool {
+  [a.x - b.x, a.y - b.y, a.z - b.z].all(gap => -1 <= gap <= 1)
+}
+
+pub fn Specimen.options(self) -> Text {
+  "--threshold 5 --air 0 --smallest {@smallest} --cell {@cell} --spacing {@spacing}"
+}
+
+pub fn Specimen.readings(self) -> Text { @slices_of(point => point.reading) }
+pub fn Specimen.labels(self) -> Text { @slices_of(point => point.fragment) }
+
+fn Specimen.slices_of(self, value: fn(Point) -> Int) -> Text {
+  lines = @points.chunks(@columns).map(row => row.map(point => "{value(point)}").join(" ") + "\n")
+  lines.chunks(@rows).map(slice => slice.join("")).join("\n")
+}
+
+// `ranges` has the columns, rows and slices that it spans.
+pub data Piece { number: Int, volume: F64, is_kept: Bool, ranges: Text }
+
+pub fn Specimen.pieces(self) -> List<Piece> {
+  List.filled_by(@points.map(point => point.fragment).max() else 0, i => {
+    own = @points.filter(point => point.fragment == i + 1)
+    Piece {
+      number: i + 1,
+      volume: F64(own.size) * @cell * @cell * @spacing,
+      is_kept: own.size >= @smallest,
+      ranges: [own.map(point => point.x), own.map(point => point.y), own.map(point => point.z)]
+        .map(places => "{places.sorted()[0] + 1}-{places.sorted()[places.size - 1] + 1}")
+        .join(" "),
+    }
+  })
+}
+
+// Each face, and those that are at the left and upper edges of its map.
+pub data Side { face: Text, beside: Text, above: Text }
+
+pub const sides: List<Side> = [
+  Side { face: "top", beside: "left", above: "back" },
+  Side { face: "bottom", beside: "left", above: "front" },
+  Side { face: "front", beside: "left", above: "top" },
+  Side { face: "back", beside: "right", above: "top" },
+  Side { face: "left", beside: "back", above: "top" },
+  Side { face: "right", beside: "front", above: "top" },
+]
+
+fn Specimen.cells_from(self, face: Str, point: Point) -> Int {
+  match face {
+    "left" => point.x
+    "right" => @columns - 1 - point.x
+    "back" => point.y
+    "front" => @rows - 1 - point.y
+    "top" => point.z
+    else => @slices - 1 - point.z
+  }
+}
+
+// The millimeters from one cell to the next, going away from a face.
+pub fn Specimen.pitch(self, face: Str) -> F64 {
+  if face is "top" | "bottom" { @spacing } else { @cell }
+}
+
+// A kept fragment under a spot on a map, and the millimeters of rock over it.
+pub data Burial { across: Int, down: Int, rock: F64, fragment: Int }
+
+// Returns the map's rows.
+pub fn Specimen.map(self, side: Side) -> List<List<Burial?>> {
+  kept = @pieces().filter(piece => piece.is_kept).map(piece => piece.number)
+  var rows = List<List<Burial?>>()
+  for row in @sorted_layers(@points, side.above) {
+    rows.push(@sorted_layers(row, side.beside).map(line => {
+      inward = line.sorted_by(point => @cells_from(side.face, point))
+      at = try inward.find_where(point => kept.has(point.fragment))
+      Burial {
+        across: @cells_from(side.beside, inward[at]),
+        down: @cells_from(side.above, inward[at]),
+        rock: F64(inward[..at].count(point => point.reading != 0)) * @pitch(side.face),
+        fragment: inward[at].fragment,
+      }
+    }))
+  }
+
+  rows
+}
+
+// Groups points by their distance from a face, with the nearest first.
+fn Specimen.sorted_layers(self, points: [Point], face: Str) -> List<List<Point>> {
+  sorted = points.sorted_by(point => @cells_from(face, point))
+  sorted.chunks_by(point => @cells_from(face, point)).map(layer => copy layer)
+}
+
+pub fn Specimen.thinnest(self, side: Side) -> Burial? {
+  burials = @map(side).flat_map(row => row.filter_map(spot => spot))
+  burials.sorted_by(burial => burial.rock).first()
+}
