@@ -1,5 +1,6 @@
 import ./depth { Face }
 import ./scale { Millimeters }
+import ./sheet_reader { read_sheet }
 import ./sketches { survey_of }
 
 fn sheet(sketch: Str, faces: [Face], scale: Scale = Scale {}) -> Text {
@@ -29,8 +30,19 @@ test "a color never promises more rock than there is" (
     band = style.band_of(map, cover)
     in_bands = F64(cover.rock) * across / style.band - style.skipped_bands
     expect F64(band) <= in_bands
+    expect style.start_of(band) <= F64(cover.rock) * across * (1 + 1e-14)  // floating-point error
     expect in_bands < F64(band + 1) or band == band_colors.size - 1
   }
+}
+
+test "the legend starts at the thinnest rock, and its last color takes all that's thicker" {
+  rocks = [5, 6, 6, 6, 6, 6, 6, 6, 6, 15, 16, 90]
+  covers = rocks.map(rock => some(Cover { rock, fragment: 1 }))
+  map = DepthMap { face: :top, width: rocks.size, height: 1, covers }
+  drawn = read_sheet(draw([map], Scale {}, footnote: ""))
+  expect drawn.legend.map(swatch => swatch.thickness) == List.filled_by(12, i => F64(5 + i))
+  expect [0, 9, 10, 11].map(x => copy drawn.panels[0].colors[(x, 0)])
+    == [0, 10, 11, 11].map(band => copy drawn.legend[band].color)
 }
 
 test "every face gets a panel, even with no bone" {

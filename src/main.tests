@@ -2,7 +2,8 @@
 import server/scenarios {
   CommandResult, check_concurrent, read_file, read_file_bytes, run_command, write_file,
 }
-import ./model { Piece, Specimen, sides }
+import ./model { Piece, Side, Specimen, sides }
+import ./sheet_reader { Panel, Swatch, read_sheet }
 
 fn with_tool(scene: fn()) { scenarios.run(main, autostart: false, scene) }
 
@@ -329,6 +330,66 @@ test "the survey, the labels and the CSV maps agree with a plain model" with sce
         specimen.map(side).map(row => row.map(spot => spot.map(burial => "{burial.rock}") else "-"))
       expect run_command("depth block {specimen.options()} --face {side.face} --format csv").stdout
         == rows.map(row => row.join(",") + "\n").join("")
+    }
+  })
+}
+
+// Each spot has the color of the last thickness in the legend that its rock reaches.
+fn expect_colors(panel: Panel, legend: [Swatch], specimen: Specimen, side: Side) {
+  expect Set.of(legend.map(swatch => copy swatch.color)).size == legend.size
+  burials = specimen.map(side).flat_map(row => row.filter_map(spot => spot))
+  expect panel.colors == Map.of(burials, burial => {
+    swatch = legend.last_where(swatch => swatch.thickness <= burial.rock)
+      else panic("every color promises more than {burial.rock} mm")
+    ((burial.across, burial.down), copy swatch.color)
+  })
+}
+
+// The sheet gives places to a tenth of a pixel.
+fn is_at(drawn: F64, exact: F64) -> Bool { (drawn - exact).abs() < 0.051 }
+
+// `zoom` is in pixels for each millimeter.
+fn expect_to_scale(panel: Panel, zoom: F64, specimen: Specimen, side: Side) {
+  rows = specimen.map(side)
+  (width, height) = (specimen.pitch(side.beside) * zoom, specimen.pitch(side.above) * zoom)
+  expect panel.cell_size.0.is_near(width, 1e-9) and panel.cell_size.1.is_near(height, 1e-9)
+  expect is_at(panel.size.0, F64(rows[0].size) * width)
+  expect is_at(panel.size.1, F64(rows.size) * height)
+  for (marks, length) in [(panel.marks_across, panel.size.0), (panel.marks_down, panel.size.1)] {
+    expect marks[0].distance == 0
+    for mark in marks {
+      expect is_at(mark.at, mark.distance * zoom) and mark.at <= length
+    }
+  }
+}
+
+fn expect_ring_and_captions(panel: Panel, specimen: Specimen, side: Side) {
+  expect panel.captions[..2]
+    == [side.face.upper_ascii(), "{side.above} edge up, {side.beside} edge on the left"]
+  thinnest = specimen.thinnest(side)
+  expect panel.rings.is_empty() == (thinnest is none)
+  spot = thinnest else return
+  expect panel.captions[2] == "Thinnest at the ring: {spot.rock} mm, over fragment {spot.fragment}"
+  for (x, y) in panel.rings {
+    expect is_at(x, (F64(spot.across) + 0.5) * panel.cell_size.0)
+    expect is_at(y, (F64(spot.down) + 0.5) * panel.cell_size.1)
+  }
+}
+
+test "a depth sheet, read by its own legend and rulers, agrees with a plain model" with scenarios {
+  seed = each(0..40)
+  (specimen, one_side) = (Specimen(seed), sides[seed % sides.size])
+  with_tool(() => {
+    write_file("block", specimen.readings())
+    for (option, shown) in [("", sides), ("--face {one_side.face}", List.filled(1, one_side))] {
+      sheet = read_sheet(run_command("depth block {specimen.options()} {option}").stdout)
+      expect sheet.panels.map(panel => copy panel.face) == shown.map(side => copy side.face)
+      zoom = sheet.panels[0].cell_size.0 / specimen.pitch(shown[0].beside)
+      for i, panel in sheet.panels {
+        expect_colors(panel, sheet.legend, specimen, shown[i])
+        expect_to_scale(panel, zoom, specimen, shown[i])
+        expect_ring_and_captions(panel, specimen, shown[i])
+      }
     }
   })
 }
