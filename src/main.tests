@@ -49,6 +49,15 @@ test "with no clear split, it asks for a threshold and then uses it" with scenar
   })
 }
 
+test "no command draws or prints anything without a clear split" with scenarios {
+  with_tool(() => {
+    write_file("ramp", "1 2 3 4 5")
+    command = each("labels ramp", "view ramp -o out.svg", "depth ramp -o out.svg")
+    expect run_command(command) == run_command("survey ramp")
+    expect read_file("out.svg") is none
+  })
+}
+
 test "air around the block makes a third group, until it's left out" with scenarios {
   with_tool(() => {
     write_file("block", "-50 -49 10 11 12 60 61\n".repeat(40))

@@ -112,6 +112,8 @@ data Valley { bin: Int, floor: Int, peaks: (Int, Int), significance: F64 }
 // A valley is clear if it's at most half as high as the peaks on both sides, and deeper than
 // chance would make it.
 fn clear_valley_at(heights: [Int], bin: Int) -> Valley? {
+  claim if result is not none { dips_by_half(heights, bin) }
+
   floor = heights[bin]
   peaks = (try heights[..bin].max(), try heights[bin + 1..].max())
   lower_peak = min(peaks.0, peaks.1)
@@ -119,6 +121,12 @@ fn clear_valley_at(heights: [Int], bin: Int) -> Valley? {
   significance = F64(lower_peak - floor) / (smoothing_variance * F64(lower_peak + floor)).sqrt()
   if significance < min_significance { return none }
   Valley { bin, floor, peaks, significance }
+}
+
+spec fn dips_by_half(heights: [Int], bin: Int) -> Bool {
+  0 <= bin < heights.size
+    and (any left in heights[..bin] { 2 * heights[bin] <= left })
+    and (any right in heights[bin + 1..] { 2 * heights[bin] <= right })
 }
 
 const smoothing_weights = [1, 2, 3, 2, 1]

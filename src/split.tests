@@ -70,6 +70,42 @@ test "a third group, such as air or pyrite, is never taken for the split" {
   expect split is :several(thresholds) and thresholds.size == 2
 }
 
+// Whole-number readings, in three plateaus that are wide enough to survive smoothing.
+fn plateaus(left: Int, floor: Int, right: Int) -> List<F64> {
+  counts = List.filled(8, left) + List.filled(8, floor) + List.filled(8, right)
+  List
+    .filled_by(counts.size, value => List.filled(counts[value], F64(value)))
+    .flat_map(run => copy run)
+}
+
+test "a valley is clear at half the height of its lower peak, and no higher" {
+  (left, right) = each((200, 200), (200, 600), (600, 200))
+  expect analyze(plateaus(left, 100, right)).split == :clear(12)
+  expect analyze(plateaus(left, 101, right)).split == :one_group
+}
+
+test "a valley that chance could have made isn't clear" {
+  expect analyze(plateaus(24, 12, 600)).split == :clear(12)
+  expect analyze(plateaus(22, 11, 600)).split == :one_group
+}
+
+test "a gap is clear if it covers over half of the range" {
+  expect analyze([0, 24, 75, 100]).split == :clear(50)
+  expect analyze([0, 25, 75, 100]).split == :one_group
+}
+
+test "a gap is clear only with a hundredth of the readings on each side" {
+  (common, rare) = each((1.0, 9.0), (9.0, 1.0))
+  expect analyze(List.filled(99, common) + [rare]).split == :clear(5)
+  expect analyze(List.filled(100, common) + [rare]).split == :one_group
+}
+
+test "the histogram leaves out a ten-thousandth of the readings at each end, and no more" {
+  size = each(9_999, 10_000, 20_000)
+  counts = analyze(List.filled_by(size, i => F64(i))).histogram.counts
+  expect counts.sum() == size - 2 * (size / 10_000)
+}
+
 expect analyze([1, 1, 9, 1]).split == :clear(5)
 expect analyze([0, 1, 0, 0]).split == :clear(0.5)
 expect analyze([2.1, 2.2, 2.0, 2.8, 2.1, 3.0]).split == :clear(2.5)
