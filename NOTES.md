@@ -5,7 +5,7 @@ The spec leaves these open. Each has the answer that the program uses for now.
 - **Is bone denser than the stone?** It can be either. The program takes it to be denser, unless it's told that it's lighter.
 - **What counts as touching?** Cells that share a face, an edge or a corner, so that a thin, slanting plate of bone stays in one piece.
 - **What is noise?** A fragment of fewer than 8 cells, unless the preparator chooses another size. It counts as stone in the maps, so a real splinter that small gets no protection from them.
-- **What if the densities fall into three groups,** as with air around the block? The program doesn't guess which is bone. It says so and asks.
+- **What if the densities fall into three groups,** as with air around the block? The program doesn't guess which is bone. It says so and asks. But a group that's no taller than chance could make it, some 20 to 60 cells, isn't noticed. If it lies between two large groups, the threshold can go through it.
 - **What if the only two groups are air and rock?** Densities alone can't tell that from stone and bone, so without `--air` the whole rock comes out as one fragment. There's a warning whenever bone outnumbers stone, but none if the air is the larger part.
 - **How is a CSV map told from a slice of readings,** when `--out` names one? By its dashes. So a map with bone under every spot has to be removed by hand. A slice that looks just like a map, with commas, nothing negative and a `-` for a lost reading, can't be read and is taken for one.
 

@@ -33,14 +33,16 @@ pub fn analyze(take readings: List<F64>) -> Analysis {
 }
 
 fn find_split(sorted: [F64], step: F64) -> Split {
-  threshold = valley_threshold(sorted, step) else gap_threshold(sorted) else return :one_group
+  found = valley_thresholds(sorted, step)
+  if found.size > 1 { return :several(found) }
+  threshold = found.first() else gap_threshold(sorted) else return :one_group
 
   // Each side gets a histogram of its own, since two groups there may have shared a few bins.
   middle = sorted.partition_point(reading => reading < threshold)
-  below = valley_threshold(sorted[..middle], step)
-  above = valley_threshold(sorted[middle..], step)
-  if below is none and above is none { return :clear(threshold) }
-  :several([below, some(threshold), above].filter_map(found => found))
+  below = valley_thresholds(sorted[..middle], step)
+  above = valley_thresholds(sorted[middle..], step)
+  if below.is_empty() and above.is_empty() { return :clear(threshold) }
+  :several(below + [threshold] + above)
 }
 
 // Returns the usual distance from one value to the next, such as 1 for whole numbers.
@@ -85,11 +87,38 @@ fn histogram_of(sorted: [F64], step: F64) -> Histogram {
   histogram
 }
 
-// Returns the density in the middle of the clearest valley, if any is clear.
-fn valley_threshold(sorted: [F64], step: F64) -> F64? {
-  if sorted.is_empty() { return none }
+// Returns the density in the middle of each clear valley, from the lightest.
+fn valley_thresholds(sorted: [F64], step: F64) -> List<F64> {
+  if sorted.is_empty() { return [] }
   histogram = histogram_of(sorted, step)
-  heights = smoothed(histogram.counts)
+  thresholds_in(histogram, smoothed(histogram.counts), first_bin: 0)
+}
+
+// `heights` are those of the bins from `first_bin` on.
+fn thresholds_in(histogram: Histogram, heights: [Int], first_bin: Int) -> List<F64> {
+  if middle_peak(heights) is some(peak) {
+    return thresholds_in(histogram, heights[..peak + 1], first_bin)
+      + thresholds_in(histogram, heights[peak..], first_bin + peak)
+  }
+
+  (from, to) = valley_floor(heights) else return []
+  [round_number_between(histogram.edge(first_bin + from), histogram.edge(first_bin + to))]
+}
+
+// Returns the tallest bin that has a clear valley on each side of it. Beside large groups, a small
+// one would otherwise pass for a bump in the floor of one wide valley.
+fn middle_peak(heights: [Int]) -> Int? {
+  List
+    .filled_by(heights.size, bin => bin)
+    .filter(
+      bin => valley_floor(heights[..bin + 1]) is not none
+        and valley_floor(heights[bin..]) is not none
+    )
+    .max_by(bin => heights[bin])
+}
+
+// Returns the first bin of the clearest valley's floor and the one after its last, if any is clear.
+fn valley_floor(heights: [Int]) -> (Int, Int)? {
   var valleys = List<Valley>()
   for bin in 0..heights.size {
     if clear_valley_at(heights, bin) is some(found) { valleys.push(found) }
@@ -101,9 +130,7 @@ fn valley_threshold(sorted: [F64], step: F64) -> F64? {
   // its lowest point is, so this takes the middle of all that's near that level.
   level = valley.floor + (min(valley.peaks.0, valley.peaks.1) - valley.floor) / 4
   floor = valleys.filter(other => other.floor <= level and other.peaks == valley.peaks)
-  from = histogram.edge(floor[0].bin)
-  to = histogram.edge(floor[floor.size - 1].bin + 1)
-  round_number_between(from, to)
+  (floor[0].bin, floor[floor.size - 1].bin + 1)
 }
 
 // `peaks` are the greatest heights to its left and to its right.

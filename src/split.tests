@@ -70,6 +70,14 @@ test "a third group, such as air or pyrite, is never taken for the split" {
   expect split is :several(thresholds) and thresholds.size == 2
 }
 
+test "a small group between two large ones isn't cut in half" {
+  // It's spread evenly, so that it's just above what chance could make, whatever the seed.
+  small = List.filled_by(60, i => 160 + F64(i) * 2 / 3)
+  large = [Group { ..stone, spread: 4 }, Group { ..stone, mean: 260, spread: 4 }]
+  split = analyze(draw(large, seed: each(1..4)) + small).split
+  expect split is :several([low, high]) and 110 < low < 160 and 200 < high < 250
+}
+
 // Whole-number readings, in three plateaus that are wide enough to survive smoothing.
 fn plateaus(left: Int, floor: Int, right: Int) -> List<F64> {
   counts = List.filled(8, left) + List.filled(8, floor) + List.filled(8, right)
