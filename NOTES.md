@@ -27,6 +27,6 @@ The spec leaves these open. Each has the answer that the program uses for now.
 - A thickness is rounded down to six significant digits. A map's colors round down too, and the last one stands for that thickness or more.
 - A view has no perspective, and is zoomed to fit the block. Its bone is smoothed, which changes no volume or thickness. An SVG view lists the 20 largest fragments.
 - `view`, `depth` and `labels` print the threshold and the totals on standard error.
-- A row with commas is split only at them, so decimal commas are refused where spaces separate the readings. So are an empty file and a reading beyond ±1e100.
+- A row with commas is split only at them, so decimal commas are refused where spaces separate the readings. So are an empty file, a reading beyond ±1e100, and lines that end in CR alone.
 - `--out` replaces only an empty file, an SVG or PPM picture, or a CSV map. Any other file may hold readings, so it's refused with exit code 2. That includes an invented block.
 - Files are stacked in the order given. There's a warning if their numbers go neither up nor down.

@@ -33,6 +33,7 @@ fn last_number_in(name: Str) -> Int? {
 pub type Problem =
   | not_a_reading(Text)
   | missing_reading
+  | carriage_return
   | uneven_row(found: Int, expected: Int)
   | uneven_slice(slice: Int, found: Int, expected: Int)
   | no_readings
@@ -41,6 +42,7 @@ pub fn Problem.message(self) -> Text {
   match self {
     :not_a_reading(word) => "\"{word}\" isn't a density reading"
     :missing_reading => "a reading is missing beside a comma"
+    :carriage_return => "lines have to end in LF or CR LF, and not in CR alone"
     :uneven_row(found, expected) =>
       "this row has {found.with_noun("reading", "readings")}, but the first has {expected}"
     :uneven_slice(slice, found, expected) =>
@@ -62,6 +64,9 @@ pub type Parser {
 pub fn Parser.new() -> Parser { Parser {} }
 
 pub fn Parser.add_line(edit self, line: [u8]) {
+  // Such lines would all run into one row, and a comment would hide the rest of the file.
+  if line.trim().has('\r') { fail Problem.carriage_return }
+
   (content, comment) = line.cut('#')
   if not content.trim().is_empty() { @add_row(content) } else if comment is none { @end_slice() }
 }

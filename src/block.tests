@@ -19,6 +19,8 @@ test "anything but a finite number is refused" {
 expect parse("2,65 2,70") fails Problem.not_a_reading("65 2")
 expect parse("1,,2") fails Problem.missing_reading
 expect parse("1,2,") fails Problem.missing_reading
+expect parse("1 2\r3\r") fails Problem.carriage_return
+expect parse("1 2 # first\r3 4\r") fails Problem.carriage_return
 expect parse("1 2\n3") fails Problem.uneven_row(1, 2)
 expect parse("1\n2\n\n3") fails Problem.uneven_slice(2, 1, 2)
 expect parse("1\n\n2\n3\n\n4") fails Problem.uneven_slice(2, 2, 1)
