@@ -35,6 +35,30 @@ test "a damaged block is refused, or has every reading" (position: u16, new_byte
   expect block.readings.size == words.sum()
 }
 
+// Each slice is given as the lengths of its rows. These are all that have up to two rows of two.
+const slice_shapes: List<List<Int>> = [[1], [2], [1, 1], [1, 2], [2, 1], [2, 2]]
+
+test "a block is read only if all its rows and slices are even, in one file or several" {
+  slices = List.filled_by(each(1..=3), _ => copy each(slice_shapes))
+  texts = slices.map(rows => rows.map(length => "7 ".repeat(length)).join("\n"))
+  var parser = Parser.new()
+  is_even =
+    slices.all(rows => rows.size == slices[0].size and rows.all(length => length == slices[0][0]))
+  for file in if each(true, false) { texts } else { [texts.join("\n\n")] } {
+    {
+      for line in file.split('\n') { parser.add_line(line) }
+      parser.end_file()
+    } catch problem {
+      expect not is_even and problem is :uneven_row(_, _) | :uneven_slice(_, _, _)
+      return
+    }
+  }
+
+  expect is_even
+  expect parser.finish().grid
+    == Grid { columns: slices[0][0], rows: slices[0].size, slices: slices.size }
+}
+
 test "a block that's written reads back the same" {
   grid = Grid { columns: each(1..3), rows: each(1..3), slices: each(1..4) }
   readings = List.filled_by(grid.cell_count(), i => F64(i) / 3 - 1)

@@ -20,6 +20,14 @@ import ./view_sheet
 claim never uses files except [files.read, io.save_new, io.save_or_print]
 claim before io.save_or_print(out, _) { out is some(path) and last may_replace(path) returned true }
 
+// A block is never made from what was left after a line or a file was refused, or couldn't be read.
+claim before Parser.finish(_) {
+  Parser.add_line never failed
+    and Parser.end_file never failed
+    and open_input never failed
+    and io.Reader.each_line never failed
+}
+
 // No command surveys a block by a threshold that didn't come from `choose_rule`.
 claim before Survey.new(block, rule, _) {
   last choose_rule(examined, _) returned chosen

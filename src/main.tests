@@ -34,6 +34,21 @@ test "a damaged file is refused, with the place of the damage" with scenarios {
   })
 }
 
+test "damage in the last line leaves nothing printed or saved, by any command" with scenarios {
+  with_tool(() => {
+    (last_line, message) = each(
+      ("1,,9", "a reading is missing beside a comma"),
+      ("1", "this row has 1 reading, but the first has 3"),
+      ("1 1 1\r9 9 9", "lines have to end in LF or CR LF, and not in CR alone"),
+    )
+
+    write_file("block", "1 1 9\n{last_line}")
+    command = each("histogram", "survey", "labels", "view -o out.svg", "depth -o out.svg")
+    expect run_command("{command} block") == refusal(2, "block, line 2: {message}")
+    expect read_file("out.svg") is none
+  })
+}
+
 const ask_for_threshold = "Look at `fossil histogram`, and give a threshold with --threshold"
 
 test "with no clear split, it asks for a threshold and then uses it" with scenarios {
