@@ -20,6 +20,16 @@ test "slices can come in several files, or on standard input" with scenarios {
   })
 }
 
+test "the first file is the top of the block" with scenarios {
+  with_tool(() => {
+    write_file("bone", "1 9")
+    write_file("stone", "1 1")
+    map_top = "--face top --format csv --smallest 1"
+    expect run_command("depth bone stone stone {map_top}").stdout == "-,0\n"
+    expect run_command("depth stone - bone {map_top}", input: "1 1").stdout == "-,2\n"
+  })
+}
+
 test "a damaged file is refused, with the place of the damage" with scenarios {
   with_tool(() => {
     write_file("good", "1 2\n3 4\n")
@@ -81,6 +91,7 @@ test "air around the block makes a third group, until it's left out" with scenar
       == refusal(1, "the densities show no clear split, as they part at -20 and 36. {advice}")
     expect run_command("survey block --air=-20").stdout
       .contains("Bone: density 36 or more (chosen from the histogram)\nAir: density -20 or less\n")
+    expect run_command("histogram block --air=-20").stdout.lines()[1].trim().starts_with("9.5 ")
     expect run_command("survey block --air 61")
       == refusal(2, "every reading is air, so --air is too high")
   })
@@ -127,6 +138,16 @@ test "a survey lists the fragments, and counts the noise" with scenarios {
   })
 }
 
+test "a fragment of 8 cells is kept and one of 7 is counted as noise, even on a sheet"
+    with scenarios {
+  with_tool(() => {
+    write_file("block", "9 ".repeat(8) + "1 ".repeat(20) + "9 ".repeat(7))
+    shown = run_command("{each("survey", "depth", "view --width 16")} block").stdout
+    expect shown.contains("Kept: 1 fragment, 8 cells")
+    expect shown.contains("Dropped as noise (under 8 cells each): 1 fragment, 7 cells")
+  })
+}
+
 test "volumes are in cubic millimeters once a cell's size is known" with scenarios {
   with_tool(() => {
     write_file("block", small_block)
@@ -143,6 +164,7 @@ test "bone can be lighter than the stone, and a block that's mostly bone gets a 
     write_file("block", "9 9 1 9 9")
     lighter = run_command("survey block --bone lighter")
     expect lighter.stdout.contains("All bone: 1 cell\n") and lighter.stderr == ""
+    expect lighter.stdout.contains("Bone: density less than 5 (chosen from the histogram)\n")
     expect run_command("survey block").stderr.contains("more bone than stone")
   })
 }
@@ -259,6 +281,21 @@ test "a view can be a PPM picture, which changes with the viewpoint" with scenar
     expect read_file_bytes("b.ppm") != picture
     refused = each("--turn nan", "--tilt inf", "--width 15", "--opacity 100")
     expect run_command("view block {refused}").exit_code == 2
+  })
+}
+
+test "a view follows its options for the viewpoint and the spacing" with scenarios {
+  with_tool(() => {
+    write_file("block", small_block)
+    drawn = run_command("view block --width 16 --turn 135 --tilt=-30").stdout
+    expect Face.all.filter(face => drawn.contains(">{face.name.upper_ascii()}<"))
+      == [:bottom, :back, :right]
+
+    for spacing in [1, 3] {
+      _ = run_command("view block --width 16 --cell 1 --spacing {spacing} -o {spacing}.ppm")
+    }
+
+    expect read_file_bytes("1.ppm") != read_file_bytes("3.ppm")
   })
 }
 
