@@ -3,7 +3,7 @@ import server/scenarios {
   CommandResult, check_concurrent, read_file, read_file_bytes, run_command, write_file,
 }
 import ./model { Piece, Side, Specimen, sides }
-import ./sheet_reader { Panel, Swatch, read_sheet }
+import ./sheet_reader { Panel, Sheet, read_sheet }
 
 fn with_tool(scene: fn()) { scenarios.run(main, autostart: false, scene) }
 
@@ -396,8 +396,15 @@ test "the survey, the labels and the CSV maps agree with a plain model" with sce
 }
 
 // Each spot has the color of the last thickness in the legend that its rock reaches.
-fn expect_colors(panel: Panel, legend: [Swatch], specimen: Specimen, side: Side) {
-  expect Set.of(legend.map(swatch => copy swatch.color)).size == legend.size
+fn expect_colors(panel: Panel, sheet: Sheet, specimen: Specimen, side: Side) {
+  legend = sheet.legend
+  if not legend.is_empty() {
+    expect sheet.notes[1..] == ["mm or more", "no fragment below"]
+    expect panel.bare_color == sheet.bare_color
+  }
+
+  expect Set.of(legend.map(swatch => copy swatch.color) + [panel.bare_color]).size
+    == legend.size + 1
   burials = specimen.map(side).flat_map(row => row.filter_map(spot => spot))
   expect panel.colors == Map.of(burials, burial => {
     swatch = legend.last_where(swatch => swatch.thickness <= burial.rock)
@@ -424,6 +431,11 @@ fn expect_to_scale(panel: Panel, zoom: F64, specimen: Specimen, side: Side) {
   }
 }
 
+fn is_past(later: Panel, earlier: Panel) -> Bool {
+  later.corner.0 > earlier.corner.0 + earlier.size.0
+    or later.corner.1 > earlier.corner.1 + earlier.size.1
+}
+
 fn expect_ring_and_captions(panel: Panel, specimen: Specimen, side: Side) {
   expect panel.captions[..2]
     == [side.face.upper_ascii(), "{side.above} edge up, {side.beside} edge on the left"]
@@ -447,7 +459,8 @@ test "a depth sheet, read by its own legend and rulers, agrees with a plain mode
       expect sheet.panels.map(panel => copy panel.face) == shown.map(side => copy side.face)
       zoom = sheet.panels[0].cell_size.0 / specimen.pitch(shown[0].beside)
       for i, panel in sheet.panels {
-        expect_colors(panel, sheet.legend, specimen, shown[i])
+        expect sheet.panels[..i].all(earlier => is_past(panel, earlier))
+        expect_colors(panel, sheet, specimen, shown[i])
         expect_to_scale(panel, zoom, specimen, shown[i])
         expect_ring_and_captions(panel, specimen, shown[i])
       }

@@ -3,11 +3,13 @@
 // A color, and the thickness that's written under its left edge.
 pub data Swatch { color: Text, thickness: F64 }
 
-// A distance that's written on a ruler, and where.
+// A distance that's written on a ruler, and where its tick is.
 pub data Mark { distance: F64, at: F64 }
 
 pub data Panel {
   face: Text,
+  corner: (F64, F64),
+  bare_color: Text,
   size: (F64, F64),
   cell_size: (F64, F64),
   colors: Map<(Int, Int), Text>,  // by column and row
@@ -17,11 +19,17 @@ pub data Panel {
   captions: List<Text>,
 }
 
-pub data Sheet { legend: List<Swatch>, panels: List<Panel> }
+// `notes` are the words above the panels, and `bare_color` is the last color that's shown there.
+pub data Sheet { legend: List<Swatch>, notes: List<Text>, bare_color: Text, panels: List<Panel> }
 
 pub fn read_sheet(svg: Str) -> Sheet {
   parts = svg.replace("'", "\"").split_text("<g id=").map(part => copy part)
-  Sheet { legend: read_legend(parts[0]), panels: parts[1..].map(part => read_panel(part)) }
+  Sheet {
+    legend: read_legend(parts[0]),
+    notes: anchored(elements(parts[0], "text"), "start").map(text => words_in(text)),
+    bare_color: attribute(elements(parts[0], "rect").reversed()[0], "fill"),
+    panels: parts[1..].map(part => read_panel(part)),
+  }
 }
 
 fn read_legend(svg: Str) -> List<Swatch> {
@@ -34,20 +42,34 @@ fn read_legend(svg: Str) -> List<Swatch> {
 
 fn read_panel(svg: Str) -> Panel {
   ground = elements(svg, "rect")[0]
-  stretch = between(svg, "scale(", ")").words().map(word => parse(word))
   texts = elements(svg, "text")
+  ticks = elements(svg, "line")
   Panel {
     face: between(svg, "\"", "\""),
+    corner: transform(svg, "translate"),
+    bare_color: attribute(ground, "fill"),
     size: (number(ground, "width"), number(ground, "height")),
-    cell_size: (stretch[0], stretch[1]),
+    cell_size: transform(svg, "scale"),
     colors: read_colors(svg),
     rings: elements(svg, "circle").map(ring => (number(ring, "cx"), number(ring, "cy"))),
-    marks_across: anchored(texts, "middle").map(text => mark(text, number(text, "x"))),
+    marks_across: read_ruler(anchored(texts, "middle"), ticks, "x", offset: 0),
 
     // Text sits 4 pixels below what it's level with.
-    marks_down: anchored(texts, "end").map(text => mark(text, (number(text, "y") - 4).round_to(1))),
+    marks_down: read_ruler(anchored(texts, "end"), ticks, "y", offset: 4),
     captions: anchored(texts, "start").map(text => words_in(text)),
   }
+}
+
+fn read_ruler(labels: [Text], ticks: [Text], axis: Str, offset: F64) -> List<Mark> {
+  own = ticks.filter(tick => number(tick, "{axis}1") == number(tick, "{axis}2"))
+  places = own.map(tick => number(tick, "{axis}1"))
+  expect labels.map(text => (number(text, axis) - offset).round_to(1)) == places
+  List.filled_by(labels.size, i => Mark { distance: parse(words_in(labels[i])), at: places[i] })
+}
+
+fn transform(svg: Str, kind: Str) -> (F64, F64) {
+  amounts = between(svg, "{kind}(", ")").words().map(word => parse(word))
+  (amounts[0], amounts[1])
 }
 
 fn read_colors(svg: Str) -> Map<(Int, Int), Text> {
@@ -68,7 +90,7 @@ fn read_colors(svg: Str) -> Map<(Int, Int), Text> {
 }
 
 // Each element's text, from its attributes up to the next tag.
-fn elements(svg: Str, tag: Str) -> List<Text> {
+pub fn elements(svg: Str, tag: Str) -> List<Text> {
   svg.split('<').filter(element => element.starts_with("{tag} ")).map(element => copy element)
 }
 
@@ -81,8 +103,7 @@ fn between(text: Str, start: Str, end: Str) -> Text {
   copy rest.cut_text(end).0
 }
 
-fn attribute(element: Str, name: Str) -> Text { between(element, " {name}=\"", "\"") }
-fn words_in(element: Str) -> Text { between(element, ">", "<") }
+pub fn attribute(element: Str, name: Str) -> Text { between(element, " {name}=\"", "\"") }
+pub fn words_in(element: Str) -> Text { between(element, ">", "<") }
 fn parse(word: Str) -> F64 { word.to_float() else panic("{word} isn't a number") }
-fn number(element: Str, name: Str) -> F64 { parse(attribute(element, name)) }
-fn mark(text: Str, at: F64) -> Mark { Mark { distance: parse(words_in(text)), at } }
+pub fn number(element: Str, name: Str) -> F64 { parse(attribute(element, name)) }

@@ -1,4 +1,5 @@
 import ./camera { Viewpoint }
+import ./sheet_reader { attribute, elements, number, words_in }
 import ./sketches { block_of, survey_of }
 
 fn sheet(sketch: Str, turn: F64 = 0, tilt: F64 = 0) -> Text {
@@ -16,6 +17,26 @@ test "only the faces that are turned toward the viewer are named" {
 test "a hidden fragment is listed, but has no number on the picture" {
   expect sheet("# . # #").count("<circle") == 3
   expect sheet("# . # #", turn: 90).count("<circle") == 4
+}
+
+// Seen from the front, this block's 8 columns fill nine tenths of the picture's 64 pixels.
+const wide_block = "#....### | ........"
+const cell_pixels = 7.2
+
+test "each fragment's number is drawn over it" {
+  numbers = elements(sheet(wide_block), "text")
+    .filter(text => attribute(text, "font-size") == "11" and number(text, "x") < 64)
+  expect numbers.map(text => words_in(text)) == ["1", "2"]
+  for i, column in [6.5, 0.5] {
+    expect (number(numbers[i], "x") - (32 + (column - 4) * cell_pixels)).abs() < cell_pixels / 2
+    expect 24 - cell_pixels < number(numbers[i], "y") - 4 < 24
+  }
+}
+
+test "the scale bar is as long as it says" {
+  drawn = sheet(wide_block)
+  expect drawn.contains(">1 cell<")
+  expect elements(drawn, "rect")[1..].map(bar => number(bar, "width")) == [cell_pixels]
 }
 
 test "a long list is cut short, and says so" {
