@@ -165,8 +165,6 @@ fn cover_at(survey: Survey, face: Face, across: Int, down: Int) -> Cover? {
         and line[face.distance(grid, cell)] == place_of(grid, cell.x, cell.y, cell.z)
         and line[..face.distance(grid, cell)] == face.way_to(grid, cell)
     }
-  } by {
-    cases face
   }
 
   prove every at in 0..line.size {

@@ -59,7 +59,6 @@ fn number_as_found(grid: Grid, cells: [Material]) -> Numbering {
   for start, material in cells {
     // Between floods, each fragment is either wholly numbered or not yet begun.
     invariant is_unbroken(grid, cells, numbers)
-    invariant is_joined(grid, cells, numbers)
     invariant every i in 0..cells.size {
       0 <= numbers[i] <= count
         and if cells[i] is :bone { i >= start or numbers[i] != 0 } else { numbers[i] == 0 }
@@ -88,7 +87,6 @@ fn flood(grid: Grid, cells: [Material], edit numbers: [Int], start: Int, number:
   while not pending.is_empty() {
     invariant numbers[start] == number and has_only_gained(cells, old numbers, numbers, number)
     invariant is_spreading(grid, cells, numbers, number, pending, -1)
-    invariant is_joined(grid, cells, numbers)
     invariant every i in pending { 0 <= i < cells.size and cells[i] is :bone }
 
     index = pending.remove(pending.size - 1)
@@ -96,6 +94,8 @@ fn flood(grid: Grid, cells: [Material], edit numbers: [Int], start: Int, number:
     for at, other in neighbors {
       invariant every i in pending { 0 <= i < cells.size and numbers[i] == number }
       invariant is_spreading(grid, cells, numbers, number, pending, index)
+
+      // A cell only ever gets its number from one that it touches.
       invariant is_joined(grid, cells, numbers) and numbers[index] == number
       invariant every i in neighbors[..at] {
         if cells[i] is :bone { numbers[i] != 0 }
@@ -162,7 +162,6 @@ fn ranks_by_size(sizes: [Int]) -> List<Int> {
 
   order = List.filled_by(sizes.size, i => i).sorted_by(i => -sizes[i])
   var ranks = List.filled(sizes.size, 1)
-  prove every i in 0..sizes.size { order.has(i) }
   for place, i in order {
     invariant every done in order[..place] { order[ranks[done] - 1] == done }
 

@@ -32,7 +32,8 @@ pub fn Grid.cell_at(self, index: Int) -> Cell {
   Cell { x: index % @columns, y: line % @rows, z: line / @rows }
 }
 
-proof fn index_leads_back(grid: Grid, index: Int) {
+// `touches` relies on `cell_at`, and this ties that to the order in which cells are written.
+pub proof fn index_leads_back(grid: Grid, index: Int) {
   require 0 <= index < grid.cell_count()
   claim grid.has(grid.cell_at(index)) and grid.index_of(grid.cell_at(index)) == index
 }
@@ -48,8 +49,6 @@ pub fn Grid.neighborhood(self, index: Int) -> List<Int> {
   claim every other in result { 0 <= other < @cell_count() and @touches(index, other) }
   claim every other in 0..@cell_count() {
     if @touches(index, other) { result.has(other) }
-  } by {
-    index_leads_back(self, other)
   }
 
   cells = @cells_around(@cell_at(index))
