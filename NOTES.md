@@ -10,7 +10,7 @@ The spec leaves these open. Each has the answer that the program uses for now.
 - **How is a CSV map told from a slice of readings,** when `--out` names one? By its dashes. So a map with bone under every spot has to be removed by hand. A slice that looks just like a map, with commas, nothing negative and a `-` for a lost reading, can't be read and is taken for one.
 
 ## Rules that must always hold
-1. Every bone cell belongs to exactly one numbered fragment, and no other cell belongs to any. Bone cells that touch are in the same fragment.
+1. Every bone cell belongs to exactly one numbered fragment, and no other cell belongs to any. Bone cells that touch are in the same fragment, and bone that isn't joined is in different ones.
 2. No bone goes missing. The fragments that are kept and those dropped as noise add up to all the bone cells.
 3. When the densities show no clear split, I'm told so and asked for a threshold. I never get a guess.
 4. Changing the viewpoint never changes a fragment's volume.

@@ -20,6 +20,8 @@ When the densities show no clear split, it says so and asks for a threshold:
     out/fossil histogram faint.txt
     out/fossil survey faint.txt --threshold 118
 
+`-o` can replace an earlier picture or map, but not readings, even invented ones. Remove those yourself, or choose another name.
+
 Each command has `--help`. The exit code is 1 for no clear split, 2 for bad input or options, and 3 if the output can't be written.
 
 ## Your own readings
@@ -37,17 +39,22 @@ The first slice is the top of the block. Seen from above, its first row is at th
 The block is held in memory. One of 130 million cells takes about 3 GB, and under 10 seconds to survey or draw on four cores.
 
 ## What's proved, and what's tested
-Proved, for every block:
-- Every cell that's taken for bone has exactly one fragment number, and no other cell has one. Bone cells that touch have the same number.
-- A fragment's size is the number of cells that have its number. The kept fragments and those dropped as noise add up to all the bone cells.
-- The threshold is the one that you gave, or else one from a split that was judged clear.
-- Along a line of cells, the measured rock is exactly what lies before the first kept fragment, so taking away that much cuts into none.
+Proved, for every block and every command:
+- **Fragments.** Every cell that's taken for bone has exactly one fragment number, and no other cell has one. Two bone cells have the same number if they're joined by touching bone, and only then.
+- **Totals.** A fragment's size is the number of cells that have its number. The kept fragments and those dropped as noise add up to all the bone cells.
+- **The threshold** is the one that you gave, or else one from a split that was judged clear. A point in the smoothed histogram counts as a valley only if it's at most half as high as a point on each side.
+- **Depth.** At every spot on every face, the measured rock is exactly the cells, other than air, between the face and the first kept fragment. So taking away that much cuts into none. A spot is blank only if no kept fragment lies behind it, and no spot has less rock than the thinnest. The proof stops at a count of cells, before anything is printed or drawn.
+- **Your files.** A file is saved only under a free name, or after the check that it holds no readings has passed. Nothing else changes or removes one. The check itself is only tested.
+- **Damage.** Once a line or a file has been refused or couldn't be read, no block is made from the rest. Noticing the damage is only tested.
 
 Only tested:
-- Reading the slices, refusing damaged ones, and never overwriting them.
-- Judging whether a split is clear, placing the threshold, and comparing each reading with it.
-- That bone which isn't joined gets different numbers, with the largest fragment first.
-- Which line of cells lies behind each spot on a face, turning cells into millimeters, and all that's printed or drawn.
+- Reading the slices, stacking the files in order, and noticing damage.
+- Telling a picture or a map from a file that may hold readings, and from this run's own inputs.
+- The rest of judging a split: making the histogram, allowing for chance, the rule for a gap, and finding a third group. So are placing the threshold and comparing each reading with it.
+- That the largest fragment comes first.
+- Turning cells into millimeters, rounding down, and all that's printed or drawn. On small random blocks, the survey, the labels and the CSV maps are compared with a plain model. So is the depth sheet, as read by its own legend and rulers.
 - That the viewpoint never changes a volume. Volumes are worked out before the camera is made, and drawing can only read them.
 
-Indexes and arithmetic are checked as it runs, where they aren't proved.
+Checked as it runs: that a block has one reading for each cell, and any index or arithmetic that isn't proved.
+
+It can't protect readings from the shell's own `>`, or from another program that puts them in place of an old picture or map just as that's being replaced.
