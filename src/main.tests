@@ -240,6 +240,15 @@ test "a scan that the command wasn't given is kept too, even a damaged one" with
   })
 }
 
+test "a slice with a dash for a lost reading is kept, though it looks like a map" with scenarios {
+  with_tool(() => {
+    write_file("slice1.csv", "1,-\n2,9\n")
+    write_file("slice2.csv", "1,1\n1,9\n")
+    expect run_command("depth --face top -o slice1.csv slice2.csv").exit_code == 2
+    expect read_file("slice1.csv") == "1,-\n2,9\n"
+  })
+}
+
 test "a picture or a map can be drawn again under the same name" with scenarios {
   with_tool(() => {
     write_file("block", small_block)
