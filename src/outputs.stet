@@ -6,7 +6,15 @@ pub const sample_size = 1 << 20
 // Only what the program could draw again is expendable. Asking whether a file parses as readings
 // wouldn't do, since a scan that's damaged or in another format is no easier to get back.
 pub fn is_expendable(start: [u8]) -> Bool {
+  // A file that begins as readings could is kept, whatever comes after that.
+  claim if not start.is_empty() and can_begin_readings(start[0]) { not result }
+
   start.is_empty() or start.starts_with("<svg ") or start.starts_with("P6\n") or is_map(start)
+}
+
+// These begin a number, a lost reading, a comment, a blank line or a byte-order mark.
+spec fn can_begin_readings(byte: u8) -> Bool {
+  byte is '0'..='9' | '+' | '-' | '.' | ',' | '#' | ' ' | '\t' | '\r' | '\n' | 0xef
 }
 
 // Only its dashes tell a CSV map from a slice of readings. The last line may have been cut short,
