@@ -7,7 +7,7 @@ The spec leaves these open. Each has the answer that the program uses for now.
 - **What is noise?** A fragment of fewer than 8 cells, unless the preparator chooses another size. It counts as stone in the maps, so a real splinter that small gets no protection from them.
 - **What if the densities fall into three groups,** as with air around the block? The program doesn't guess which is bone. It says so and asks. But a group that's no taller than chance could make it, some 20 to 60 cells, isn't noticed. If it lies between two large groups, the threshold can go through it.
 - **What if the only two groups are air and rock?** Densities alone can't tell that from stone and bone, so without `--air` the whole rock comes out as one fragment. There's a warning whenever bone outnumbers stone, but none if the air is the larger part.
-- **How is a CSV map told from a slice of readings,** when `--out` names one? By its dashes. So a map with bone under every spot has to be removed by hand. A slice that looks just like a map, with commas, nothing negative and a `-` for a lost reading, can't be read and is taken for one.
+- **Should `--out` replace an earlier CSV map?** It doesn't, since a map looks just like a slice with `-` for its lost readings. It could if each map began with a line of its own, but every program that reads the maps would have to skip that.
 
 ## Rules that must always hold
 1. Every bone cell belongs to exactly one numbered fragment, and no other cell belongs to any. Bone cells that touch are in the same fragment, and bone that isn't joined is in different ones.
@@ -28,5 +28,5 @@ The spec leaves these open. Each has the answer that the program uses for now.
 - A view has no perspective, and is zoomed to fit the block. Its bone is smoothed, which changes no volume or thickness. An SVG view lists the 20 largest fragments.
 - `view`, `depth` and `labels` print the threshold and the totals on standard error.
 - A row with commas is split only at them, so decimal commas are refused where spaces separate the readings. So are an empty file, a reading beyond ±1e100, and lines that end in CR alone.
-- `--out` replaces only an empty file, an SVG or PPM picture, or a CSV map. Any other file may hold readings, so it's refused with exit code 2. That includes an invented block.
+- `--out` replaces only an empty file, or an SVG or PPM picture. Any other file may hold readings, so it's refused with exit code 2. That includes an invented block and a CSV map.
 - Files are stacked in the order given. There's a warning if their numbers go neither up nor down.

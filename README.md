@@ -20,7 +20,7 @@ When the densities show no clear split, it says so and asks for a threshold:
     out/fossil histogram faint.txt
     out/fossil survey faint.txt --threshold 118
 
-`-o` can replace an earlier picture or map, but not readings, even invented ones. Remove those yourself, or choose another name.
+`-o` can replace an earlier SVG or PPM picture. It won't replace readings, even invented ones, or a CSV map, which looks just like them. Remove those yourself, or choose another name.
 
 Each command has `--help`. The exit code is 1 for no clear split, 2 for bad input or options, and 3 if the output can't be written.
 
@@ -44,12 +44,12 @@ Proved, for every block and every command:
 - **Totals.** A fragment's size is the number of cells that have its number. The kept fragments and those dropped as noise add up to all the bone cells.
 - **The threshold** is the one that you gave, or else one from a split that was judged clear. A point in the smoothed histogram counts as a valley only if it's at most half as high as a point on each side.
 - **Depth.** At every spot on every face, the measured rock is exactly the cells, other than air, between the face and the first kept fragment. So taking away that much cuts into none. A spot is blank only if no kept fragment lies behind it, and no spot has less rock than the thinnest. The proof stops at a count of cells, before anything is printed or drawn.
-- **Your files.** A file is saved only under a free name, or after the check that it holds no readings has passed. Nothing else changes or removes one. The check itself is only tested.
+- **Your files.** A file is saved only under a free name, or after the check that it holds no readings has passed. Nothing else changes or removes one. That check passes no text that begins with a digit, a sign, a point, a comma, a `#` or a blank. Handing it the start of the right file is only tested.
 - **Damage.** Once a line or a file has been refused or couldn't be read, no block is made from the rest. Noticing the damage is only tested.
 
 Only tested:
 - Reading the slices, stacking the files in order, and noticing damage.
-- Telling a picture or a map from a file that may hold readings, and from this run's own inputs.
+- Telling a picture from any other file, and from this run's own inputs.
 - The rest of judging a split: making the histogram, allowing for chance, the rule for a gap, and finding a third group. So are placing the threshold and comparing each reading with it.
 - That the largest fragment comes first.
 - Turning cells into millimeters, rounding down, and all that's printed or drawn. On small random blocks, the survey, the labels and the CSV maps are compared with a plain model. So is the depth sheet, as read by its own legend and rulers.
@@ -57,4 +57,4 @@ Only tested:
 
 Checked as it runs: that a block has one reading for each cell, and any index or arithmetic that isn't proved.
 
-It can't protect readings from the shell's own `>`, or from another program that puts them in place of an old picture or map just as that's being replaced.
+It can't protect readings from the shell's own `>`, or from another program that puts them in place of an old picture just as that's being replaced.

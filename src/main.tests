@@ -231,7 +231,7 @@ const saving_commands: List<Text> = [
 
 test "a scan that the command wasn't given is kept too, even a damaged one" with scenarios {
   with_tool(() => {
-    scan = each(small_block, "1,1\n1,9\n", "# Block 7\n1 x\n")
+    scan = each(small_block, "1,1\n1,9\n", "-,0\n1,-\n", "# Block 7\n1 x\n")
     write_file("block", small_block)
     write_file("scan", scan)
     expect run_command("{each(saving_commands)} -o scan")
@@ -249,10 +249,10 @@ test "a slice with a dash for a lost reading is kept, though it looks like a map
   })
 }
 
-test "a picture or a map can be drawn again under the same name" with scenarios {
+test "a picture can be drawn again under the same name" with scenarios {
   with_tool(() => {
     write_file("block", small_block)
-    command = each(saving_commands[1..])
+    command = each(saving_commands[1..4])
     expect run_command("{command} -o drawn").exit_code == 0
     expect run_command("{command} --smallest 1 -o drawn").exit_code == 0
     expect run_command("{command} --smallest 1 -o fresh").exit_code == 0
