@@ -97,6 +97,15 @@ test "air around the block makes a third group, until it's left out" with scenar
   })
 }
 
+test "air, stone and bone are three groups even if the readings have no noise" with scenarios {
+  with_tool(() => {
+    write_file("block", "0 0 0 100 255 100 0\n".repeat(40))
+    advice = "{ask_for_threshold}. If the lightest group is air, leave it out with --air=50."
+    expect run_command("survey block")
+      == refusal(1, "the densities show no clear split, as they part at 50 and 178. {advice}")
+  })
+}
+
 // One fragment of 3 cells, and two specks.
 const small_block = """
   1 1 1 1 1 1
