@@ -78,6 +78,14 @@ test "a small group between two large ones isn't cut in half" {
   expect split is :several([low, high]) and 110 < low < 160 and 200 < high < 250
 }
 
+test "three groups that lie well apart are never a clear split, however small or exact" {
+  means = each([0.0, 100.0, 255.0], [0.0, 150.0, 200.0], [-1000.0, 100.0, 230.0])
+  spread = each(0.0, 0.4, 3.0)
+  groups = means.map(mean => Group { count: each(8, 25, 3000), mean, spread })
+  unit = each(1.0, 100.0)
+  expect analyze(draw(groups).map(reading => reading.round() / unit)).split is not :clear(_)
+}
+
 // Whole-number readings, in three plateaus that are wide enough to survive smoothing.
 fn plateaus(left: Int, floor: Int, right: Int) -> List<F64> {
   counts = List.filled(8, left) + List.filled(8, floor) + List.filled(8, right)
