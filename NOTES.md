@@ -5,7 +5,7 @@ The spec leaves these open. Each has the answer that the program uses for now.
 - **Is bone denser than the stone?** It can be either. The program takes it to be denser, unless it's told that it's lighter.
 - **What counts as touching?** Cells that share a face, an edge or a corner, so that a thin, slanting plate of bone stays in one piece.
 - **What is noise?** A fragment of fewer than 8 cells, unless the preparator chooses another size. It counts as stone in the maps, so a real splinter that small gets no protection from them.
-- **What if the densities fall into three groups,** as with air around the block? The program doesn't guess which is bone. It says so and asks. But a group that's no taller than chance could make it, some 20 to 60 cells, isn't noticed. If it lies between two large groups, the threshold can go through it.
+- **What if the densities fall into three groups,** as with air around the block? The program doesn't guess which is bone. It says so and asks. But it can miss a group of under 8 cells, or under 0.01% of them, and one of up to some 60 cells that no wide gap sets apart. If that lies between two large groups, the threshold can go through it. The alternative is to ask whenever a few readings stray.
 - **What if the only two groups are air and rock?** Densities alone can't tell that from stone and bone, so without `--air` the whole rock comes out as one fragment. There's a warning whenever bone outnumbers stone, but none if the air is the larger part.
 - **Should `--out` replace an earlier CSV map?** It doesn't, since a map looks just like a slice with `-` for its lost readings. It could if each map began with a line of its own, but every program that reads the maps would have to skip that.
 
@@ -20,6 +20,7 @@ The spec leaves these open. Each has the answer that the program uses for now.
 ## Other rules
 - A split is clear if the histogram has just one valley that's at most half as high as the peaks on both sides, and too deep to be chance. The threshold goes in the middle of its floor.
 - With no such valley, as in a tiny block, a split is also clear if an empty gap covers over half of the readings' range, with at least 1% of them on each side.
+- A third group is found by a valley, or by two empty gaps that are each wider than the groups beside them, with at least 8 readings in every group. Readings that are only one last digit apart, such as 8 and 9 among whole numbers, are one group.
 - The lowest and highest 0.01% of the readings are left out of the histogram, but not out of the block. So a fossil that's a smaller share than that needs `--threshold`.
 - A reading that equals the threshold goes with the denser material.
 - Fragments are numbered from the largest, and ties go in the order written. Noise has the last numbers, so `--smallest` renumbers nothing.

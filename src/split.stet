@@ -13,6 +13,10 @@ const outlier_share = 10_000
 // How many standard deviations of counting noise a peak has to rise above its valley.
 const min_significance = 4.0
 
+// This many readings that lie apart from the rest are a group, as they could be a fragment of the
+// size that's kept by default.
+const smallest_group = 8
+
 pub type Split =
   | clear(threshold: F64)
   | one_group
@@ -29,12 +33,14 @@ pub fn analyze(take readings: List<F64>) -> Analysis {
 
   parallel.sort_with(edit readings, (a, b) => a < b)
   step = resolution(readings)
-  Analysis { histogram: histogram_of(readings, step), split: find_split(readings, step) }
+  histogram = histogram_of(without_outliers(readings), step)
+  Analysis { histogram, split: find_split(readings, step) }
 }
 
 fn find_split(sorted: [F64], step: F64) -> Split {
   found = valley_thresholds(sorted, step)
   if found.size > 1 { return :several(found) }
+  if gaps_around_middle_group(without_outliers(sorted)) is some(gaps) { return :several(gaps) }
   threshold = found.first() else gap_threshold(sorted) else return :one_group
 
   // Each side gets a histogram of its own, since two groups there may have shared a few bins.
@@ -43,6 +49,11 @@ fn find_split(sorted: [F64], step: F64) -> Split {
   above = valley_thresholds(sorted[middle..], step)
   if below.is_empty() and above.is_empty() { return :clear(threshold) }
   :several(below + [threshold] + above)
+}
+
+fn without_outliers(sorted: [F64]) -> [F64] {
+  outliers = sorted.size / outlier_share
+  sorted[outliers..sorted.size - outliers]
 }
 
 // Returns the usual distance from one value to the next, such as 1 for whole numbers.
@@ -60,9 +71,7 @@ fn resolution(sorted: [F64]) -> F64 {
 // Each bin is a whole number of steps wide. Otherwise some would hold more of the possible values
 // than others, or none, and that would look like a valley.
 fn histogram_of(sorted: [F64], step: F64) -> Histogram {
-  outliers = sorted.size / outlier_share
-  low = sorted[outliers]
-  high = sorted[sorted.size - 1 - outliers]
+  (low, high) = (sorted[0], sorted[sorted.size - 1])
   span = high - low + step
   narrowest = span / F64(max_bins)
 
@@ -74,12 +83,11 @@ fn histogram_of(sorted: [F64], step: F64) -> Histogram {
   }
 
   var histogram = Histogram { start: low - step / 2, bin_width, counts: [] }
-  var counted = outliers
-  end = sorted.size - outliers
-  while counted < end {
+  var counted = 0
+  while counted < sorted.size {
     edge = histogram.edge(histogram.counts.size + 1)
     is_last = histogram.counts.size + 1 == max_bins
-    count = sorted[counted..end].partition_point(reading => is_last or reading < edge)
+    count = sorted[counted..].partition_point(reading => is_last or reading < edge)
     histogram.counts.push(count)
     counted += count
   }
@@ -90,7 +98,7 @@ fn histogram_of(sorted: [F64], step: F64) -> Histogram {
 // Returns the density in the middle of each clear valley, from the lightest.
 fn valley_thresholds(sorted: [F64], step: F64) -> List<F64> {
   if sorted.is_empty() { return [] }
-  histogram = histogram_of(sorted, step)
+  histogram = histogram_of(without_outliers(sorted), step)
   thresholds_in(histogram, smoothed(histogram.counts), first_bin: 0)
 }
 
@@ -187,6 +195,48 @@ fn gap_threshold(sorted: [F64]) -> F64? {
   }
 
   none
+}
+
+// Three groups that are too small or too exact to make peaks still leave two gaps. This returns the
+// density in the middle of each.
+fn gaps_around_middle_group(sorted: [F64]) -> List<F64>? {
+  widest = try widest_gap(sorted)
+  next = try widest_gap(sorted, apart_from: widest)
+  (from, to) = (min(widest, next), max(widest, next))
+  (lightest, middle, densest) = (sorted[..from], sorted[from..to], sorted[to..])
+  [try gap_between(lightest, middle, sorted), try gap_between(middle, densest, sorted)]
+}
+
+// Returns the index just after the widest gap that leaves room for a group between it and each end,
+// and between it and the gap at `apart_from`.
+fn widest_gap(sorted: [F64], apart_from: Int = 0) -> Int? {
+  var widest: Int? = none, width = 0.0
+  for i in smallest_group..=sorted.size - smallest_group {
+    if sorted[i] - sorted[i - 1] > width and (i - apart_from).abs() >= smallest_group {
+      widest = i
+      width = sorted[i] - sorted[i - 1]
+    }
+  }
+
+  widest
+}
+
+// Returns the middle of the gap between two groups, if it's wider than either of them.
+fn gap_between(lighter: [F64], denser: [F64], all: [F64]) -> F64? {
+  (low, high) = (lighter[lighter.size - 1], denser[0])
+  if high - low <= max(low - lighter[0], denser[denser.size - 1] - high) { return none }
+  if are_consecutive(low, high, all) { return none }
+  round_number_between(low, high)
+}
+
+// Whether only rounding parts two readings, as it does 8 and 9 if all are whole numbers.
+fn are_consecutive(low: F64, high: F64, all: [F64]) -> Bool {
+  for places in 0..=15 {
+    if (high - low) * F64(10).powi(places) > 1.5 { return false }
+    if all.all(reading => reading.round_to(places) == reading) { return true }
+  }
+
+  false
 }
 
 // Returns a number above `low` and at most `high` that's near their middle, and is easy to type.

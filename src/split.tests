@@ -74,7 +74,10 @@ test "a small group between two large ones isn't cut in half" {
   // It's spread evenly, so that it's just above what chance could make, whatever the seed.
   small = List.filled_by(60, i => 160 + F64(i) * 2 / 3)
   large = [Group { ..stone, spread: 4 }, Group { ..stone, mean: 260, spread: 4 }]
-  split = analyze(draw(large, seed: each(1..4)) + small).split
+
+  // With strays in the gaps, only its valleys set it apart.
+  strays = [135.0, 225.0].first_items(each(0, 2))
+  split = analyze(draw(large, seed: each(1..4)) + small + strays).split
   expect split is :several([low, high]) and 110 < low < 160 and 200 < high < 250
 }
 
@@ -84,6 +87,20 @@ test "three groups that lie well apart are never a clear split, however small or
   groups = means.map(mean => Group { count: each(8, 25, 3000), mean, spread })
   unit = each(1.0, 100.0)
   expect analyze(draw(groups).map(reading => reading.round() / unit)).split is not :clear(_)
+}
+
+test "a third group takes 8 readings, and has to be more than a rounding apart" {
+  two_groups = List.filled(50, 0.0) + List.filled(50, 10.0)
+  expect analyze(two_groups + List.filled(7, 12.0)).split is :clear(_)
+  expect analyze(two_groups + List.filled(8, 12.0)).split is :several([_, upper]) and upper == 11
+  expect analyze(two_groups + List.filled(50, 11.0)).split is :clear(_)
+  expect analyze(two_groups + List.filled(50, 10.1)).split is :clear(_)
+}
+
+test "two groups are still a clear split when they're small or exact" {
+  spread = each(0.0, 0.4, 3.0)
+  groups = [100.0, 200.0].map(mean => Group { count: each(8, 25, 500), mean, spread })
+  expect_split_between(draw(groups, seed: each(1..6)).map(reading => reading.round()), 120, 180)
 }
 
 // Whole-number readings, in three plateaus that are wide enough to survive smoothing.
