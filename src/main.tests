@@ -1,4 +1,5 @@
 // These tests run the real main on a simulated machine.
+import random
 import server/scenarios {
   CommandResult, check_concurrent, read_file, read_file_bytes, run_command, write_file,
 }
@@ -118,6 +119,34 @@ test "with a threshold but no --air, a map that counts air as rock comes with a 
 
     mended = run_command("{map_left} --air=-20")
     expect mended.stdout == "1\n".repeat(40) and not mended.stderr.contains("warning")
+  })
+}
+
+test "no command takes air for rock or bone without naming --air" with scenarios {
+  (air, stone, bone, options) = each(
+    (-1000, 100, 200, ""),
+    (-1000, 100, 200, "--threshold 150"),
+    (-1000, 100, 200, "--threshold 150 --air=-1001"),
+    (0, 100, 104, "--threshold 104"),
+    (0, 100, 60, "--threshold 80 --bone lighter"),
+    (0, 1, 2, "--threshold 2"),
+  )
+
+  var rng = random.new(1)
+  noise = each(0, stone / 40)
+  row = [air, air, stone, stone, stone, bone, stone, stone]
+  rows = List.filled_by(60, _ => row.map(mean => "{mean + rng.between(-noise, noise)}").join(" "))
+  with_tool(() => {
+    write_file("block", rows.join("\n"))
+    command = each("survey", "depth", "labels", "view --width 16")
+    expect run_command("{command} block {options}").stderr.contains("leave it out with --air=")
+  })
+}
+
+test "a block with no air gets no warning, whatever the threshold is in its valley" with scenarios {
+  with_tool(() => {
+    _ = run_command("invent --columns 32 --seed {each(1..4)} -o block")
+    expect run_command("survey block {each("", "-t 125", "-t 155")}").stderr == ""
   })
 }
 
