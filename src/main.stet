@@ -201,9 +201,34 @@ fn clear_threshold(found: split.Split) -> F64 {
     )
     :several(valleys) => fail Failure.no_clear_split(
       "the densities show no clear split, as they part at {valleys.map(at => "{at}").join(" and ")}. "
-        + "{request}. If the lightest group is air, leave it out with --air={valleys[0]}."
+        + "{request}. {air_advice(valleys[0])}."
     )
   }
+}
+
+fn air_advice(lowest_valley: F64) -> Text {
+  "If the lightest group is air, leave it out with --air={lowest_valley}"
+}
+
+// A threshold that's given skips the search for a third group, so air would pass for rock.
+fn warn_of_air(block: Block, rule: Rule) {
+  lighter = block.readings.filter(
+    reading => reading < rule.threshold and not materials.is_air(reading, rule.air)
+  )
+  if lighter.is_empty() { return }
+
+  // Values such as 0 and 1 may stand for air and stone, but not if the air is already left out.
+  if rule.air is not none and split.differ_only_by_rounding(lighter) { return }
+  valley = match split.analyze(lighter).split {
+    :one_group => return
+    :clear(threshold) => threshold
+    :several(valleys) => valleys[0]
+  }
+
+  io.print_error(
+    "fossil: warning: the densities below the threshold part at {valley}. "
+      + "{air_advice(valley)}, or the maps will be wrong."
+  )
 }
 
 // `summary` says how big the block is, what was taken for bone, and how much was dropped as noise.
@@ -212,6 +237,7 @@ data Examined { block: Block, survey: Survey, summary: Text }
 fn examine(slices: Slices, scan: Scan, out: cli.File? = none) -> Examined {
   block = read_block(slices, out)
   rule = choose_rule(block, scan)
+  if scan.threshold is not none { warn_of_air(block, rule) }
   survey = Survey(block, rule, scan.smallest)
   if survey.cells.count(material => material is :bone)
       > survey.cells.count(material => material is :stone) {

@@ -118,7 +118,7 @@ test "with a threshold but no --air, a map that counts air as rock comes with a 
     )
 
     mended = run_command("{map_left} --air=-20")
-    expect mended.stdout == "1\n".repeat(40) and not mended.stderr.contains("warning")
+    expect mended.stdout == "1,".repeat(39) + "1\n" and not mended.stderr.contains("warning")
   })
 }
 

@@ -229,6 +229,11 @@ fn gap_between(lighter: [F64], denser: [F64], all: [F64]) -> F64? {
   round_number_between(low, high)
 }
 
+pub fn differ_only_by_rounding(readings: [F64]) -> Bool {
+  (some(low), some(high)) = (readings.min(), readings.max()) else return true
+  are_consecutive(low, high, readings)
+}
+
 // Whether only rounding parts two readings, as it does 8 and 9 if all are whole numbers.
 fn are_consecutive(low: F64, high: F64, all: [F64]) -> Bool {
   for places in 0..=15 {
