@@ -75,6 +75,14 @@ test "with no clear split, it asks for a threshold and then uses it" with scenar
   })
 }
 
+test "the histogram shows a fossil that's too small to make a split" with scenarios {
+  with_tool(() => {
+    write_file("block", "100 101 101 102 ".repeat(20_000) + "180 ".repeat(8))
+    expect run_command("survey block").exit_code == 1
+    expect run_command("histogram block").stdout.lines().any(line => line.starts_with("179.5 "))
+  })
+}
+
 test "no command draws or prints anything without a clear split" with scenarios {
   with_tool(() => {
     write_file("ramp", "1 2 3 4 5")
