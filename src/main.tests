@@ -83,6 +83,26 @@ test "the histogram shows a fossil that's too small to make a split" with scenar
   })
 }
 
+test "the histogram counts every reading once, from the lightest to the densest" with scenarios {
+  var rng = random.new(1)
+  (stray, strays) = (each(-900, 100, 900), each(1, 5))
+  readings =
+    List.filled_by(each(50, 9_999, 30_000), _ => rng.between(90, 110)) + List.filled(strays, stray)
+  with_tool(() => {
+    write_file("block", readings.map(reading => "{reading}").join(" "))
+    rows = run_command("histogram block").stdout.lines().filter_map(line => {
+      words = line.replace(",", "").words().map(word => copy word)
+      (try (try words.first()).to_float(), try words[1].to_int())
+    })
+
+    expect rows.sum(row => row.1) == readings.size
+    expect readings.all(reading => rows[0].0 <= F64(reading))
+
+    // The widest row spans an eighth of the way to a stray.
+    expect readings.all(reading => F64(reading) < rows[rows.size - 1].0 + 102)
+  })
+}
+
 test "no command draws or prints anything without a clear split" with scenarios {
   with_tool(() => {
     write_file("ramp", "1 2 3 4 5")
