@@ -337,7 +337,7 @@ fn run(command: Command) {
       deliver(options.out, add => write_slices(invented.grid, invented.readings, add))
     }
     :histogram(slices, options) =>
-      print(report.histogram_chart(analyze_solid(read_block(slices), options.air).histogram))
+      print(report.density_charts(analyze_solid(read_block(slices), options.air)))
     :survey(slices, scan) => {
       examined = examine(slices, scan)
       maps = Face.all.map(face => depth.measure(examined.survey, face))

@@ -4,7 +4,7 @@ import ./depth { DepthMap }
 import ./grid { Grid }
 import ./materials { Rule }
 import ./scale { Scale, rounded_down }
-import ./split { Histogram }
+import ./split { Analysis, Histogram }
 import ./survey { Count, Survey }
 
 const longest_bar = 40
@@ -78,8 +78,24 @@ pub fn cover_table(maps: [DepthMap], scale: Scale) -> Text {
   "\n{unicode.format_table(rows, [:left, :right])}"
 }
 
+// The outliers get charts of their own, since a very small fossil is among them.
+pub fn density_charts(analysis: Analysis) -> Text {
+  heading = "too few to count toward a split:\n"
+  var charts = List<Text>()
+  if analysis.lightest is some(outliers) {
+    charts.push("The very lightest, {heading}{histogram_chart(outliers)}")
+  }
+
+  charts.push(histogram_chart(analysis.histogram))
+  if analysis.densest is some(outliers) {
+    charts.push("The very densest, {heading}{histogram_chart(outliers)}")
+  }
+
+  charts.join("\n")
+}
+
 // The bars are on a log scale, since bone is often too rare to show up on a linear one.
-pub fn histogram_chart(histogram: Histogram) -> Text {
+fn histogram_chart(histogram: Histogram) -> Text {
   tallest = histogram.counts.max() else panic("a histogram has a bin")
   places = (1 - histogram.bin_width.log10().floor()).to_int_clamped(0, 100)
   var rows: List<List<Text>> = [["from", "cells", "log scale"]]

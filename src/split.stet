@@ -5,6 +5,7 @@
 import parallel
 
 const max_bins = 64
+const max_outlier_bins = 8
 
 // This share of the readings at each end is left out of a histogram, so that a few wild ones can't
 // squeeze all the others into one bin.
@@ -24,7 +25,8 @@ pub type Split =
 
 pub data Histogram { start: F64, bin_width: F64, counts: List<Int> }
 
-pub data Analysis { histogram: Histogram, split: Split }
+// `lightest` and `densest` count the readings that `histogram` leaves out, if there are any.
+pub data Analysis { histogram: Histogram, lightest: Histogram?, densest: Histogram?, split: Split }
 
 pub fn Histogram.edge(self, bin: Int) -> F64 { @start + F64(bin) * @bin_width }
 
@@ -33,8 +35,17 @@ pub fn analyze(take readings: List<F64>) -> Analysis {
 
   parallel.sort_with(edit readings, (a, b) => a < b)
   step = resolution(readings)
-  histogram = histogram_of(without_outliers(readings), step)
-  Analysis { histogram, split: find_split(readings, step) }
+  outliers = readings.size / outlier_share
+  Analysis {
+    histogram: histogram_of(without_outliers(readings), step),
+    lightest: outlier_histogram(readings.first_items(outliers), step),
+    densest: outlier_histogram(readings.last_items(outliers), step),
+    split: find_split(readings, step),
+  }
+}
+
+fn outlier_histogram(sorted: [F64], step: F64) -> Histogram? {
+  if sorted.is_empty() { none } else { histogram_of(sorted, step, max_outlier_bins) }
 }
 
 fn find_split(sorted: [F64], step: F64) -> Split {
@@ -70,10 +81,10 @@ fn resolution(sorted: [F64]) -> F64 {
 
 // Each bin is a whole number of steps wide. Otherwise some would hold more of the possible values
 // than others, or none, and that would look like a valley.
-fn histogram_of(sorted: [F64], step: F64) -> Histogram {
+fn histogram_of(sorted: [F64], step: F64, most_bins: Int = max_bins) -> Histogram {
   (low, high) = (sorted[0], sorted[sorted.size - 1])
   span = high - low + step
-  narrowest = span / F64(max_bins)
+  narrowest = span / F64(most_bins)
 
   // A step that's far too fine to matter is ignored, as dividing by it could overflow.
   bin_width = if narrowest > step * 1e9 {
@@ -86,7 +97,7 @@ fn histogram_of(sorted: [F64], step: F64) -> Histogram {
   var counted = 0
   while counted < sorted.size {
     edge = histogram.edge(histogram.counts.size + 1)
-    is_last = histogram.counts.size + 1 == max_bins
+    is_last = histogram.counts.size + 1 == most_bins
     count = sorted[counted..].partition_point(reading => is_last or reading < edge)
     histogram.counts.push(count)
     counted += count
