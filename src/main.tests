@@ -103,6 +103,13 @@ test "the histogram counts every reading once, from the lightest to the densest"
   })
 }
 
+test "a small fossil is found in readings that have no noise" with scenarios {
+  with_tool(() => {
+    write_file("block", "100 ".repeat(992) + "200 ".repeat(8))
+    expect run_command("survey block").stdout.contains("Kept: 1 fragment, 8 cells")
+  })
+}
+
 test "no command draws or prints anything without a clear split" with scenarios {
   with_tool(() => {
     write_file("ramp", "1 2 3 4 5")
