@@ -103,6 +103,17 @@ test "two groups are still a clear split when they're small or exact" {
   expect_split_between(draw(groups, seed: each(1..6)).map(reading => reading.round()), 120, 180)
 }
 
+test "taking the noise away never hides a split" {
+  (common, rare) = each((100.0, 180.0), (100.0, 20.0), (2.1, 2.9), (0.0, 65535.0))
+  spread = each(0.02, 0.0) * (rare - common).abs()
+  groups = [
+    Group { count: each(500, 6000, 30_000), mean: common, spread },
+    Group { count: each(50, 400), mean: rare, spread },
+  ]
+
+  expect_split_between(draw(groups), min(common, rare), max(common, rare))
+}
+
 // Whole-number readings, in three plateaus that are wide enough to survive smoothing.
 fn plateaus(left: Int, floor: Int, right: Int) -> List<F64> {
   counts = List.filled(8, left) + List.filled(8, floor) + List.filled(8, right)
