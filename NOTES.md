@@ -19,7 +19,7 @@ The spec leaves these open. Each has the answer that the program uses for now.
 
 ## Other rules
 - A split is clear if the histogram has just one valley that's at most half as high as the peaks on both sides, and too deep to be chance. The threshold goes in the middle of its floor.
-- With no such valley, as in a tiny block, a split is also clear if an empty gap covers over half of the readings' range, with at least 1% of them on each side.
+- With no such valley, as in a tiny block, a split is also clear if an empty gap covers over half of the readings' range, with at least 1% of them on each side. If there are only two different readings, and they're more than one last digit apart, 8 of each will do.
 - A third group is found by a valley, or by two empty gaps that are each wider than the groups beside them, with at least 8 readings in every group. Readings that are only one last digit apart, such as 8 and 9 among whole numbers, are one group.
 - The lowest and highest 0.01% of the readings are left out when a split is judged, but not out of the block. So a fossil that's a smaller share than that needs `--threshold`. `histogram` charts those readings separately, above and below the rest.
 - With `--threshold`, there's a warning if the readings below it fall into groups of their own, since the lightest may be air. It's on standard error, and not on the sheets.

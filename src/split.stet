@@ -52,7 +52,10 @@ fn find_split(sorted: [F64], step: F64) -> Split {
   found = valley_thresholds(sorted, step)
   if found.size > 1 { return :several(found) }
   if gaps_around_middle_group(without_outliers(sorted)) is some(gaps) { return :several(gaps) }
-  threshold = found.first() else gap_threshold(sorted) else return :one_group
+  threshold = found.first()
+    else gap_threshold(sorted)
+    else two_value_threshold(without_outliers(sorted))
+    else return :one_group
 
   // Each side gets a histogram of its own, since two groups there may have shared a few bins.
   middle = sorted.partition_point(reading => reading < threshold)
@@ -206,6 +209,13 @@ fn gap_threshold(sorted: [F64]) -> F64? {
   }
 
   none
+}
+
+// Readings with no noise may have just two values. Those fill neighboring bins, with no valley.
+fn two_value_threshold(sorted: [F64]) -> F64? {
+  at = try widest_gap(sorted)
+  has_two_values = sorted[0] == sorted[at - 1] and sorted[at] == sorted[sorted.size - 1]
+  if has_two_values { gap_between(sorted[..at], sorted[at..], sorted) } else { none }
 }
 
 // Three groups that are too small or too exact to make peaks still leave two gaps. This returns the

@@ -144,6 +144,14 @@ test "a gap is clear only with a hundredth of the readings on each side" {
   expect analyze(List.filled(100, common) + [rare]).split == :one_group
 }
 
+test "a rare second value takes 8 readings, more than a rounding away, and no third value" {
+  stone_cells = List.filled(5000, 100.0)
+  expect analyze(stone_cells + List.filled(8, 102.0)).split == :clear(101)
+  expect analyze(stone_cells + List.filled(7, 102.0)).split == :one_group
+  expect analyze(stone_cells + List.filled(8, 101.0)).split == :one_group
+  expect analyze(stone_cells + List.filled(8, 900.0) + [990.0]).split == :one_group
+}
+
 test "the histogram leaves out a ten-thousandth of the readings at each end, and no more" {
   size = each(9_999, 10_000, 20_000)
   counts = analyze(List.filled_by(size, i => F64(i))).histogram.counts
