@@ -435,6 +435,13 @@ test "files that a shell has put out of order get a warning" with scenarios {
   })
 }
 
+test "so do files that have another number after the slice's" with scenarios {
+  with_tool(() => {
+    for slice in [1, 2, 10] { write_file("s{slice}_16bit", "1 1 9") }
+    expect run_command("survey s1_16bit s10_16bit s2_16bit").stderr.contains("out of order")
+  })
+}
+
 fn volume_of(pieces: [Piece]) -> Text {
   "{"{pieces.sum(piece => piece.volume)}".with_commas()} mm³"
 }
