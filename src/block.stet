@@ -18,16 +18,16 @@ pub fn write_slices<T: Shown, E>(grid: Grid, values: [T], add: fn([u8]) fails E)
 }
 
 // Whether numbered files go neither up nor down. A shell lists slice10 before slice2, which would
-// shuffle the block.
+// shuffle the block. Any of the numbers in a name may be the slice's, so all are compared.
 pub fn is_shuffled(file_names: [Str]) -> Bool {
-  numbers = file_names.filter_map(name => last_number_in(name))
-  numbers.size == file_names.size and not numbers.is_sorted() and not numbers.reversed().is_sorted()
+  numbers = file_names.map(name => numbers_in(name)).filter(found => not found.is_empty())
+  not numbers.is_sorted() and not numbers.reversed().is_sorted()
 }
 
 const not_digits = ascii_set_where(c => c is not '0'..='9')
 
-fn last_number_in(name: Str) -> Int? {
-  name.split_in(not_digits).filter_map(digits => digits.to_int()).last()
+fn numbers_in(name: Str) -> List<Int> {
+  name.split_in(not_digits).filter_map(digits => digits.to_int())
 }
 
 pub type Problem =

@@ -69,7 +69,7 @@ test "a block that's written reads back the same" {
 
 expect is_shuffled(["scan7/s1.csv", "scan7/s10.csv", "scan7/s2.csv"])
 expect not is_shuffled(["s1.csv", "s2.csv", "s10.csv"]) and not is_shuffled(["s10", "s9", "s8"])
-expect not is_shuffled(["s1", "s3", "middle", "s2"])
+expect is_shuffled(["s1", "s3", "middle", "s2"]) and not is_shuffled(["s1", "middle", "s2"])
 
 test "slices are shuffled just when their numbers turn back, whatever else is in the names" {
   (before, after) = (each("", "s", "block7/2027_"), each("", ".csv", "_16bit.csv", "/v2.f32"))
