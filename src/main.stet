@@ -185,6 +185,8 @@ fn choose_rule(block: Block, scan: Scan) -> Rule {
     analyze_solid(block, scan.air).split is :clear(found) and identical(result.threshold, found)
   }
 
+  claim if succeeds { result.bone == scan.bone and identical(result.air, scan.air) }
+
   threshold = scan.threshold else clear_threshold(analyze_solid(block, scan.air).split)
   Rule { threshold, bone: scan.bone, air: scan.air }
 }
@@ -235,6 +237,8 @@ fn warn_of_air(block: Block, rule: Rule) {
 data Examined { block: Block, survey: Survey, summary: Text }
 
 fn examine(slices: Slices, scan: Scan, out: cli.File? = none) -> Examined {
+  claim if succeeds { result.survey.smallest == scan.smallest }
+
   block = read_block(slices, out)
   rule = choose_rule(block, scan)
   if scan.threshold is not none { warn_of_air(block, rule) }
