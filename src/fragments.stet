@@ -11,6 +11,11 @@ pub spec fn numbers_only_bone(cells: [Material], numbers: [Int], count: Int) -> 
   }
 }
 
+// A number with no cells would be counted as a fragment of noise.
+pub spec fn uses_every_number(numbers: [Int], count: Int) -> Bool {
+  every number in 1..=count { numbers.has(number) }
+}
+
 // Whether bone cells that touch have the same number.
 pub spec fn is_unbroken(grid: Grid, cells: [Material], numbers: [Int]) -> Bool {
   numbers.size == cells.size and every a in 0..cells.size {
@@ -42,10 +47,18 @@ pub fn find(grid: Grid, cells: [Material]) -> Numbering {
   claim numbers_only_bone(cells, result.numbers, result.count)
   claim is_unbroken(grid, cells, result.numbers)
   claim is_joined(grid, cells, result.numbers)
+  claim uses_every_number(result.numbers, result.count)
 
   found = number_as_found(grid, cells)
   ranks = ranks_by_size(cell_counts(found))
   numbers = found.numbers.map(number => if number == 0 { 0 } else { ranks[number - 1] })
+  prove every i in 0..ranks.size { found.numbers.has(i + 1) }
+  prove every i in 0..ranks.size {
+    if found.numbers.has(i + 1) { numbers.has(ranks[i]) }
+  }
+
+  prove every rank in ranks { numbers.has(rank) }
+
   Numbering { numbers, count: found.count }
 }
 
@@ -54,11 +67,12 @@ fn number_as_found(grid: Grid, cells: [Material]) -> Numbering {
   claim numbers_only_bone(cells, result.numbers, result.count)
   claim is_unbroken(grid, cells, result.numbers)
   claim is_joined(grid, cells, result.numbers)
+  claim uses_every_number(result.numbers, result.count)
 
   var numbers = List.filled(cells.size, 0), count = 0
   for start, material in cells {
     // Between floods, each fragment is either wholly numbered or not yet begun.
-    invariant is_unbroken(grid, cells, numbers)
+    invariant is_unbroken(grid, cells, numbers) and uses_every_number(numbers, count)
     invariant every i in 0..cells.size {
       0 <= numbers[i] <= count
         and if cells[i] is :bone { i >= start or numbers[i] != 0 } else { numbers[i] == 0 }
@@ -111,7 +125,7 @@ fn flood(grid: Grid, cells: [Material], edit numbers: [Int], start: Int, number:
 
 spec fn has_only_gained(cells: [Material], before: [Int], after: [Int], number: Int) -> Bool {
   before.size == cells.size and after.size == cells.size and every i in 0..cells.size {
-    after[i] == before[i] or (cells[i] is :bone and after[i] == number)
+    after[i] == before[i] or (cells[i] is :bone and before[i] == 0 and after[i] == number)
   }
 }
 
@@ -156,6 +170,7 @@ pub fn cell_counts(numbering: Numbering) -> List<Int> {
 fn ranks_by_size(sizes: [Int]) -> List<Int> {
   claim result.size == sizes.size
   claim every rank in result { 1 <= rank <= sizes.size }
+  claim uses_every_number(result, sizes.size)
   claim every a in 0..sizes.size {
     every b in 0..sizes.size { (result[a] == result[b]) == (a == b) }
   }

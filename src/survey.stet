@@ -13,6 +13,7 @@ pub type Survey {
 }
   claim @cells.size == @grid.columns * @grid.rows * @grid.slices
   claim fragments.numbers_only_bone(@cells, @numbers, @sizes.size)
+  claim fragments.uses_every_number(@numbers, @sizes.size)
   claim fragments.is_unbroken(@grid, @cells, @numbers)
   claim fragments.is_joined(@grid, @cells, @numbers)
   claim every i in 0..@sizes.size { @sizes[i] == @numbers.count(number => number == i + 1) }
