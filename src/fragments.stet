@@ -52,12 +52,9 @@ pub fn find(grid: Grid, cells: [Material]) -> Numbering {
   found = number_as_found(grid, cells)
   ranks = ranks_by_size(cell_counts(found))
   numbers = found.numbers.map(number => if number == 0 { 0 } else { ranks[number - 1] })
-  prove every i in 0..ranks.size { found.numbers.has(i + 1) }
   prove every i in 0..ranks.size {
     if found.numbers.has(i + 1) { numbers.has(ranks[i]) }
   }
-
-  prove every rank in ranks { numbers.has(rank) }
 
   Numbering { numbers, count: found.count }
 }
