@@ -7,6 +7,12 @@ The spec leaves these open. Each has the answer that the program uses for now.
 - **What is noise?** A fragment of fewer than 8 cells, unless the preparator chooses another size. It counts as stone in the maps, so a real splinter that small gets no protection from them.
 - **What if the densities fall into three groups,** as with air around the block? The program doesn't guess which is bone. It says so and asks. But it can miss a group of under 8 cells, or under 0.01% of them, and one of up to some 60 cells that no wide gap sets apart. If that lies between two large groups, the threshold can go through it. The alternative is to ask whenever a few readings stray.
 - **What if the only two groups are air and rock?** Densities alone can't tell that from stone and bone, so without `--air` the whole rock comes out as one fragment. There's a warning whenever bone outnumbers stone, but none if the air is the larger part.
+- **Should air that isn't declared stop the command?** With `--threshold`, it only warns, and rule 5 doesn't hold for the map that it draws. Refusing would also stop a block that has two kinds of stone.
+- **What about the blurred skin between air and stone,** with `--bone lighter`? It's lighter than stone, so it's taken for bone: a shell round the block, with no rock over it. Raising `--air` to just below the bone's density removes most of it. The alternative is to drop what touches the air, which would lose exposed bone.
+- **Can rounding or chance alone make a split?** Sometimes. Plain stone is split if it reads only 100 and 101, as a mask of 0 and 1 is, and can be if it's written to three digits and crosses 100. One plain block of 8 cells in ten is split too. The alternative is to ask for a threshold for every mask and tiny block.
+- **How many wild readings should be ignored?** Only 0.01% at each end, so none in a block of under 10,000 cells. Any more can squeeze the rest into one row of the histogram. The command then asks for a threshold, and the chart is no help. Ignoring more would hide larger fossils.
+- **Should a comment such as `# slice 2` end a slice?** It doesn't, so a file with only those between its slices is read as one long slice. Only the block's size in the summary shows it. If it did, a comment between two rows would cut a slice in two.
+- **Should sizes be limited to what fits in memory?** They aren't. A huge `invent --columns` runs out, and `view --width 30000` would need about 17 GB.
 - **Should `--out` replace an earlier CSV map?** It doesn't, since a map looks just like a slice with `-` for its lost readings. It could if each map began with a line of its own, but every program that reads the maps would have to skip that.
 
 ## Rules that must always hold

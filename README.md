@@ -25,7 +25,7 @@ When the densities show no clear split, it says so and asks for a threshold:
 Each command has `--help`. The exit code is 1 for no clear split, 2 for bad input or options, and 3 if the output can't be written.
 
 ## Your own readings
-Write each row on a line, with spaces or commas between the numbers, and leave a blank line between slices. A `#` starts a comment. Slices can also be in separate files, named in order, and `-` reads standard input.
+Write each row on a line, with spaces or commas between the numbers, and leave a blank line between slices. A `#` starts a comment, which doesn't end a slice. Slices can also be in separate files, named in order, and `-` reads standard input.
 
 The first slice is the top of the block. Seen from above, its first row is at the back and its first column on the left.
 
@@ -40,17 +40,18 @@ The block is held in memory. One of 130 million cells takes about 3 GB, and unde
 
 ## What's proved, and what's tested
 Proved, for every block and every command:
-- **Fragments.** Every cell that's taken for bone has exactly one fragment number, and no other cell has one. Two bone cells have the same number if they're joined by touching bone, and only then.
-- **Totals.** A fragment's size is the number of cells that have its number. The kept fragments and those dropped as noise add up to all the bone cells.
-- **The threshold** is the one that you gave, or else one from a split that was judged clear. A point in the smoothed histogram counts as a valley only if it's at most half as high as a point on each side.
-- **Depth.** At every spot on every face, the measured rock is exactly the cells, other than air, between the face and the first kept fragment. So taking away that much cuts into none. A spot is blank only if no kept fragment lies behind it, and no spot has less rock than the thinnest. The proof stops at a count of cells, before anything is printed or drawn.
+- **Fragments.** Every cell that's taken for bone has exactly one fragment number, and no other cell has one. Two bone cells have the same number if they're joined by touching bone, and only then. No number is skipped, so each fragment that's counted has some bone.
+- **Totals.** A fragment's size is the number of cells that have its number. Noise is what's smaller than `--smallest`. The kept fragments and those dropped as noise add up to all the bone cells.
+- **The threshold** is the one that you gave, or else one from a split that was judged clear. It's applied with your `--air` and `--bone`. A point in the smoothed histogram counts as a valley only if it's at most half as high as a point on each side.
+- **Depth.** At every spot on every face, the measured rock is exactly the cells, other than the air that `--air` declares, between the face and the first kept fragment. So taking away that much cuts into none. A spot is blank only if no kept fragment lies behind it, and no spot has less rock than the thinnest. The proof stops at a count of cells, before anything is printed or drawn.
 - **Your files.** A file is saved only under a free name, or after the check that it holds no readings has passed. Nothing else changes or removes one. That check passes no text that begins with a digit, a sign, a point, a comma, a `#` or a blank. Handing it the start of the right file is only tested.
 - **Damage.** Once a line or a file has been refused or couldn't be read, no block is made from the rest. Noticing the damage is only tested.
 
 Only tested:
 - Reading the slices, stacking the files in order, and noticing damage.
 - Telling a picture from any other file, and from this run's own inputs.
-- The rest of judging a split: making the histogram, allowing for chance, the rule for a gap, and finding a third group. So are placing the threshold and comparing each reading with it.
+- The rest of judging a split: making the histogram, allowing for chance, the rules for gaps, and finding a third group. So are placing the threshold and comparing each reading with it.
+- The warnings about air, about more bone than stone, and about files out of order.
 - That the largest fragment comes first.
 - Turning cells into millimeters, rounding down, and all that's printed or drawn. On small random blocks, the survey, the labels and the CSV maps are compared with a plain model. So is the depth sheet, as read by its own legend and rulers.
 - That the viewpoint never changes a volume. Volumes are worked out before the camera is made, and drawing can only read them.
