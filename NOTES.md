@@ -22,6 +22,7 @@ The spec leaves these open. Each has the answer that the program uses for now.
 4. Changing the viewpoint never changes a fragment's volume.
 5. If I chip away only as much rock as the map shows, I never cut into a kept fragment.
 6. My readings are never overwritten. A file with an unreadable reading, or an uneven row or slice, is refused and not half read.
+7. `--air none` changes no fragment, volume or thickness. It only keeps the program from warning or stopping about air.
 
 ## Other rules
 - A split is clear if the histogram has just one valley that's at most half as high as the peaks on both sides, and too deep to be chance. The threshold goes in the middle of its floor.
@@ -29,6 +30,7 @@ The spec leaves these open. Each has the answer that the program uses for now.
 - A third group is found by a valley, or by two empty gaps that are each wider than the groups beside them, with at least 8 readings in every group. Readings that are only one last digit apart, such as 8 and 9 among whole numbers, are one group.
 - The lowest and highest 0.01% of the readings are left out when a split is judged, but not out of the block. So a fossil that's a smaller share than that needs `--threshold`. `histogram` charts those readings separately, above and below the rest.
 - With `--threshold`, there's a warning if the readings below it fall into groups of their own, since the lightest may be air. It's on standard error, and not on the sheets.
+- With `--air none`, three groups still ask for a threshold, but that message leaves out its advice about air.
 - A reading that equals the threshold goes with the denser material.
 - Fragments are numbered from the largest, and ties go in the order written. Noise has the last numbers, so `--smallest` renumbers nothing.
 - Thickness is measured straight in from a face, and doesn't count air. It says nothing about chipping at a slant.

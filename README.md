@@ -33,6 +33,7 @@ The first slice is the top of the block. Seen from above, its first row is at th
 |-|-|
 | `--cell MM`, `--spacing MM` | for millimeters in place of cells. `--spacing` is the distance between slices, if that differs |
 | `--air DENSITY` | if the scan has air around the block. Readings at or below it aren't rock. Without it, air counts as rock, and the maps show too much. There's a warning if that seems to have happened |
+| `--air none` | to say that the scan has no air. Every reading is then stone or bone, and nothing is said about air |
 | `--bone lighter` | if the bone is less dense than the stone |
 | `--smallest CELLS` | to change what's dropped as noise, from 8 cells. 1 keeps everything |
 

@@ -6,7 +6,7 @@ import ./block { Block, Parser, Problem, is_shuffled, write_slices }
 import ./camera { Camera, Viewpoint }
 import ./depth { Face }
 import ./depth_sheet
-import ./materials { BoneDensity, Rule }
+import ./materials { Air, BoneDensity, Rule, air_limit }
 import ./outputs
 import ./practice
 import ./render
@@ -54,7 +54,7 @@ data InventOptions {
 }
 
 data HistogramOptions {
-  air: F64?,  // leave out readings of this density or less
+  air: Air?,  // leave out readings of this density or less; none if the scan has no air
 }
 
 data ViewOptions {
@@ -79,7 +79,7 @@ type MapFormat = svg | csv
 data Scan {
   threshold: F64?,  // the density that divides bone from stone, if not chosen from the histogram
   bone: BoneDensity = :denser,  // how bone compares with the stone
-  air: F64?,  // readings of this density or less are air
+  air: Air?,  // readings of this density or less are air; none if the scan has no air
   smallest: CellCount = 8,  // drop fragments of fewer cells as noise
   cell: Millimeters?,  // a cell's size in millimeters
   spacing: Millimeters?,  // the distance from one slice to the next, if it isn't the cell's size
@@ -169,8 +169,9 @@ fn read_block(slices: Slices, out: cli.File? = none) -> Block {
   parser.finish()
 }
 
-fn analyze_solid(block: Block, air: F64?) -> split.Analysis {
-  solid = block.readings.filter(reading => not materials.is_air(reading, air))
+fn analyze_solid(block: Block, air: Air?) -> split.Analysis {
+  limit = air_limit(air)
+  solid = block.readings.filter(reading => not materials.is_air(reading, limit))
   if solid.is_empty() {
     fail Failure.bad_input("every reading is air, so --air is too high")
   }
@@ -185,13 +186,20 @@ fn choose_rule(block: Block, scan: Scan) -> Rule {
     analyze_solid(block, scan.air).split is :clear(found) and identical(result.threshold, found)
   }
 
-  claim if succeeds { result.bone == scan.bone and identical(result.air, scan.air) }
+  claim if succeeds { result.bone == scan.bone }
+  claim if succeeds {
+    if scan.air is some(:up_to(given)) {
+      identical(result.air, some(given))
+    } else {
+      result.air is none
+    }
+  }
 
-  threshold = scan.threshold else clear_threshold(analyze_solid(block, scan.air).split)
-  Rule { threshold, bone: scan.bone, air: scan.air }
+  threshold = scan.threshold else clear_threshold(analyze_solid(block, scan.air).split, scan.air)
+  Rule { threshold, bone: scan.bone, air: air_limit(scan.air) }
 }
 
-fn clear_threshold(found: split.Split) -> F64 {
+fn clear_threshold(found: split.Split, air: Air?) -> F64 {
   claim succeeds == (found is :clear(_))
   claim if succeeds { found is :clear(threshold) and identical(result, threshold) }
 
@@ -203,7 +211,8 @@ fn clear_threshold(found: split.Split) -> F64 {
     )
     :several(valleys) => fail Failure.no_clear_split(
       "the densities show no clear split, as they part at {valleys.map(at => "{at}").join(" and ")}. "
-        + "{request}. {air_advice(valleys[0])}."
+        + "{request}."
+        + if air is some(:absent) { "" } else { " {air_advice(valleys[0])}." }
     )
   }
 }
@@ -241,7 +250,7 @@ fn examine(slices: Slices, scan: Scan, out: cli.File? = none) -> Examined {
 
   block = read_block(slices, out)
   rule = choose_rule(block, scan)
-  if scan.threshold is not none { warn_of_air(block, rule) }
+  if scan.threshold is not none and scan.air is not some(:absent) { warn_of_air(block, rule) }
   survey = Survey(block, rule, scan.smallest)
   if survey.cells.count(material => material is :bone)
       > survey.cells.count(material => material is :stone) {

@@ -178,6 +178,52 @@ test "no command takes air for rock or bone without naming --air" with scenarios
   })
 }
 
+// A block whose slices, from the top, each have one density in all their 4 x 2 cells.
+fn layers(densities: [Int]) -> Text {
+  densities.map(density => "{density} {density} {density} {density}\n".repeat(2)).join("\n")
+}
+
+const commands_that_survey: List<Text> = ["survey", "depth", "labels", "view --width 16"]
+
+test "with --air none, the lightest group is rock, and nothing is said about air" with scenarios {
+  with_tool(() => {
+    write_file("block", layers([-1000, -1000, 100, 100, 200, 100]))
+    options = "block -t 150 --air none"
+    expect run_command("depth {options} --face top --format csv").stdout == "4,4,4,4\n4,4,4,4\n"
+    answer = run_command("{each(commands_that_survey)} {options}")
+    expect answer.exit_code == 0
+    expect not (answer.stdout + answer.stderr).lower_ascii().contains("air")
+  })
+}
+
+test "with --air none, three groups still ask for a threshold" with scenarios {
+  with_tool(() => {
+    write_file("block", layers([-1000, -1000, 100, 100, 200, 100]))
+    expect run_command("{each(commands_that_survey)} block --air none") == refusal(
+      1,
+      "the densities show no clear split, as they part at -450 and 150. {ask_for_threshold}.",
+    )
+  })
+}
+
+test "--air none changes nothing in any command's answer" with scenarios {
+  with_tool(() => {
+    _ = run_command("invent --columns 32 --contrast {each(70, -50)} -o block")
+    options = each("", "--bone lighter", "-t 70")
+    for command in commands_that_survey.map(name => "{name} {options}") + ["histogram"] {
+      answer = run_command("{command} block")
+      expect answer.exit_code == 0 and run_command("{command} block --air none") == answer
+    }
+  })
+}
+
+test "--air takes only a number or none" with scenarios {
+  with_tool(() => {
+    expect run_command("{each("survey", "histogram")} block --air={each("no", "nan", "inf", "")}")
+      == refusal(2, "--air has to be a number, or none (see --help)")
+  })
+}
+
 test "a block with no air gets no warning, whatever the threshold is in its valley" with scenarios {
   with_tool(() => {
     _ = run_command("invent --columns 32 --seed {each(1..4)} -o block")

@@ -5,6 +5,27 @@ pub type Material = air | stone | bone
 // How bone compares with the stone around it.
 pub type BoneDensity = denser | lighter
 
+// What the preparator has said about air: that the scan has none, or how dense it can read.
+pub type Air = absent | up_to(density: F64)
+
+pub Air is Shown {
+  fn text(self) -> Text {
+    if self is :up_to(density) { "{density}" } else { "none" }
+  }
+}
+
+pub Air is FromText {
+  misfit = "has to be a number, or none"
+
+  fn read(text: Str) -> Air? {
+    if text == "none" { Air.absent } else { Air.up_to(try text.to_float()) }
+  }
+}
+
+pub fn air_limit(air: Air?) -> F64? {
+  if air is some(:up_to(density)) { density } else { none }
+}
+
 // Readings at or below `air` are the space around the block.
 pub data Rule { threshold: F64, bone: BoneDensity = :denser, air: F64? = none }
 
