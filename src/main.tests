@@ -185,6 +185,23 @@ fn layers(densities: [Int]) -> Text {
 
 const commands_that_survey: List<Text> = ["survey", "depth", "labels", "view --width 16"]
 
+// `sign` is what suggests air, and `density` is offered for it.
+fn question_about_air(sign: Str, density: F64) -> CommandResult {
+  refusal(
+    1,
+    "{sign}. If the lightest group is air, leave it out with --air={density}. "
+      + "If the scan has no air, say so with --air=none.",
+  )
+}
+
+test "with a threshold but no --air, signs of air stop the map" with scenarios {
+  with_tool(() => {
+    block = layers([-1000, -1000, 100, 100, 200, 100])
+    expect run_command("depth - -t 150 --face top --format csv", input: block)
+      == question_about_air("the densities below the threshold part at -450", -450)
+  })
+}
+
 test "with --air none, the lightest group is rock, and nothing is said about air" with scenarios {
   with_tool(() => {
     write_file("block", layers([-1000, -1000, 100, 100, 200, 100]))
