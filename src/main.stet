@@ -186,6 +186,12 @@ fn choose_rule(block: Block, scan: Scan) -> Rule {
     analyze_solid(block, scan.air).split is :clear(found) and identical(result.threshold, found)
   }
 
+  // Unless --air has been given, what's below a given threshold is all one material.
+  claim if succeeds and scan.air is none and scan.threshold is some(given) {
+    lighter = block.readings.filter(reading => reading < given)
+    lighter.is_empty() or split.analyze(lighter).split is :one_group
+  }
+
   claim if succeeds { result.bone == scan.bone }
   claim if succeeds {
     if scan.air is some(:up_to(given)) {

@@ -157,6 +157,14 @@ test "with a threshold but no --air, a map that counts air as rock comes with a 
   })
 }
 
+// A plate of bone in stone, with air on its left. Each reading is off by up to `noise`.
+fn boulder(air: Int, stone: Int, bone: Int, noise: Int) -> Text {
+  var rng = random.new(1)
+  row = [air, air, stone, stone, stone, bone, stone, stone]
+  rows = List.filled_by(60, _ => row.map(mean => "{mean + rng.between(-noise, noise)}").join(" "))
+  rows.join("\n")
+}
+
 test "no command takes air for rock or bone without naming --air" with scenarios {
   (air, stone, bone, options) = each(
     (-1000, 100, 200, ""),
@@ -167,12 +175,9 @@ test "no command takes air for rock or bone without naming --air" with scenarios
     (0, 1, 2, "--threshold 2"),
   )
 
-  var rng = random.new(1)
   noise = each(0, stone / 40)
-  row = [air, air, stone, stone, stone, bone, stone, stone]
-  rows = List.filled_by(60, _ => row.map(mean => "{mean + rng.between(-noise, noise)}").join(" "))
   with_tool(() => {
-    write_file("block", rows.join("\n"))
+    write_file("block", boulder(air, stone, bone, noise))
     command = each("survey", "depth", "labels", "view --width 16")
     expect run_command("{command} block {options}").stderr.contains("leave it out with --air=")
   })
@@ -199,6 +204,35 @@ test "with a threshold but no --air, signs of air stop the map" with scenarios {
     block = layers([-1000, -1000, 100, 100, 200, 100])
     expect run_command("depth - -t 150 --face top --format csv", input: block)
       == question_about_air("the densities below the threshold part at -450", -450)
+  })
+}
+
+test "no command prints or saves anything until it's told whether the lightest group is air"
+    with scenarios {
+  (air, stone, bone, options) = each(
+    (-1000, 100, 200, "--threshold 150"),
+    (0, 100, 104, "--threshold 104"),
+    (0, 100, 60, "--threshold 80 --bone lighter"),
+    (0, 1, 2, "--threshold 2"),
+  )
+
+  noise = each(0, stone / 40)
+  with_tool(() => {
+    write_file("block", boulder(air, stone, bone, noise))
+    saving: List<Text> = [
+      "depth --face top --format csv -o out",
+      "view --width 16 --format ppm -o out",
+    ]
+    command = "{each(commands_that_survey + saving)} block {options}"
+    stopped = run_command(command)
+    expect stopped.exit_code == 1 and stopped.stdout == "" and read_file_bytes("out") is none
+
+    // Either answer that it offers lets the command go on.
+    offers = stopped.stderr.words().filter_map(word => word.strip_prefix("--air="))
+    [density, "none"] = offers.map(offer => offer.trim_suffix(".")) else panic("{stopped.stderr}")
+    expect density.to_float() is some(limit)
+      and F64(air + noise) <= limit < F64(min(stone, bone) - noise)
+    expect run_command("{command} --air={each(density, "none")}").exit_code == 0
   })
 }
 
