@@ -7,7 +7,6 @@ The spec leaves these open. Each has the answer that the program uses for now.
 - **What is noise?** A fragment of fewer than 8 cells, unless the preparator chooses another size. It counts as stone in the maps, so a real splinter that small gets no protection from them.
 - **What if the densities fall into three groups,** as with air around the block? The program doesn't guess which is bone. It says so and asks. But it can miss a group of under 8 cells, or under 0.01% of them, and one of up to some 60 cells that no wide gap sets apart. If that lies between two large groups, the threshold can go through it. The alternative is to ask whenever a few readings stray.
 - **What if the only two groups are air and rock?** Densities alone can't tell that from stone and bone, so without `--air` the whole rock comes out as one fragment. There's a warning whenever bone outnumbers stone, but none if the air is the larger part.
-- **Should air that isn't declared stop the command?** With `--threshold`, it only warns, and rule 5 doesn't hold for the map that it draws. Refusing would also stop a block that has two kinds of stone.
 - **What about the blurred skin between air and stone,** with `--bone lighter`? It's lighter than stone, so it's taken for bone: a shell round the block, with no rock over it. Raising `--air` to just below the bone's density removes most of it. The alternative is to drop what touches the air, which would lose exposed bone.
 - **Can rounding or chance alone make a split?** Sometimes. Plain stone is split if it reads only 100 and 101, as a mask of 0 and 1 is, and can be if it's written to three digits and crosses 100. One plain block of 8 cells in ten is split too. The alternative is to ask for a threshold for every mask and tiny block.
 - **How many wild readings should be ignored?** Only 0.01% at each end, so none in a block of under 10,000 cells. Any more can squeeze the rest into one row of the histogram. The command then asks for a threshold, and the chart is no help. Ignoring more would hide larger fossils.
@@ -23,13 +22,14 @@ The spec leaves these open. Each has the answer that the program uses for now.
 5. If I chip away only as much rock as the map shows, I never cut into a kept fragment.
 6. My readings are never overwritten. A file with an unreadable reading, or an uneven row or slice, is refused and not half read.
 7. `--air none` changes no fragment, volume or thickness. It only keeps the program from warning or stopping about air.
+8. If I gave no `--air`, and the program sees signs of air, I get no survey, view, map or labels until I've said whether it's air.
 
 ## Other rules
 - A split is clear if the histogram has just one valley that's at most half as high as the peaks on both sides, and too deep to be chance. The threshold goes in the middle of its floor.
 - With no such valley, as in a tiny block, a split is also clear if an empty gap covers over half of the readings' range, with at least 1% of them on each side. If there are only two different readings, and they're more than one last digit apart, 8 of each will do.
 - A third group is found by a valley, or by two empty gaps that are each wider than the groups beside them, with at least 8 readings in every group. Readings that are only one last digit apart, such as 8 and 9 among whole numbers, are one group.
 - The lowest and highest 0.01% of the readings are left out when a split is judged, but not out of the block. So a fossil that's a smaller share than that needs `--threshold`. `histogram` charts those readings separately, above and below the rest.
-- With `--threshold`, there's a warning if the readings below it fall into groups of their own, since the lightest may be air. It's on standard error, and not on the sheets.
+- With `--threshold`, it's a sign of air if the readings below it fall into groups of their own, and the advice names the lowest place where they part. With no `--air` that stops the command, even for two kinds of stone, or for two values that are one last digit apart. With a density after `--air` it's a warning, except for two such values.
 - With `--air none`, three groups still ask for a threshold, but that message leaves out its advice about air.
 - A reading that equals the threshold goes with the denser material.
 - Fragments are numbered from the largest, and ties go in the order written. Noise has the last numbers, so `--smallest` renumbers nothing.

@@ -22,7 +22,7 @@ When the densities show no clear split, it says so and asks for a threshold:
 
 `-o` can replace an earlier SVG or PPM picture. It won't replace readings, even invented ones, or a CSV map, which looks just like them. Remove those yourself, or choose another name.
 
-Each command has `--help`. The exit code is 1 for no clear split, 2 for bad input or options, and 3 if the output can't be written.
+Each command has `--help`. The exit code is 1 for no clear split or for signs of air, 2 for bad input or options, and 3 if the output can't be written.
 
 ## Your own readings
 Write each row on a line, with spaces or commas between the numbers, and leave a blank line between slices. A `#` starts a comment, which doesn't end a slice. Slices can also be in separate files, named in order, and `-` reads standard input.
@@ -32,10 +32,13 @@ The first slice is the top of the block. Seen from above, its first row is at th
 | Option | Use it |
 |-|-|
 | `--cell MM`, `--spacing MM` | for millimeters in place of cells. `--spacing` is the distance between slices, if that differs |
-| `--air DENSITY` | if the scan has air around the block. Readings at or below it aren't rock. Without it, air counts as rock, and the maps show too much. There's a warning if that seems to have happened |
+| `--air DENSITY` | if the scan has air around the block. Readings at or below it aren't rock. There's a warning if it seems too low for a `--threshold` that you gave |
 | `--air none` | to say that the scan has no air. Every reading is then stone or bone, and nothing is said about air |
 | `--bone lighter` | if the bone is less dense than the stone |
 | `--smallest CELLS` | to change what's dropped as noise, from 8 cells. 1 keeps everything |
+
+Air that counts as rock makes the maps show too much. So without `--air`, signs of air stop the command, with nothing printed or saved, and it offers both `--air=DENSITY` and `--air=none`:
+- With `--threshold`, it stops if the readings below that fall into groups of their own.
 
 The block is held in memory. One of 130 million cells takes about 3 GB, and under 10 seconds to survey or draw on four cores.
 

@@ -120,7 +120,7 @@ Scan is cli.Cli {
 }
 
 // The ways that a run can fail. Each one holds the message for the user.
-type Failure = no_clear_split(Text) | bad_input(Text) | write_failed(Text)
+type Failure = no_clear_split(Text) | may_be_air(Text) | bad_input(Text) | write_failed(Text)
 
 // Refuses an input that the output would replace, even one that's redirected to standard input.
 fn open_input(file: cli.FileOrDash, out: cli.File?) -> io.Reader {
@@ -181,15 +181,16 @@ fn analyze_solid(block: Block, air: Air?) -> split.Analysis {
 
 fn choose_rule(block: Block, scan: Scan) -> Rule {
   // A threshold is never a guess: it's the one that was given, or that of a clear split.
-  claim if scan.threshold is some(given) { succeeds and identical(result.threshold, given) }
+  claim if succeeds and scan.threshold is some(given) { identical(result.threshold, given) }
   claim if succeeds and scan.threshold is none {
     analyze_solid(block, scan.air).split is :clear(found) and identical(result.threshold, found)
   }
 
-  // Unless --air has been given, what's below a given threshold is all one material.
-  claim if succeeds and scan.air is none and scan.threshold is some(given) {
+  // A given threshold is used if --air was given too, or else if all that's below it is one group.
+  claim if scan.threshold is some(given) {
     lighter = block.readings.filter(reading => reading < given)
-    lighter.is_empty() or split.analyze(lighter).split is :one_group
+    succeeds
+      == (scan.air is not none or lighter.is_empty() or split.analyze(lighter).split is :one_group)
   }
 
   claim if succeeds { result.bone == scan.bone }
@@ -202,7 +203,14 @@ fn choose_rule(block: Block, scan: Scan) -> Rule {
   }
 
   threshold = scan.threshold else clear_threshold(analyze_solid(block, scan.air).split, scan.air)
-  Rule { threshold, bone: scan.bone, air: air_limit(scan.air) }
+  rule = Rule { threshold, bone: scan.bone, air: air_limit(scan.air) }
+  if scan.air is none
+      and scan.threshold is not none
+      and valley_below_threshold(block, rule) is some(valley) {
+    fail air_stop("the densities below the threshold part at {valley}", valley)
+  }
+
+  rule
 }
 
 fn clear_threshold(found: split.Split, air: Air?) -> F64 {
@@ -227,21 +235,30 @@ fn air_advice(lowest_valley: F64) -> Text {
   "If the lightest group is air, leave it out with --air={lowest_valley}"
 }
 
-// A threshold that's given skips the search for a third group, so air would pass for rock.
-fn warn_of_air(block: Block, rule: Rule) {
+fn air_stop(sign: Str, density: F64) -> Failure {
+  :may_be_air("{sign}. {air_advice(density)}. If the scan has no air, say so with --air=none.")
+}
+
+// A threshold that's given skips the search for a third group, so air would pass for rock. This
+// returns the lowest place where the readings below it part.
+fn valley_below_threshold(block: Block, rule: Rule) -> F64? {
   lighter = block.readings.filter(
     reading => reading < rule.threshold and not materials.is_air(reading, rule.air)
   )
-  if lighter.is_empty() { return }
+  if lighter.is_empty() { return none }
 
   // Values such as 0 and 1 may stand for air and stone, but not if the air is already left out.
-  if rule.air is not none and split.differ_only_by_rounding(lighter) { return }
-  valley = match split.analyze(lighter).split {
-    :one_group => return
+  if rule.air is not none and split.differ_only_by_rounding(lighter) { return none }
+  match split.analyze(lighter).split {
+    :one_group => none
     :clear(threshold) => threshold
     :several(valleys) => valleys[0]
   }
+}
 
+// The density after --air may be too low to leave out all the air.
+fn warn_of_air(block: Block, rule: Rule) {
+  valley = valley_below_threshold(block, rule) else return
   io.print_error(
     "fossil: warning: the densities below the threshold part at {valley}. "
       + "{air_advice(valley)}, or the maps will be wrong."
@@ -256,7 +273,7 @@ fn examine(slices: Slices, scan: Scan, out: cli.File? = none) -> Examined {
 
   block = read_block(slices, out)
   rule = choose_rule(block, scan)
-  if scan.threshold is not none and scan.air is not some(:absent) { warn_of_air(block, rule) }
+  if scan.threshold is not none and rule.air is not none { warn_of_air(block, rule) }
   survey = Survey(block, rule, scan.smallest)
   if survey.cells.count(material => material is :bone)
       > survey.cells.count(material => material is :stone) {
@@ -381,7 +398,7 @@ fn main() -> u8 {
   command = cli.read<Command>("fossil") catch e { return cli.report(e) }
   run(command) catch failure {
     return match failure {
-      :no_clear_split(message) => report_error(1, message)
+      :no_clear_split(message) | :may_be_air(message) => report_error(1, message)
       :bad_input(message) => report_error(2, message)
       :write_failed(message) => report_error(3, message)
     }

@@ -142,12 +142,12 @@ test "air, stone and bone are three groups even if the readings have no noise" w
   })
 }
 
-test "with a threshold but no --air, a map that counts air as rock comes with a warning"
+test "with an --air that's too low, a map that counts air as rock comes with a warning"
     with scenarios {
   with_tool(() => {
     write_file("block", "-50 -49 10 60 11\n".repeat(40))
     map_left = "depth block --threshold 36 --face left --format csv"
-    expect run_command(map_left).stderr.starts_with(
+    expect run_command("{map_left} --air=-60").stderr.starts_with(
       "fossil: warning: the densities below the threshold part at -20. If the lightest group is "
         + "air, leave it out with --air=-20, or the maps will be wrong.\n"
     )
