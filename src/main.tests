@@ -157,6 +157,13 @@ test "with an --air that's too low, a map that counts air as rock comes with a w
   })
 }
 
+test "the warning about air is on the sheet that goes to the bench" with scenarios {
+  with_tool(() => {
+    write_file("block", layers([-1000, -1000, 100, 100, 200, 100]))
+    expect run_command("depth block -t 150 --air=-2000").stdout.contains("--air=-450")
+  })
+}
+
 // A plate of bone in stone, with air on its left. Each reading is off by up to `noise`.
 fn boulder(air: Int, stone: Int, bone: Int, noise: Int) -> Text {
   var rng = random.new(1)
