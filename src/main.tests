@@ -4,7 +4,7 @@ import server/scenarios {
   CommandResult, check_concurrent, read_file, read_file_bytes, run_command, write_file,
 }
 import ./model { Piece, Side, Specimen, sides }
-import ./sheet_reader { Panel, Sheet, read_sheet }
+import ./sheet_reader { Panel, Sheet, elements, number, read_sheet, words_in }
 
 fn with_tool(scene: fn()) { scenarios.run(main, autostart: false, scene) }
 
@@ -196,6 +196,23 @@ fn layers(densities: [Int]) -> Text {
 }
 
 const commands_that_survey: List<Text> = ["survey", "depth", "labels", "view --width 16"]
+
+test "every sheet shows the whole warning about air just when standard error does" with scenarios {
+  (air, is_too_low) = each(("-2000", true), ("-1000", true), ("-450", false), ("none", false))
+  command = each("depth", "depth --face top", "view --width 16", "view --width 400")
+  with_tool(() => {
+    write_file("block", boulder(-1000, 100, 200, noise: 2))
+    drawn = run_command("{command} block -t 150 --air={air}")
+    warnings = drawn.stderr.lines().filter_map(line => line.strip_prefix("fossil: warning: "))
+    texts = elements(drawn.stdout, "text")
+    shown = texts.map(text => words_in(text)).join(" ")
+    expect warnings.size == (if is_too_low { 1 } else { 0 })
+      and shown.count("Warning") == warnings.size
+    expect warnings.all(warning => shown.contains("Warning: {warning} Block: "))
+    height = number(elements(drawn.stdout, "svg")[0], "height")
+    expect texts.all(text => number(text, "y") < height)
+  })
+}
 
 // `sign` is what suggests air, and `density` is offered for it.
 fn question_about_air(sign: Str, density: F64) -> CommandResult {
