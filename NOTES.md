@@ -29,7 +29,7 @@ The spec leaves these open. Each has the answer that the program uses for now.
 - With no such valley, as in a tiny block, a split is also clear if an empty gap covers over half of the readings' range, with at least 1% of them on each side. If there are only two different readings, and they're more than one last digit apart, 8 of each will do.
 - A third group is found by a valley, or by two empty gaps that are each wider than the groups beside them, with at least 8 readings in every group. Readings that are only one last digit apart, such as 8 and 9 among whole numbers, are one group.
 - The lowest and highest 0.01% of the readings are left out when a split is judged, but not out of the block. So a fossil that's a smaller share than that needs `--threshold`. `histogram` charts those readings separately, above and below the rest.
-- With `--threshold`, it's a sign of air if the readings below it fall into groups of their own, and the advice names the lowest place where they part. With no `--air` that stops the command, even for two kinds of stone, or for two values that are one last digit apart. With a density after `--air` it's a warning, except for two such values.
+- With `--threshold`, it's a sign of air if the readings below it fall into groups of their own, and the advice names the lowest place where they part. With no `--air` that stops the command, even for two kinds of stone, or for two values that are one last digit apart. With a density after `--air` it's a warning, except for two such values. A PPM picture and a CSV map can't show that warning, so for them it's only on standard error.
 - With `--air none`, three groups still ask for a threshold, but that message leaves out its advice about air.
 - A reading that equals the threshold goes with the denser material.
 - Fragments are numbered from the largest, and ties go in the order written. Noise has the last numbers, so `--smallest` renumbers nothing.

@@ -32,7 +32,7 @@ The first slice is the top of the block. Seen from above, its first row is at th
 | Option | Use it |
 |-|-|
 | `--cell MM`, `--spacing MM` | for millimeters in place of cells. `--spacing` is the distance between slices, if that differs |
-| `--air DENSITY` | if the scan has air around the block. Readings at or below it aren't rock. There's a warning if it seems too low for a `--threshold` that you gave |
+| `--air DENSITY` | if the scan has air around the block. Readings at or below it aren't rock. With `--threshold`, there's a warning if it seems too low, and both SVG sheets show it |
 | `--air none` | to say that the scan has no air. Every reading is then stone or bone, and nothing is said about air |
 | `--bone lighter` | if the bone is less dense than the stone |
 | `--smallest CELLS` | to change what's dropped as noise, from 8 cells. 1 keeps everything |

@@ -2,7 +2,7 @@
 import markup
 import ./depth { Cover, DepthMap }
 import ./scale { Scale, number_text, rounded_down }
-import ./svg { faint_ink, ink, label, px }
+import ./svg { Footnote, faint_ink, ink, label, px }
 
 // From the thinnest rock to the thickest. They get steadily darker, so they also work in gray.
 const band_colors: List<Text> = [
@@ -59,7 +59,7 @@ fn Style.band_of(self, map: DepthMap, cover: Cover) -> Int {
 fn Style.start_of(self, band: Int) -> F64 { rounded_down((@skipped_bands + F64(band)) * @band) }
 
 // Opposite faces come in pairs, and each pair makes a column.
-pub fn draw(maps: [DepthMap], scale: Scale, footnote: Str) -> Text {
+pub fn draw(maps: [DepthMap], scale: Scale, footnote: Footnote) -> Text {
   require not maps.is_empty()
 
   style = style_for(maps, scale)

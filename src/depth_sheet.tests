@@ -5,7 +5,7 @@ import ./sketches { survey_of }
 
 fn sheet(sketch: Str, faces: [Face], scale: Scale = Scale {}) -> Text {
   survey = survey_of(sketch)
-  draw(faces.map(face => depth.measure(survey, face)), scale, footnote: "")
+  draw(faces.map(face => depth.measure(survey, face)), scale, Footnote {})
 }
 
 test "each run of cells gets the color of its thickness" {
@@ -39,7 +39,7 @@ test "the legend starts at the thinnest rock, and its last color takes all that'
   rocks = [5, 6, 6, 6, 6, 6, 6, 6, 6, 15, 16, 90]
   covers = rocks.map(rock => some(Cover { rock, fragment: 1 }))
   map = DepthMap { face: :top, width: rocks.size, height: 1, covers }
-  drawn = read_sheet(draw([map], Scale {}, footnote: ""))
+  drawn = read_sheet(draw([map], Scale {}, Footnote {}))
   expect drawn.legend.map(swatch => swatch.thickness) == List.filled_by(12, i => F64(5 + i))
   expect [0, 9, 10, 11].map(x => copy drawn.panels[0].colors[(x, 0)])
     == [0, 10, 11, 11].map(band => copy drawn.legend[band].color)

@@ -14,6 +14,7 @@ import ./report
 import ./scale { Millimeters, Scale }
 import ./split
 import ./survey { Survey }
+import ./svg { Footnote }
 import ./view_sheet
 
 // No command, present or future, replaces a file that hasn't just been judged expendable.
@@ -207,7 +208,7 @@ fn choose_rule(block: Block, scan: Scan) -> Rule {
   if scan.air is none
       and scan.threshold is not none
       and valley_below_threshold(block, rule) is some(valley) {
-    fail air_stop("the densities below the threshold part at {valley}", valley)
+    fail air_stop(parting(valley), valley)
   }
 
   rule
@@ -256,24 +257,29 @@ fn valley_below_threshold(block: Block, rule: Rule) -> F64? {
   }
 }
 
-// The density after --air may be too low to leave out all the air.
-fn warn_of_air(block: Block, rule: Rule) {
-  valley = valley_below_threshold(block, rule) else return
-  io.print_error(
-    "fossil: warning: the densities below the threshold part at {valley}. "
-      + "{air_advice(valley)}, or the maps will be wrong."
-  )
+// The density after --air may be too low to leave out all the air. Returns the warning that it
+// gave, if any, in lines that fit on a sheet.
+fn warn_of_air(block: Block, scan: Scan, rule: Rule) -> Text {
+  if scan.threshold is none or rule.air is none { return "" }
+  valley = valley_below_threshold(block, rule) else return ""
+  lines = ["{parting(valley)}.", "{air_advice(valley)},", "or the maps will be wrong."]
+  io.print_error("fossil: warning: {lines.join(" ")}")
+  "Warning: {lines.join("\n")}"
 }
 
+fn parting(valley: F64) -> Text { "the densities below the threshold part at {valley}" }
+
 // `summary` says how big the block is, what was taken for bone, and how much was dropped as noise.
-data Examined { block: Block, survey: Survey, summary: Text }
+data Examined { block: Block, survey: Survey, summary: Text, air_warning: Text }
+
+fn Examined.footnote(self) -> Footnote { Footnote { warning: @air_warning, summary: @summary } }
 
 fn examine(slices: Slices, scan: Scan, out: cli.File? = none) -> Examined {
   claim if succeeds { result.survey.smallest == scan.smallest }
 
   block = read_block(slices, out)
   rule = choose_rule(block, scan)
-  if scan.threshold is not none and rule.air is not none { warn_of_air(block, rule) }
+  air_warning = warn_of_air(block, scan, rule)
   survey = Survey(block, rule, scan.smallest)
   if survey.cells.count(material => material is :bone)
       > survey.cells.count(material => material is :stone) {
@@ -283,7 +289,7 @@ fn examine(slices: Slices, scan: Scan, out: cli.File? = none) -> Examined {
   summary = report.block_line(block.grid)
     + report.rule_line(rule, scan.threshold is not none)
     + report.totals_lines(survey, scan.scale())
-  Examined { block, survey, summary }
+  Examined { block, survey, summary, air_warning }
 }
 
 // Saves what `fill` adds, or prints it if there's no file.
@@ -340,7 +346,7 @@ fn draw_view(slices: Slices, scan: Scan, options: ViewOptions) {
   view = render.render(examined.survey, examined.block.readings, camera, options.opacity)
   file = match format {
     :svg =>
-      view_sheet.draw(view, camera, examined.survey, scan.scale(), examined.summary).into_bytes()
+      view_sheet.draw(view, camera, examined.survey, scan.scale(), examined.footnote()).into_bytes()
     :ppm => view.picture.ppm()
   }
 
@@ -358,7 +364,7 @@ fn map_depth(slices: Slices, scan: Scan, options: DepthOptions) {
   faces = Face.all.filter(face => options.face is none or options.face == face)
   maps = faces.map(face => depth.measure(examined.survey, face))
   text = match format {
-    :svg => depth_sheet.draw(maps, scan.scale(), examined.summary)
+    :svg => depth_sheet.draw(maps, scan.scale(), examined.footnote())
     :csv => maps[0].csv(scan.scale())
   }
 

@@ -4,6 +4,7 @@ import markup
 pub const paper = "#faf6ee"
 pub const ink = "#2d2620"
 pub const faint_ink = "#75695c"
+const red_ink = "#c01818"
 
 // Rounds a coordinate, to keep the file small.
 pub fn px(value: F64) -> Text { value.to_fixed(1).without_trailing_zeros() }
@@ -26,16 +27,23 @@ pub fn label(
 
 const line_height = 17.0
 
-pub fn footnote(x: F64, y: F64, text: Str) -> Html {
+// Each part may have any number of lines.
+pub data Footnote { warning: Str = "", summary: Str = "" }
+
+pub fn footnote(x: F64, y: F64, note: Footnote) -> Html {
   var lines = List<Html>()
-  for i, words in text.lines() {
-    lines.push(label(x, y + F64(i) * line_height, words, 12, faint_ink))
+  for (text, color) in [(note.warning, red_ink), (note.summary, faint_ink)] {
+    for words in text.lines() {
+      lines.push(label(x, y + F64(lines.size) * line_height, words, 12, color))
+    }
   }
 
   Html.join(lines)
 }
 
-pub fn footnote_height(text: Str) -> F64 { F64(text.lines().size) * line_height }
+pub fn footnote_height(note: Footnote) -> F64 {
+  F64(note.warning.lines().size + note.summary.lines().size) * line_height
+}
 
 pub fn rectangle(x: F64, y: F64, width: F64, height: F64, color: Str) -> Html {
   """

@@ -7,14 +7,14 @@ import ./depth { Face }
 import ./render { View }
 import ./scale { Scale }
 import ./survey { Fragment, Survey }
-import ./svg { faint_ink, ink, label, px }
+import ./svg { Footnote, faint_ink, ink, label, px }
 
 const most_listed = 20
 const list_width = 440.0
 const row_height = 26.0
 const light_ink = "#e6d9c3"
 
-pub fn draw(view: View, seen_by: Camera, survey: Survey, scale: Scale, footnote: Str) -> Text {
+pub fn draw(view: View, seen_by: Camera, survey: Survey, scale: Scale, footnote: Footnote) -> Text {
   (width, height) = (F64(seen_by.width), F64(seen_by.height))
   address = Url.picture("data:image/png;base64,{codec.base64(view.picture.png())}")
   var parts: List<Html> = ["<image width='{px(width)}' height='{px(height)}' href='{address}'/>\n"]

@@ -5,7 +5,7 @@ import ./sketches { block_of, survey_of }
 fn sheet(sketch: Str, turn: F64 = 0, tilt: F64 = 0) -> Text {
   (block, survey) = (block_of(sketch), survey_of(sketch))
   seen_by = Camera(block.grid, Scale {}, Viewpoint { turn, tilt }, 64)
-  draw(render.render(survey, block.readings, seen_by, 50), seen_by, survey, Scale {}, footnote: "")
+  draw(render.render(survey, block.readings, seen_by, 50), seen_by, survey, Scale {}, Footnote {})
 }
 
 test "only the faces that are turned toward the viewer are named" {
