@@ -21,6 +21,39 @@ test "slices can come in several files, or on standard input" with scenarios {
   })
 }
 
+test "slices that are headed by comments don't run together" with scenarios {
+  stone = "100 100 100 100\n"
+  bone = "{stone}100 200 200 100 # rescanned\n100 200 200 100\n{stone}"
+  with_tool(() => {
+    write_file(
+      "block.txt",
+      "# slice 1\n{stone.repeat(4)}# slice 2\n{bone}# slice 3\n{bone}# slice 4\n{stone.repeat(4)}",
+    )
+
+    expect run_command("survey block.txt") == CommandResult {
+      stdout: """
+        Block: 4 x 4 x 4 cells (columns x rows x slices)
+        Bone: density 150 or more (chosen from the histogram)
+        Kept: 1 fragment, 8 cells
+        Dropped as noise (under 8 cells each): 0 fragments, 0 cells
+        All bone: 8 cells
+
+        fragment   volume  columns  rows  slices
+               1  8 cells  2-3      2-3   2-3
+
+        face    thinnest rock  over        at
+        top            1 cell  fragment 1  1.5 cells from the left, 1.5 cells from the back
+        bottom         1 cell  fragment 1  1.5 cells from the left, 1.5 cells from the front
+        front          1 cell  fragment 1  1.5 cells from the left, 1.5 cells from the top
+        back           1 cell  fragment 1  1.5 cells from the right, 1.5 cells from the top
+        left           1 cell  fragment 1  1.5 cells from the back, 1.5 cells from the top
+        right          1 cell  fragment 1  1.5 cells from the front, 1.5 cells from the top
+
+        """,
+    }
+  })
+}
+
 test "the first file is the top of the block" with scenarios {
   with_tool(() => {
     write_file("bone", "1 9")
