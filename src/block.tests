@@ -11,6 +11,24 @@ test "blank lines end slices, and comments don't" {
   expect block.readings == [1, 2, 3, 4, 5, 6, -7, 8.5, 90, 0, 0, 0]
 }
 
+// Ways to part two slices.
+const dividers: List<Text> = [
+  "\n", "# slice 2\n", "#\n", " \t# 1 2\r\n", "\n# a\n \n", "# a\n# b\n",
+]
+
+test "a block reads the same whether blank lines, comment lines or both part its slices" {
+  grid = Grid { columns: 2, rows: each(1, 2), slices: each(1..=3) }
+  readings = List.filled_by(grid.cell_count(), i => F64(i))
+  (margin, remark) = (each("", "# block 7\n"), each("", " # rescanned"))
+  var text = copy margin
+  for line, row in readings.chunks(2).list() {
+    if line > 0 and line % grid.rows == 0 { text.add(each(dividers)) }
+    text.add("{row[0]} {row[1]}{remark}\n")
+  }
+
+  expect parse(text + margin) == Block { grid, readings }
+}
+
 test "anything but a finite number is refused" {
   word = each("bone", "nan", "inf", "-inf", "1e999", "1e101", "1;2")
   expect parse("1 {word}") fails Problem.not_a_reading(word)
