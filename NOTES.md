@@ -10,7 +10,6 @@ The spec leaves these open. Each has the answer that the program uses for now.
 - **What about the blurred skin between air and stone,** with `--bone lighter`? It's lighter than stone, so it's taken for bone: a shell round the block, with no rock over it. Raising `--air` to just below the bone's density removes most of it. The alternative is to drop what touches the air, which would lose exposed bone.
 - **Can rounding or chance alone make a split?** Sometimes. Plain stone is split if it reads only 100 and 101, as a mask of 0 and 1 is, and can be if it's written to three digits and crosses 100. One plain block of 8 cells in ten is split too. The alternative is to ask for a threshold for every mask and tiny block.
 - **How many wild readings should be ignored?** Only 0.01% at each end, so none in a block of under 10,000 cells. Any more can squeeze the rest into one row of the histogram. The command then asks for a threshold, and the chart is no help. Ignoring more would hide larger fossils.
-- **Should a comment such as `# slice 2` end a slice?** It doesn't, so a file with only those between its slices is read as one long slice. Only the block's size in the summary shows it. If it did, a comment between two rows would cut a slice in two.
 - **Should sizes be limited to what fits in memory?** They aren't. A huge `invent --columns` runs out, and `view --width 30000` would need about 17 GB.
 - **Should `--out` replace an earlier CSV map?** It doesn't, since a map looks just like a slice with `-` for its lost readings. It could if each map began with a line of its own, but every program that reads the maps would have to skip that.
 
@@ -23,6 +22,7 @@ The spec leaves these open. Each has the answer that the program uses for now.
 6. My readings are never overwritten. A file with an unreadable reading, or an uneven row or slice, is refused and not half read.
 7. `--air none` changes no fragment, volume or thickness. It only keeps the program from warning or stopping about air.
 8. If I gave no `--air`, and the program sees signs of air, I get no survey, view, map or labels until I've said whether it's air.
+9. A block reads the same whether blank lines, comment lines or both part its slices.
 
 ## Other rules
 - A split is clear if the histogram has just one valley that's at most half as high as the peaks on both sides, and too deep to be chance. The threshold goes in the middle of its floor.

@@ -25,7 +25,7 @@ When the densities show no clear split, it says so and asks for a threshold:
 Each command has `--help`. The exit code is 1 for no clear split or for signs of air, 2 for bad input or options, and 3 if the output can't be written.
 
 ## Your own readings
-Write each row on a line, with spaces or commas between the numbers, and leave a blank line between slices. A `#` starts a comment, which doesn't end a slice. Slices can also be in separate files, named in order, and `-` reads standard input.
+Write each row on a line, with spaces or commas between the numbers, and leave a blank line between slices. A `#` starts a comment. A line with only a comment, such as `# slice 2`, ends a slice just as a blank line does. **So a remark on its own line between two rows cuts the slice in two.** Put it after a row's readings, where it ends nothing. Slices can also be in separate files, named in order, and `-` reads standard input.
 
 The first slice is the top of the block. Seen from above, its first row is at the back and its first column on the left.
 

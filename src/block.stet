@@ -1,7 +1,7 @@
 // A block of density readings, and the text that it's read from.
 //
-// Each line is a row of readings, with either spaces or commas between them. A blank line or the
-// end of a file ends a slice, and a # starts a comment.
+// Each line is a row of readings, with either spaces or commas between them. A # starts a
+// comment. A line with no readings, or the end of a file, ends a slice.
 import ./grid { Extent, Grid }
 
 // No unit of density comes near this limit, which keeps sums and differences finite.
@@ -46,7 +46,8 @@ pub fn Problem.message(self) -> Text {
     :uneven_row(found, expected) =>
       "this row has {found.with_noun("reading", "readings")}, but the first has {expected}"
     :uneven_slice(slice, found, expected) =>
-      "slice {slice} has {found.with_noun("row", "rows")}, but the first has {expected}"
+      "slice {slice} has {found.with_noun("row", "rows")}, but the first has {expected}. "
+        + "A slice ends at a blank line, a line with only a comment, or the end of a file."
     :no_readings => "there are no readings"
   }
 }
@@ -67,8 +68,8 @@ pub fn Parser.add_line(edit self, line: [u8]) {
   // Such lines would all run into one row, and a comment would hide the rest of the file.
   if line.trim().has('\r') { fail Problem.carriage_return }
 
-  (content, comment) = line.cut('#')
-  if not content.trim().is_empty() { @add_row(content) } else if comment is none { @end_slice() }
+  (content, _) = line.cut('#')
+  if content.trim().is_empty() { @end_slice() } else { @add_row(content) }
 }
 
 fn Parser.add_row(edit self, row: [u8]) {

@@ -5,8 +5,8 @@ fn parse(text: [u8]) -> Block {
   parser.finish()
 }
 
-test "blank lines end slices, and comments don't" {
-  block = parse("# a scan\n\n1 2\t3\n# between rows\n4,\t5 , 6 # note\n\n \n-7 8.5 9e1\n0 0 0\n\n")
+test "blank lines end slices, and comments after readings don't" {
+  block = parse("# a scan\n\n1 2\t3 # between rows\n4,\t5 , 6 # note\n\n \n-7 8.5 9e1\n0 0 0\n\n")
   expect block.grid == Grid { columns: 3, rows: 2, slices: 2 }
   expect block.readings == [1, 2, 3, 4, 5, 6, -7, 8.5, 90, 0, 0, 0]
 }
@@ -42,6 +42,7 @@ expect parse("1 2 # first\r3 4\r") fails Problem.carriage_return
 expect parse("1 2\n3") fails Problem.uneven_row(1, 2)
 expect parse("1\n2\n\n3") fails Problem.uneven_slice(2, 1, 2)
 expect parse("1\n\n2\n3\n\n4") fails Problem.uneven_slice(2, 2, 1)
+expect parse("1\n2\n\n3\n# a remark between two rows\n4") fails Problem.uneven_slice(2, 1, 2)
 expect parse("# nothing\n\n") fails Problem.no_readings
 
 test "a damaged block is refused, or has every reading" (position: u16, new_byte: u8?) {

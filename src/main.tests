@@ -71,8 +71,11 @@ test "a damaged file is refused, with the place of the damage" with scenarios {
     write_file("empty", "")
     expect run_command("survey -", input: "1 2\n3 x\n")
       == refusal(2, "standard input, line 2: \"x\" isn't a density reading")
-    expect run_command("survey good short good")
-      == refusal(2, "short, line 1: slice 2 has 1 row, but the first has 2")
+    expect run_command("survey good short good") == refusal(
+      2,
+      "short, line 1: slice 2 has 1 row, but the first has 2. "
+        + "A slice ends at a blank line, a line with only a comment, or the end of a file.",
+    )
     expect run_command("survey good empty good") == refusal(2, "empty: there are no readings")
     expect run_command("survey lost") == refusal(2, "\"lost\": no such file or folder")
   })
