@@ -111,6 +111,15 @@ test "with no clear split, it asks for a threshold and then uses it" with scenar
   })
 }
 
+test "plain stone isn't split by its rounding" with scenarios {
+  with_tool(() => {
+    expect run_command("survey - --smallest 1", input: "100 101 100 101 101 100\n") == refusal(
+      1,
+      "the densities show no clear split between bone and stone. {ask_for_threshold}.",
+    )
+  })
+}
+
 test "the histogram shows a fossil that's too small to make a split" with scenarios {
   with_tool(() => {
     write_file("block", "100 101 101 102 ".repeat(20_000) + "180 ".repeat(8))
