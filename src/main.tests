@@ -120,6 +120,17 @@ test "plain stone isn't split by its rounding" with scenarios {
   })
 }
 
+test "a mask of 0 and 1 needs a threshold, even with air around it" with scenarios {
+  (air, options) = each(("", ""), ("", "--air none"), ("-1000.5 -999 ", "--air=-999"))
+  with_tool(() => {
+    write_file("mask", "{air}0 0 1\n".repeat(8))
+    asked = run_command("survey mask {options}")
+    expect asked.exit_code == 1 and asked.stderr.ends_with("{ask_for_threshold}.\n")
+    expect run_command("survey mask {options} --threshold 1").stdout
+      .contains("Kept: 1 fragment, 8 cells")
+  })
+}
+
 test "the histogram shows a fossil that's too small to make a split" with scenarios {
   with_tool(() => {
     write_file("block", "100 101 101 102 ".repeat(20_000) + "180 ".repeat(8))

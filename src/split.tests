@@ -1,3 +1,4 @@
+import arrays
 import random
 
 // Readings in a bell curve.
@@ -47,6 +48,24 @@ test "plain stone has no split, however it's rounded" {
   scale = each(1.0, 1.37, 1.9, 16.0)
   readings = draw([group], seed: each(1..4)).map(reading => (reading.round() * scale).round())
   expect analyze(readings).split == :one_group
+}
+
+test "two values are a split just if they're more than one last digit apart" (
+  digits: i32,
+  lighter_count: u8,
+  denser_count: u8,
+) {
+  (places, apart) = (each(0, 1, 2, 6), each(1, 2))
+  [low, high] = arrays.map(
+    [0, apart],
+    step => "{Int(digits) + step}e-{places}".to_float() else panic("it's a number"),
+  )
+  readings = List.filled(Int(denser_count) + 3, high) + List.filled(Int(lighter_count) + 3, low)
+  if apart == 1 {
+    expect analyze(readings).split == :one_group
+  } else {
+    expect analyze(readings).split is :clear(threshold) and low < threshold <= high
+  }
 }
 
 test "bone that merges into the stone has no split" {
