@@ -20,6 +20,8 @@ When the densities show no clear split, it says so and asks for a threshold:
     out/fossil histogram faint.txt
     out/fossil survey faint.txt --threshold 118
 
+It also asks if the readings that aren't air have just two values, one last digit apart, since rounding alone can do that. So a mask of 0 and 1 needs `--threshold 1`.
+
 `-o` can replace an earlier SVG or PPM picture. It won't replace readings, even invented ones, or a CSV map, which looks just like them. Remove those yourself, or choose another name.
 
 Each command has `--help`. The exit code is 1 for no clear split or for signs of air, 2 for bad input or options, and 3 if the output can't be written.

@@ -190,8 +190,7 @@ fn choose_rule(block: Block, scan: Scan) -> Rule {
   // A given threshold is used if --air was given too, or else if all that's below it is one group.
   claim if scan.threshold is some(given) {
     lighter = block.readings.filter(reading => reading < given)
-    succeeds
-      == (scan.air is not none or lighter.is_empty() or split.analyze(lighter).split is :one_group)
+    succeeds == (scan.air is not none or split.lowest_valley(lighter) is none)
   }
 
   claim if succeeds { result.bone == scan.bone }
@@ -240,21 +239,15 @@ fn air_stop(sign: Str, density: F64) -> Failure {
   :may_be_air("{sign}. {air_advice(density)}. If the scan has no air, say so with --air=none.")
 }
 
-// A threshold that's given skips the search for a third group, so air would pass for rock. This
-// returns the lowest place where the readings below it part.
+// A threshold that's given skips the search for a third group, so air would pass for rock.
 fn valley_below_threshold(block: Block, rule: Rule) -> F64? {
   lighter = block.readings.filter(
     reading => reading < rule.threshold and not materials.is_air(reading, rule.air)
   )
-  if lighter.is_empty() { return none }
 
   // Values such as 0 and 1 may stand for air and stone, but not if the air is already left out.
   if rule.air is not none and split.differ_only_by_rounding(lighter) { return none }
-  match split.analyze(lighter).split {
-    :one_group => none
-    :clear(threshold) => threshold
-    :several(valleys) => valleys[0]
-  }
+  split.lowest_valley(lighter)
 }
 
 // The density after --air may be too low to leave out all the air. Returns the warning that it

@@ -36,11 +36,24 @@ pub fn analyze(take readings: List<F64>) -> Analysis {
   parallel.sort_with(edit readings, (a, b) => a < b)
   step = resolution(readings)
   outliers = readings.size / outlier_share
+  is_rounding = are_consecutive(readings[0], readings[readings.size - 1], readings)
   Analysis {
     histogram: histogram_of(without_outliers(readings), step),
     lightest: outlier_histogram(readings.first_items(outliers), step),
     densest: outlier_histogram(readings.last_items(outliers), step),
-    split: find_split(readings, step),
+    split: if is_rounding { :one_group } else { find_split(readings, step) },
+  }
+}
+
+// Returns the lowest place where the readings part. Here, two values that are one last digit apart
+// do part, since 0 and 1 may stand for air and stone.
+pub fn lowest_valley(take readings: List<F64>) -> F64? {
+  if readings.is_empty() { return none }
+  parallel.sort_with(edit readings, (a, b) => a < b)
+  match find_split(readings, resolution(readings)) {
+    :one_group => none
+    :clear(threshold) => threshold
+    :several(valleys) => valleys[0]
   }
 }
 

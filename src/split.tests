@@ -178,7 +178,7 @@ test "the histogram leaves out a ten-thousandth of the readings at each end, and
 }
 
 expect analyze([1, 1, 9, 1]).split == :clear(5)
-expect analyze([0, 1, 0, 0]).split == :clear(0.5)
+expect analyze([0, 1, 0, 0]).split == :one_group and lowest_valley([0, 1, 0, 0]) == 0.5
 expect analyze([2.1, 2.2, 2.0, 2.8, 2.1, 3.0]).split == :clear(2.5)
 expect analyze([7, 7, 7]).split == :one_group
 
