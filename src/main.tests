@@ -316,6 +316,21 @@ test "no command prints or saves anything until it's told whether the lightest g
   })
 }
 
+fn light_group_sign(threshold: F64) -> Text {
+  "the densities part at {threshold}, and the lighter group is under a third as dense as the other"
+}
+
+test "a barren boulder isn't reported as a fossil" with scenarios {
+  with_tool(() => {
+    write_file("block", layers([-1000, -1000, -1000, 1500]))
+    expect run_command("survey block") == question_about_air(light_group_sign(250), 250)
+    expect run_command("survey block --air=250") == refusal(
+      1,
+      "the densities show no clear split between bone and stone. {ask_for_threshold}.",
+    )
+  })
+}
+
 test "with --air none, the lightest group is rock, and nothing is said about air" with scenarios {
   with_tool(() => {
     write_file("block", layers([-1000, -1000, 100, 100, 200, 100]))
