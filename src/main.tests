@@ -331,6 +331,73 @@ test "a barren boulder isn't reported as a fossil" with scenarios {
   })
 }
 
+test "no command takes the air around a barren boulder for stone or bone, unless it's told to"
+    with scenarios {
+  (air, stone) = each((-1000, 1500), (0, 255), (-1000, 0))
+  command = "{each(commands_that_survey)} block --bone {each("denser", "lighter")}"
+  with_tool(() => {
+    write_file("block", boulder(air, stone, bone: stone, noise: each(0, 20)))
+    stopped = run_command(command)
+    expect stopped.exit_code == 1 and stopped.stdout == "" and stopped.stderr.contains("--air=none")
+    expect run_command("{command} --air none").exit_code == 0
+    expect run_command("{command} --air=-2000").exit_code == 0
+    expect run_command("{command} --threshold={(air + stone) / 2}").exit_code == 0
+  })
+}
+
+// Of an even count, it's the lower of the two in the middle.
+fn model_median(values: [Int]) -> Int {
+  values.filter(value => values.count(other => other <= value) * 2 >= values.size).sorted()[0]
+}
+
+test "two groups stop just if the lighter's median is under a third of the denser's"
+    with scenarios {
+  var rng = random.new(each(0..60))
+  lighter = List.filled_by(rng.between(1, 6), _ => 700 + 7 * rng.between(-2, 2))
+  denser = List.filled_by(rng.between(1, 6), _ => 2100 + 21 * rng.between(-2, 2))
+  var readings = lighter + denser
+  rng.shuffle(edit readings)
+
+  // The model has whole numbers, so that 0.7 is exactly a third of 2.1.
+  unit = each("", "e-3")
+  with_tool(() => {
+    write_file("block", readings.map(reading => "{reading}{unit}").join(" "))
+    (answer, declared) = (run_command("survey block"), run_command("survey block --air none"))
+    chosen = declared.stdout.lines()[1].words().filter_map(word => word.to_float())[0]
+    if 3 * model_median(lighter) < model_median(denser) {
+      expect answer == question_about_air(light_group_sign(chosen), chosen)
+    } else {
+      expect answer == declared
+    }
+  })
+}
+
+test "a lighter group that's just a third as dense is stone" with scenarios {
+  with_tool(() => {
+    expect run_command("survey -", input: layers([100, 100, 300, 100])) == CommandResult {
+      stdout: """
+        Block: 4 x 2 x 4 cells (columns x rows x slices)
+        Bone: density 200 or more (chosen from the histogram)
+        Kept: 1 fragment, 8 cells
+        Dropped as noise (under 8 cells each): 0 fragments, 0 cells
+        All bone: 8 cells
+
+        fragment   volume  columns  rows  slices
+               1  8 cells  1-4      1-2   3-3
+
+        face    thinnest rock  over        at
+        top           2 cells  fragment 1  0.5 cells from the left, 0.5 cells from the back
+        bottom         1 cell  fragment 1  0.5 cells from the left, 0.5 cells from the front
+        front         0 cells  fragment 1  0.5 cells from the left, 2.5 cells from the top
+        back          0 cells  fragment 1  0.5 cells from the right, 2.5 cells from the top
+        left          0 cells  fragment 1  0.5 cells from the back, 2.5 cells from the top
+        right         0 cells  fragment 1  0.5 cells from the front, 2.5 cells from the top
+
+        """,
+    }
+  })
+}
+
 test "with --air none, the lightest group is rock, and nothing is said about air" with scenarios {
   with_tool(() => {
     write_file("block", layers([-1000, -1000, 100, 100, 200, 100]))
