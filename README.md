@@ -41,6 +41,7 @@ The first slice is the top of the block. Seen from above, its first row is at th
 
 Air that counts as rock makes the maps show too much. So without `--air`, signs of air stop the command, with nothing printed or saved, and it offers both `--air=DENSITY` and `--air=none`:
 - With `--threshold`, it stops if the readings below that fall into groups of their own.
+- Without it, it stops if the median of the readings below the threshold that it chose is less than a third of the median of the rest, as for a barren boulder in air. That goes for either `--bone`. **Air that reads higher than that isn't noticed,** and the rock can then come out as one big fragment.
 
 The block is held in memory. One of 130 million cells takes about 3 GB, and under 10 seconds to survey or draw on four cores.
 

@@ -193,6 +193,11 @@ fn choose_rule(block: Block, scan: Scan) -> Rule {
     succeeds == (scan.air is not none or split.lowest_valley(lighter) is none)
   }
 
+  // With neither option, the split that's used was also checked for air.
+  claim if succeeds and scan.threshold is none and scan.air is none {
+    not analyze_solid(block, scan.air).suggests_air(result.threshold)
+  }
+
   claim if succeeds { result.bone == scan.bone }
   claim if succeeds {
     if scan.air is some(:up_to(given)) {
@@ -202,7 +207,7 @@ fn choose_rule(block: Block, scan: Scan) -> Rule {
     }
   }
 
-  threshold = scan.threshold else clear_threshold(analyze_solid(block, scan.air).split, scan.air)
+  threshold = scan.threshold else find_threshold(block, scan.air)
   rule = Rule { threshold, bone: scan.bone, air: air_limit(scan.air) }
   if scan.air is none
       and scan.threshold is not none
@@ -211,6 +216,19 @@ fn choose_rule(block: Block, scan: Scan) -> Rule {
   }
 
   rule
+}
+
+fn find_threshold(block: Block, air: Air?) -> F64 {
+  analysis = analyze_solid(block, air)
+  threshold = clear_threshold(analysis.split, air)
+  if air is none and analysis.suggests_air(threshold) {
+    fail air_stop(
+      "the densities part at {threshold}, and the lighter group is under a third as dense as the other",
+      threshold,
+    )
+  }
+
+  threshold
 }
 
 fn clear_threshold(found: split.Split, air: Air?) -> F64 {

@@ -16,8 +16,9 @@ test "slices can come in several files, or on standard input" with scenarios {
   with_tool(() => {
     write_file("a", "1,1,1\r\n1,9,1\r\n")
     write_file("b", "1 1 1\n1 9 1\n\n1 1 1\n1 1 1")
-    expect run_command("survey a b").stdout.starts_with("Block: 3 x 2 x 3 cells")
-    expect run_command("survey -", input: "1 9\n").stdout.starts_with("Block: 2 x 1 x 1 cells")
+    expect run_command("survey a b --air none").stdout.starts_with("Block: 3 x 2 x 3 cells")
+    expect run_command("survey - --air none", input: "1 9\n").stdout
+      .starts_with("Block: 2 x 1 x 1 cells")
   })
 }
 
@@ -58,7 +59,7 @@ test "the first file is the top of the block" with scenarios {
   with_tool(() => {
     write_file("bone", "1 9")
     write_file("stone", "1 1")
-    map_top = "--face top --format csv --smallest 1"
+    map_top = "--face top --format csv --smallest 1 --air none"
     expect run_command("depth bone stone stone {map_top}").stdout == "-,0\n"
     expect run_command("depth stone - bone {map_top}", input: "1 1").stdout == "-,2\n"
   })
@@ -461,7 +462,7 @@ const small_block = """
 
 test "a survey lists the fragments, and counts the noise" with scenarios {
   with_tool(() => {
-    expect run_command("survey - --smallest 2", input: small_block) == CommandResult {
+    expect run_command("survey - --air none --smallest 2", input: small_block) == CommandResult {
       stdout: """
         Block: 6 x 3 x 3 cells (columns x rows x slices)
         Bone: density 5 or more (chosen from the histogram)
@@ -489,7 +490,7 @@ test "a fragment of 8 cells is kept and one of 7 is counted as noise, even on a 
     with scenarios {
   with_tool(() => {
     write_file("block", "9 ".repeat(8) + "1 ".repeat(20) + "9 ".repeat(7))
-    shown = run_command("{each("survey", "depth", "view --width 16")} block").stdout
+    shown = run_command("{each("survey", "depth", "view --width 16")} block --air none").stdout
     expect shown.contains("Kept: 1 fragment, 8 cells")
     expect shown.contains("Dropped as noise (under 8 cells each): 1 fragment, 7 cells")
   })
@@ -498,10 +499,12 @@ test "a fragment of 8 cells is kept and one of 7 is counted as noise, even on a 
 test "volumes are in cubic millimeters once a cell's size is known" with scenarios {
   with_tool(() => {
     write_file("block", small_block)
-    expect run_command("survey block --cell 2").stdout.contains("All bone: 40 mm³\n")
-    expect run_command("survey block --cell 2 --spacing 0.5").stdout.contains("All bone: 10 mm³\n")
-    expect run_command("survey block {each("--spacing 1", "--cell 0", "--smallest 0")}").exit_code
-      == 2
+    expect run_command("survey block --air none --cell 2").stdout.contains("All bone: 40 mm³\n")
+    expect run_command("survey block --air none --cell 2 --spacing 0.5").stdout
+      .contains("All bone: 10 mm³\n")
+    expect run_command(
+      "survey block --air none {each("--spacing 1", "--cell 0", "--smallest 0")}"
+    ).exit_code == 2
   })
 }
 
@@ -509,10 +512,10 @@ test "bone can be lighter than the stone, and a block that's mostly bone gets a 
     with scenarios {
   with_tool(() => {
     write_file("block", "9 9 1 9 9")
-    lighter = run_command("survey block --bone lighter")
+    lighter = run_command("survey block --air none --bone lighter")
     expect lighter.stdout.contains("All bone: 1 cell\n") and lighter.stderr == ""
     expect lighter.stdout.contains("Bone: density less than 5 (chosen from the histogram)\n")
-    expect run_command("survey block").stderr.contains("more bone than stone")
+    expect run_command("survey block --air none").stderr.contains("more bone than stone")
   })
 }
 
@@ -529,7 +532,7 @@ test "an invented block can be printed or saved, and then surveyed" with scenari
 test "a face's thicknesses come as CSV" with scenarios {
   with_tool(() => {
     expect run_command(
-      "depth - --face top --format csv --smallest 2 --cell 0.5",
+      "depth - --air none --face top --format csv --smallest 2 --cell 0.5",
       input: small_block,
     )
       == CommandResult {
@@ -549,7 +552,7 @@ test "a face's thicknesses come as CSV" with scenarios {
 test "a thickness is rounded down, wherever it's shown" with scenarios {
   with_tool(() => {
     write_file("block", "1 9 1")
-    options = "block --smallest 1 --cell 0.1234567"
+    options = "block --air none --smallest 1 --cell 0.1234567"
     expect run_command("depth {options} --face left --format csv").stdout == "0.123456\n"
     expect run_command("depth {options} --face left").stdout.contains("ring: 0.123456 mm")
     expect run_command("survey {options}").stdout.contains("0.123456 mm  fragment 1")
@@ -561,7 +564,7 @@ test "the readings are never overwritten" with scenarios {
     write_file("a.csv", small_block)
     write_file("b.csv", small_block)
     command = each("depth --face top", "depth --format svg", "view --format ppm --width 16")
-    expect run_command("{command} a.csv b.csv -o {each("a.csv", "./b.csv")}")
+    expect run_command("{command} a.csv b.csv --air none -o {each("a.csv", "./b.csv")}")
       == refusal(2, "--out would overwrite the readings")
     expect read_file("a.csv") == small_block and read_file("b.csv") == small_block
   })
@@ -570,10 +573,10 @@ test "the readings are never overwritten" with scenarios {
 // Every way to save a file. Those that read a block take it from the file "block".
 const saving_commands: List<Text> = [
   "invent --columns 32",
-  "view block --width 16 --format svg",
-  "view block --width 16 --format ppm",
-  "depth block --format svg",
-  "depth block --format csv --face top",
+  "view block --air none --width 16 --format svg",
+  "view block --air none --width 16 --format ppm",
+  "depth block --air none --format svg",
+  "depth block --air none --format csv --face top",
 ]
 
 test "a scan that the command wasn't given is kept too, even a damaged one" with scenarios {
@@ -591,7 +594,7 @@ test "a slice with a dash for a lost reading is kept, though it looks like a map
   with_tool(() => {
     write_file("slice1.csv", "1,-\n2,9\n")
     write_file("slice2.csv", "1,1\n1,9\n")
-    expect run_command("depth --face top -o slice1.csv slice2.csv").exit_code == 2
+    expect run_command("depth --air none --face top -o slice1.csv slice2.csv").exit_code == 2
     expect read_file("slice1.csv") == "1,-\n2,9\n"
   })
 }
@@ -610,16 +613,16 @@ test "a picture can be drawn again under the same name" with scenarios {
 test "a block that's saved while a map is being made is kept" with scenarios {
   with_tool(() => {
     write_file("block", small_block)
-    check_concurrent("depth block --format svg -o same", "invent --columns 32 -o same")
+    check_concurrent("depth block --air none --format svg -o same", "invent --columns 32 -o same")
   })
 }
 
 test "a map's format goes by its file's name" with scenarios {
   with_tool(() => {
     write_file("block", small_block)
-    expect run_command("depth block").stdout.starts_with("<svg ")
-    expect run_command("depth block -o MAP.SVG").stdout == ""
-    expect read_file("MAP.SVG") == run_command("depth block").stdout
+    expect run_command("depth block --air none").stdout.starts_with("<svg ")
+    expect run_command("depth block --air none -o MAP.SVG").stdout == ""
+    expect read_file("MAP.SVG") == run_command("depth block --air none").stdout
     expect run_command("depth block -o map.csv") == refusal(2, "a CSV map needs --face")
     expect run_command("depth block -o map.png")
       == refusal(2, "--out has to end in .svg or .csv, unless you give --format")
@@ -629,26 +632,30 @@ test "a map's format goes by its file's name" with scenarios {
 test "a view can be a PPM picture, which changes with the viewpoint" with scenarios {
   with_tool(() => {
     write_file("block", small_block)
-    expect run_command("view block --smallest 2 --width 40 -o a.ppm").exit_code == 0
-    expect run_command("view block --smallest 2 --width 40 --turn -70 -o b.ppm").exit_code == 0
+    expect run_command("view block --air none --smallest 2 --width 40 -o a.ppm").exit_code == 0
+    expect run_command(
+      "view block --air none --smallest 2 --width 40 --turn -70 -o b.ppm"
+    ).exit_code == 0
     picture = read_file_bytes("a.ppm") else panic("it wasn't saved")
     header = "P6\n40 30\n255\n"
     expect picture.starts_with(header) and picture.size == header.size + 40 * 30 * 3
     expect read_file_bytes("b.ppm") != picture
     refused = each("--turn nan", "--tilt inf", "--width 15", "--opacity 100")
-    expect run_command("view block {refused}").exit_code == 2
+    expect run_command("view block --air none {refused}").exit_code == 2
   })
 }
 
 test "a view follows its options for the viewpoint and the spacing" with scenarios {
   with_tool(() => {
     write_file("block", small_block)
-    drawn = run_command("view block --width 16 --turn 135 --tilt=-30").stdout
+    drawn = run_command("view block --air none --width 16 --turn 135 --tilt=-30").stdout
     expect Face.all.filter(face => drawn.contains(">{face.name.upper_ascii()}<"))
       == [:bottom, :back, :right]
 
     for spacing in [1, 3] {
-      _ = run_command("view block --width 16 --cell 1 --spacing {spacing} -o {spacing}.ppm")
+      _ = run_command(
+        "view block --air none --width 16 --cell 1 --spacing {spacing} -o {spacing}.ppm"
+      )
     }
 
     expect read_file_bytes("1.ppm") != read_file_bytes("3.ppm")
@@ -659,7 +666,7 @@ test "changing the viewpoint never changes a volume" (turn: i16, tilt: i16) with
   with_tool(() => {
     write_file("block", small_block)
     options = "--smallest 1 --cell 2 --spacing 3"
-    viewed = run_command("view block {options} --width 16 --turn {turn} --tilt {tilt}")
+    viewed = run_command("view block --air none {options} --width 16 --turn {turn} --tilt {tilt}")
     volumes = viewed.stdout.lines().filter(line => line.contains("font-size=\"14\""))
     expect volumes.map(line => line.cut('>').1)
       == ["36 mm³</text>", "12 mm³</text>", "12 mm³</text>"]
@@ -669,7 +676,7 @@ test "changing the viewpoint never changes a volume" (turn: i16, tilt: i16) with
 
 test "every bone cell has a label, and noise has the last numbers" with scenarios {
   with_tool(() => {
-    expect run_command("labels - --smallest 2", input: small_block).stdout == """
+    expect run_command("labels - --air none --smallest 2", input: small_block).stdout == """
       0 0 0 0 0 0
       0 0 0 0 0 2
       0 0 0 0 0 0
@@ -689,15 +696,17 @@ test "every bone cell has a label, and noise has the last numbers" with scenario
 test "files that a shell has put out of order get a warning" with scenarios {
   with_tool(() => {
     for name in ["s1", "s2", "s10"] { write_file(name, "1 1 9") }
-    expect run_command("survey s1 s10 s2").stderr.contains("their numbers are out of order")
-    expect run_command("survey s1 s2 s10").stderr == ""
+    expect run_command("survey s1 s10 s2 --air none").stderr
+      .contains("their numbers are out of order")
+    expect run_command("survey s1 s2 s10 --air none").stderr == ""
   })
 }
 
 test "so do files that have another number after the slice's" with scenarios {
   with_tool(() => {
     for slice in [1, 2, 10] { write_file("s{slice}_16bit", "1 1 9") }
-    expect run_command("survey s1_16bit s10_16bit s2_16bit").stderr.contains("out of order")
+    expect run_command("survey s1_16bit s10_16bit s2_16bit --air none").stderr
+      .contains("out of order")
   })
 }
 

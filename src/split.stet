@@ -26,7 +26,13 @@ pub type Split =
 pub data Histogram { start: F64, bin_width: F64, counts: List<Int> }
 
 // `lightest` and `densest` count the readings that `histogram` leaves out, if there are any.
-pub data Analysis { histogram: Histogram, lightest: Histogram?, densest: Histogram?, split: Split }
+pub data Analysis {
+  histogram: Histogram,
+  lightest: Histogram?,
+  densest: Histogram?,
+  split: Split,
+  sorted: List<F64>,
+}
 
 pub fn Histogram.edge(self, bin: Int) -> F64 { @start + F64(bin) * @bin_width }
 
@@ -42,8 +48,21 @@ pub fn analyze(take readings: List<F64>) -> Analysis {
     lightest: outlier_histogram(readings.first_items(outliers), step),
     densest: outlier_histogram(readings.last_items(outliers), step),
     split: if is_rounding { :one_group } else { find_split(readings, step) },
+    sorted: readings,
   }
 }
+
+// Whether the median of the readings below a clear split is less than a third of that of the rest.
+pub fn Analysis.suggests_air(self, threshold: F64) -> Bool {
+  middle = @sorted.partition_point(reading => reading < threshold)
+  (lighter, denser) = (median(@sorted[..middle]), median(@sorted[middle..]))
+
+  // The margin is for floating-point error, which would make 0.7 less than a third of 2.1.
+  denser - 3 * lighter > 2 * F64.epsilon() * denser.abs()
+}
+
+// Of an even count, this is the lower of the two in the middle.
+fn median(sorted: [F64]) -> F64 { sorted[(sorted.size - 1) / 2] }
 
 // Returns the lowest place where the readings part. Here, two values that are one last digit apart
 // do part, since 0 and 1 may stand for air and stone.
@@ -92,7 +111,7 @@ fn resolution(sorted: [F64]) -> F64 {
 
   if gaps.is_empty() { return 1 }
   parallel.sort_with(edit gaps, (a, b) => a < b)
-  gaps[(gaps.size - 1) / 2]
+  median(gaps)
 }
 
 // Each bin is a whole number of steps wide. Otherwise some would hold more of the possible values

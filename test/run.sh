@@ -19,22 +19,24 @@ expect_text() {
 }
 
 printf '1 1 1\n1 9 1\n' > tiny.txt
-expect_exit 0 "$PROGRAM" survey tiny.txt
+expect_exit 1 "$PROGRAM" survey tiny.txt
+expect_text err '--air=none'
+expect_exit 0 "$PROGRAM" survey tiny.txt --air none
 expect_text out 'Block: 3 x 2 x 1 cells'
 
 # The readings are safe even when they come through a redirection or a link.
 cp tiny.txt tiny.csv
 ln -s tiny.csv link.csv
-expect_exit 2 "$PROGRAM" depth - --face top -o tiny.csv < tiny.csv
+expect_exit 2 "$PROGRAM" depth - --air none --face top -o tiny.csv < tiny.csv
 expect_text err 'would overwrite'
-expect_exit 2 "$PROGRAM" depth tiny.csv --face top -o link.csv
+expect_exit 2 "$PROGRAM" depth tiny.csv --air none --face top -o link.csv
 expect_text err 'would overwrite'
 cmp tiny.txt tiny.csv
-expect_exit 0 "$PROGRAM" depth - --face top --smallest 1 -o top.csv < tiny.csv
+expect_exit 0 "$PROGRAM" depth - --air none --face top --smallest 1 -o top.csv < tiny.csv
 expect_text top.csv '-,0,-'
 
 # So are readings that come through a pipe, or that the command wasn't given.
-cat tiny.csv | expect_exit 2 "$PROGRAM" depth - --face top -o tiny.csv
+cat tiny.csv | expect_exit 2 "$PROGRAM" depth - --air none --face top -o tiny.csv
 expect_text err 'may hold readings'
 expect_exit 2 "$PROGRAM" invent --columns 32 -o link.csv
 expect_text err 'may hold readings'
@@ -43,7 +45,7 @@ cmp tiny.txt tiny.csv
 # With its name forgotten, -o takes the first of the slices.
 cp tiny.txt slice1.csv
 cp tiny.txt slice2.csv
-expect_exit 2 "$PROGRAM" depth --face top -o slice*.csv
+expect_exit 2 "$PROGRAM" depth --air none --face top -o slice*.csv
 expect_text err 'may hold readings'
 cmp tiny.txt slice1.csv
 
