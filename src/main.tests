@@ -147,16 +147,29 @@ test "the histogram counts every reading once, from the lightest to the densest"
     List.filled_by(each(50, 9_999, 30_000), _ => rng.between(90, 110)) + List.filled(strays, stray)
   with_tool(() => {
     write_file("block", readings.map(reading => "{reading}").join(" "))
-    rows = run_command("histogram block").stdout.lines().filter_map(line => {
-      words = line.replace(",", "").words().map(word => copy word)
-      (try (try words.first()).to_float(), try words[1].to_int())
-    })
-
+    rows = chart_rows(run_command("histogram block").stdout)
     expect rows.sum(row => row.1) == readings.size
     expect readings.all(reading => rows[0].0 <= F64(reading))
 
     // The widest row spans an eighth of the way to a stray.
     expect readings.all(reading => F64(reading) < rows[rows.size - 1].0 + 102)
+  })
+}
+
+// The start and the count of each row of a histogram.
+fn chart_rows(chart: Str) -> List<(F64, Int)> {
+  chart.lines().filter_map(line => {
+    words = line.replace(",", "").words().map(word => copy word)
+    (try (try words.first()).to_float(), try words[1].to_int())
+  })
+}
+
+test "--under shows stone and bone apart, though there's a metal pin" with scenarios {
+  with_tool(() => {
+    write_file("block", "99 100 101 ".repeat(71_000) + "180 ".repeat(2904) + "65535 ".repeat(96))
+    rows = chart_rows(run_command("histogram block --under 1000").stdout)
+    expect rows.filter(row => row.0 < 140).sum(row => row.1) == 213_000
+    expect rows.filter(row => row.0 > 140).sum(row => row.1) == 2904
   })
 }
 
