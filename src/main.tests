@@ -173,6 +173,44 @@ test "--under shows stone and bone apart, though there's a metal pin" with scena
   })
 }
 
+test "--under charts a scan exactly as if the rest weren't in it" with scenarios {
+  var rng = random.new(1)
+
+  // There are enough to have outliers charted apart, until --under leaves some out.
+  readings = List.filled_by(10_000, _ => rng.between(90, 110)) + [-1000, -1000, 180, 65535]
+  (limit, air) = (each(100, 180, 181, 70_000), each("", "--air none", "--air 95"))
+  with_tool(() => {
+    write_file("whole", readings.map(reading => "{reading}").join(" "))
+    write_file(
+      "part",
+      readings.filter(reading => reading < limit).map(reading => "{reading}").join(" "),
+    )
+    charted = run_command("histogram whole --under {limit} {air}")
+    expect charted.exit_code == 0 and charted == run_command("histogram part {air}")
+  })
+}
+
+test "--under works with --air, and has to leave a reading" with scenarios {
+  with_tool(() => {
+    write_file("block", "-1000 100 100 101 65535\n103 103 103 9000 0\n")
+    expect run_command("histogram block --air 0 --under 9000") == CommandResult {
+      stdout: """
+         from  cells  log scale
+         99.5      2  ################################
+        100.5      1  ####################
+        101.5      0
+        102.5      3  ########################################
+
+        """,
+    }
+
+    expect run_command("histogram block {each("--under -1000", "--air 0 --under 100")}")
+      == refusal(2, "no reading is left to chart, so --under is too low")
+    expect run_command("histogram block --air 65535 --under 100")
+      == refusal(2, "every reading is air, so --air is too high")
+  })
+}
+
 test "a small fossil is found in readings that have no noise" with scenarios {
   with_tool(() => {
     write_file("block", "100 ".repeat(992) + "200 ".repeat(8))
