@@ -7,7 +7,6 @@ The spec leaves these open. Each has the answer that the program uses for now.
 - **What is noise?** A fragment of fewer than 8 cells, unless the preparator chooses another size. It counts as stone in the maps, so a real splinter that small gets no protection from them.
 - **What if the densities fall into three groups,** as with air around the block? The program doesn't guess which is bone. It says so and asks. But it can miss a group of under 8 cells, or under 0.01% of them, and one of up to some 60 cells that no wide gap sets apart. If that lies between two large groups, the threshold can go through it. The alternative is to ask whenever a few readings stray.
 - **What about the blurred skin between air and stone,** with `--bone lighter`? It's lighter than stone, so it's taken for bone: a shell round the block, with no rock over it. Raising `--air` to just below the bone's density removes most of it. The alternative is to drop what touches the air, which would lose exposed bone.
-- **How many wild readings should be ignored?** Only 0.01% at each end, so none in a block of under 10,000 cells. Any more can squeeze the rest into one row of the histogram. The command then asks for a threshold, and the chart is no help. Ignoring more would hide larger fossils.
 - **Should sizes be limited to what fits in memory?** They aren't. A huge `invent --columns` runs out, and `view --width 30000` would need about 17 GB.
 - **Should `--out` replace an earlier CSV map?** It doesn't, since a map looks just like a slice with `-` for its lost readings. It could if each map began with a line of its own, but every program that reads the maps would have to skip that.
 
@@ -29,6 +28,7 @@ The spec leaves these open. Each has the answer that the program uses for now.
 - Rounding or chance can still split plain stone: if it's written to three digits and crosses 100, and in one block of 8 cells in ten.
 - A third group is found by a valley, or by two empty gaps that are each wider than the groups beside them, with at least 8 readings in every group. Readings that are only one last digit apart, such as 8 and 9 among whole numbers, are one group.
 - The lowest and highest 0.01% of the readings are left out when a split is judged, but not out of the block. So a fossil that's a smaller share than that needs `--threshold`. `histogram` charts those readings separately, above and below the rest.
+- So a block of under 10,000 cells has no reading left out. Any more wild readings can squeeze the rest into one row of the histogram, and then the command asks for a threshold. `histogram --under` exits with 2 if it leaves nothing to chart.
 - With `--threshold`, it's a sign of air if the readings below it fall into groups of their own, and the advice names the lowest place where they part. With no `--air` that stops the command, even for two kinds of stone, or for two values that are one last digit apart. With a density after `--air` it's a warning, except for two such values. A PPM picture and a CSV map can't show that warning, so for them it's only on standard error.
 - For the rule about a third, the median of an even count is the lower of the two in the middle. Just a third, such as 0.7 beside 2.1, doesn't stop. A negative median on the lighter side always does.
 - A `--threshold` that's given between the air and the stone leaves only one group below it, so that air isn't noticed.

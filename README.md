@@ -22,6 +22,8 @@ When the densities show no clear split, it says so and asks for a threshold:
 
 It also asks if the readings that aren't air have just two values, one last digit apart, since rounding alone can do that. So a mask of 0 and 1 needs `--threshold 1`.
 
+If something very dense, such as a metal pin, squeezes the stone and the bone into one row, `histogram --under DENSITY` charts only the readings that are less than that. It works with `--air`.
+
 `-o` can replace an earlier SVG or PPM picture. It won't replace readings, even invented ones, or a CSV map, which looks just like them. Remove those yourself, or choose another name.
 
 Each command has `--help`. The exit code is 1 for no clear split or for signs of air, 2 for bad input or options, and 3 if the output can't be written.

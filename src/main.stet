@@ -55,7 +55,8 @@ data InventOptions {
 }
 
 data HistogramOptions {
-  air: Air?,  // leave out readings of this density or less; none if the scan has no air
+  air: Air?,    // leave out readings of this density or less; none if the scan has no air
+  under: F64?,  // chart only the readings that are less than this density
 }
 
 data ViewOptions {
@@ -109,7 +110,7 @@ DepthOptions is cli.Cli {
   face as "--face", format as "--format", out as "-o --out FILE"
 }
 
-HistogramOptions is cli.Cli { air as "--air DENSITY" }
+HistogramOptions is cli.Cli { air as "--air DENSITY", under as "--under DENSITY" }
 
 Scan is cli.Cli {
   threshold as "-t --threshold DENSITY",
@@ -170,14 +171,18 @@ fn read_block(slices: Slices, out: cli.File? = none) -> Block {
   parser.finish()
 }
 
-fn analyze_solid(block: Block, air: Air?) -> split.Analysis {
+fn solid_readings(block: Block, air: Air?) -> List<F64> {
   limit = air_limit(air)
   solid = block.readings.filter(reading => not materials.is_air(reading, limit))
   if solid.is_empty() {
     fail Failure.bad_input("every reading is air, so --air is too high")
   }
 
-  split.analyze(solid)
+  solid
+}
+
+fn analyze_solid(block: Block, air: Air?) -> split.Analysis {
+  split.analyze(solid_readings(block, air))
 }
 
 fn choose_rule(block: Block, scan: Scan) -> Rule {
@@ -346,6 +351,16 @@ fn implied_format(out: cli.File?) -> Text {
   (file.text().cut_last('.').1 else "").lower_ascii()
 }
 
+fn chart_densities(slices: Slices, options: HistogramOptions) {
+  var readings = solid_readings(read_block(slices), options.air)
+  if options.under is some(limit) { readings.retain(reading => reading < limit) }
+  if readings.is_empty() {
+    fail Failure.bad_input("no reading is left to chart, so --under is too low")
+  }
+
+  print(report.density_charts(split.analyze(readings)))
+}
+
 fn draw_view(slices: Slices, scan: Scan, options: ViewOptions) {
   format = options.format
     else ViewFormat.from_name(implied_format(options.out))
@@ -389,8 +404,7 @@ fn run(command: Command) {
       invented = practice.invent(options.seed, options.columns, options.contrast)
       deliver(options.out, add => write_slices(invented.grid, invented.readings, add))
     }
-    :histogram(slices, options) =>
-      print(report.density_charts(analyze_solid(read_block(slices), options.air)))
+    :histogram(slices, options) => chart_densities(slices, options)
     :survey(slices, scan) => {
       examined = examine(slices, scan)
       maps = Face.all.map(face => depth.measure(examined.survey, face))
