@@ -368,6 +368,29 @@ test "no command prints or saves anything until it's told whether the lightest g
   })
 }
 
+// Air, a plaster jacket, and stone with a layer of bone.
+const jacketed_layers = [-1000, 400, 1500, 1500, 2200, 1500]
+
+test "with three groups below the threshold, the stop names the lowest place where they part"
+    with scenarios {
+  with_tool(() => {
+    expect run_command("labels - -t 1850", input: layers(jacketed_layers))
+      == question_about_air("the densities below the threshold part at -300", -300)
+  })
+}
+
+test "so does the warning, among the groups that --air leaves" with scenarios {
+  (air, valley) = each((-2000, -300), (-300, 950))
+  with_tool(() => {
+    warned = run_command("labels - -t 1850 --air={air}", input: layers(jacketed_layers))
+    expect warned.exit_code == 0
+      and warned.stderr.starts_with(
+        "fossil: warning: the densities below the threshold part at {valley}. If the lightest group "
+          + "is air, leave it out with --air={valley}, or the maps will be wrong.\n"
+      )
+  })
+}
+
 fn light_group_sign(threshold: F64) -> Text {
   "the densities part at {threshold}, and the lighter group is under a third as dense as the other"
 }

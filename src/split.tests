@@ -108,6 +108,14 @@ test "three groups that lie well apart are never a clear split, however small or
   expect analyze(draw(groups).map(reading => reading.round() / unit)).split is not :clear(_)
 }
 
+test "the lowest valley sets the lightest group apart, whatever the groups' sizes and spacing" {
+  means = each([-1000.0, 400.0, 1500.0], [-1000.0, -700.0, 1500.0], [-1000.0, 1200.0, 1500.0])
+  spread = each(0.0, 20.0)
+  groups = means.map(mean => Group { count: each(8, 3000), mean, spread })
+  expect lowest_valley(draw(groups)) is some(valley)
+    and means[0] + 3 * spread < valley < means[1] - 3 * spread
+}
+
 test "a third group takes 8 readings, and has to be more than a rounding apart" {
   two_groups = List.filled(50, 0.0) + List.filled(50, 10.0)
   expect analyze(two_groups + List.filled(7, 12.0)).split is :clear(_)
