@@ -1,14 +1,7 @@
 # Notes
 
 ## Open questions
-The spec leaves these open. Each has the answer that the program uses for now.
-- **Is bone denser than the stone?** It can be either. The program takes it to be denser, unless it's told that it's lighter.
-- **What counts as touching?** Cells that share a face, an edge or a corner, so that a thin, slanting plate of bone stays in one piece.
-- **What is noise?** A fragment of fewer than 8 cells, unless the preparator chooses another size. It counts as stone in the maps, so a real splinter that small gets no protection from them.
-- **What if the densities fall into three groups,** as with air around the block? The program doesn't guess which is bone. It says so and asks. But it can miss a group of under 8 cells, or under 0.01% of them, and one of up to some 60 cells that no wide gap sets apart. If that lies between two large groups, the threshold can go through it. The alternative is to ask whenever a few readings stray.
-- **What about the blurred skin between air and stone,** with `--bone lighter`? It's lighter than stone, so it's taken for bone: a shell round the block, with no rock over it. Raising `--air` to just below the bone's density removes most of it. The alternative is to drop what touches the air, which would lose exposed bone.
-- **Should sizes be limited to what fits in memory?** They aren't. A huge `invent --columns` runs out, and `view --width 30000` would need about 17 GB.
-- **Should `--out` replace an earlier CSV map?** It doesn't, since a map looks just like a slice with `-` for its lost readings. It could if each map began with a line of its own, but every program that reads the maps would have to skip that.
+None.
 
 ## Rules that must always hold
 1. Every bone cell belongs to exactly one numbered fragment, and no other cell belongs to any. Bone cells that touch are in the same fragment, and bone that isn't joined is in different ones.
@@ -22,16 +15,18 @@ The spec leaves these open. Each has the answer that the program uses for now.
 9. A block reads the same whether blank lines, comment lines or both part its slices.
 
 ## Other rules
+- Bone is taken to be denser than the stone, unless `--bone lighter` says otherwise.
+- Cells touch if they share a face, an edge or a corner, so that a thin, slanting plate of bone stays in one piece.
+- Noise is a fragment of fewer than 8 cells, unless `--smallest` gives another size. It counts as stone in the maps, so a real splinter that small gets no protection from them.
+- If the densities fall into three groups, as with air around the block, the program doesn't guess which is bone. It says so and asks.
 - A split is clear if the histogram has just one valley that's at most half as high as the peaks on both sides, and too deep to be chance. The threshold goes in the middle of its floor.
 - With no such valley, as in a tiny block, a split is also clear if an empty gap covers over half of the readings' range, with at least 1% of them on each side. If there are only two different readings, and they're more than one last digit apart, 8 of each will do.
 - If the readings that aren't air have just two values, one last digit apart, the split is never clear. Zeros at the end of the decimals don't count, so 2.50 and 2.60 are such a pair.
-- Rounding or chance can still split plain stone: if it's written to three digits and crosses 100, and in one block of 8 cells in ten.
 - A third group is found by a valley, or by two empty gaps that are each wider than the groups beside them, with at least 8 readings in every group. Readings that are only one last digit apart, such as 8 and 9 among whole numbers, are one group.
 - The lowest and highest 0.01% of the readings are left out when a split is judged, but not out of the block. So a fossil that's a smaller share than that needs `--threshold`. `histogram` charts those readings separately, above and below the rest.
-- So a block of under 10,000 cells has no reading left out. Any more wild readings can squeeze the rest into one row of the histogram, and then the command asks for a threshold. `histogram --under` exits with 2 if it leaves nothing to chart.
+- `histogram --under` exits with 2 if it leaves nothing to chart.
 - With `--threshold`, it's a sign of air if the readings below it fall into groups of their own, and the advice names the lowest place where they part. With no `--air` that stops the command, even for two kinds of stone, or for two values that are one last digit apart. With a density after `--air` it's a warning, except for two such values. A PPM picture and a CSV map can't show that warning, so for them it's only on standard error.
 - For the rule about a third, the median of an even count is the lower of the two in the middle. Just a third, such as 0.7 beside 2.1, doesn't stop. A negative median on the lighter side always does.
-- A `--threshold` that's given between the air and the stone leaves only one group below it, so that air isn't noticed.
 - There's a warning whenever bone outnumbers stone, even with `--air none`.
 - With `--air none`, three groups still ask for a threshold, but that message leaves out its advice about air.
 - A reading that equals the threshold goes with the denser material.
@@ -41,5 +36,14 @@ The spec leaves these open. Each has the answer that the program uses for now.
 - A view has no perspective, and is zoomed to fit the block. Its bone is smoothed, which changes no volume or thickness. An SVG view lists the 20 largest fragments.
 - `view`, `depth` and `labels` print the threshold and the totals on standard error.
 - A row with commas is split only at them, so decimal commas are refused where spaces separate the readings. So are an empty file, a reading beyond ±1e100, and lines that end in CR alone.
-- `--out` replaces only an empty file, or an SVG or PPM picture. Any other file may hold readings, so it's refused with exit code 2. That includes an invented block and a CSV map.
+- `--out` replaces only an empty file, or an SVG or PPM picture. Any other file may hold readings, so it's refused with exit code 2. That includes an invented block, and a CSV map, which looks just like a slice with `-` for its lost readings.
 - Files are stacked in the order given. There's a warning if their numbers go neither up nor down. All the numbers in a name count, from the left, and a name that has none is passed over.
+
+### Limits
+- A third group can be missed if it has under 8 cells, or under 0.01% of them, or up to some 60 cells that no wide gap sets apart. If it lies between two large groups, the threshold can go through it.
+- Among four or more groups that are too small or too exact to make peaks, only the two widest gaps are found. The advice about air names the lower of those.
+- A `--threshold` that's given between the air and the stone leaves only one group below it, so that air isn't noticed.
+- With `--bone lighter`, the blurred skin between air and stone is taken for bone: a shell round the block, with no rock over it. Raising `--air` to just below the bone's density removes most of it.
+- Rounding or chance can still split plain stone: if it's written to three digits and crosses 100, and in one block of 8 cells in ten.
+- Only 0.01% of the readings at each end are ignored as wild, so none in a block of under 10,000 cells. Any more can squeeze the rest into one row of the histogram, and then the command asks for a threshold.
+- Sizes aren't limited to what fits in memory. A huge `invent --columns` runs out, and `view --width 30000` would need about 17 GB.
