@@ -1,4 +1,3 @@
-import arrays
 import random
 
 // Readings in a bell curve.
@@ -50,16 +49,18 @@ test "plain stone has no split, however it's rounded" {
   expect analyze(readings).split == :one_group
 }
 
+// The number that's read from these digits, with `places` of them after the point.
+fn decimal(digits: Int, places: Int) -> F64 {
+  "{digits}e-{places}".to_float() else panic("it's a number")
+}
+
 test "two values are a split just if they're more than one last digit apart" (
   digits: i32,
   lighter_count: u8,
   denser_count: u8,
 ) {
   (places, apart) = (each(0, 1, 2, 6), each(1, 2))
-  [low, high] = arrays.map(
-    [0, apart],
-    step => "{Int(digits) + step}e-{places}".to_float() else panic("it's a number"),
-  )
+  (low, high) = (decimal(digits, places), decimal(Int(digits) + apart, places))
   readings = List.filled(Int(denser_count) + 3, high) + List.filled(Int(lighter_count) + 3, low)
   if apart == 1 {
     expect analyze(readings).split == :one_group
