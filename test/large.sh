@@ -4,6 +4,7 @@ set -eu
 
 "$PROGRAM" invent --columns 320 -o block.txt
 "$PROGRAM" histogram block.txt > histogram.txt
+"$PROGRAM" histogram block.txt --air none --under 1000 | diff histogram.txt -
 "$PROGRAM" survey block.txt > survey.txt
 grep -q '^Kept: 7 fragments' survey.txt  # a skull, a jaw, three vertebrae and two ribs
 
@@ -20,6 +21,14 @@ diff expected summary
 diff expected summary
 "$PROGRAM" depth block.txt -o depth.svg 2> summary
 diff expected summary
+
+# A slice of air on top stops the command, even with a threshold.
+head -n 180 block.txt | sed 's/[0-9][0-9]*/-1000/g' > air.txt
+code=0
+"$PROGRAM" depth air.txt block.txt --threshold 135 -o airy.svg 2> stopped || code=$?
+[ "$code" = 1 ]
+[ ! -e airy.svg ]
+grep -q -- '--air=none' stopped
 
 # A threshold inside the stone's own range makes one huge, ragged fragment and a lot of noise.
 "$PROGRAM" survey block.txt --threshold 104 > ragged.txt
