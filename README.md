@@ -37,7 +37,7 @@ The first slice is the top of the block. Seen from above, its first row is at th
 |-|-|
 | `--cell MM`, `--spacing MM` | for millimeters in place of cells. `--spacing` is the distance between slices, if that differs |
 | `--air DENSITY` | if the scan has air around the block. Readings at or below it aren't rock. With `--threshold`, there's a warning if it seems too low, and both SVG sheets show it |
-| `--air none` | to say that the scan has no air. Every reading is then stone or bone, and nothing is said about air |
+| `--air none` | to say that the scan has no air. Every reading is then stone or bone, and the command never warns or stops about air |
 | `--bone lighter` | if the bone is less dense than the stone |
 | `--smallest CELLS` | to change what's dropped as noise, from 8 cells. 1 keeps everything |
 
@@ -52,15 +52,18 @@ Proved, for every block and every command:
 - **Fragments.** Every cell that's taken for bone has exactly one fragment number, and no other cell has one. Two bone cells have the same number if they're joined by touching bone, and only then. No number is skipped, so each fragment that's counted has some bone.
 - **Totals.** A fragment's size is the number of cells that have its number. Noise is what's smaller than `--smallest`. The kept fragments and those dropped as noise add up to all the bone cells.
 - **The threshold** is the one that you gave, or else one from a split that was judged clear. It's applied with your `--air` and `--bone`. A point in the smoothed histogram counts as a valley only if it's at most half as high as a point on each side.
+- **Air.** Without `--air`, no survey, view, map or labels are made unless the check for air found no sign of it. With `--air`, a threshold that you give is never refused. What counts as a sign is only tested.
 - **Depth.** At every spot on every face, the measured rock is exactly the cells, other than the air that `--air` declares, between the face and the first kept fragment. So taking away that much cuts into none. A spot is blank only if no kept fragment lies behind it, and no spot has less rock than the thinnest. The proof stops at a count of cells, before anything is printed or drawn.
 - **Your files.** A file is saved only under a free name, or after the check that it holds no readings has passed. Nothing else changes or removes one. That check passes no text that begins with a digit, a sign, a point, a comma, a `#` or a blank. Handing it the start of the right file is only tested.
 - **Damage.** Once a line or a file has been refused or couldn't be read, no block is made from the rest. Noticing the damage is only tested.
 
 Only tested:
-- Reading the slices, stacking the files in order, and noticing damage.
+- Reading the slices, whatever parts them, stacking the files in order, and noticing damage.
 - Telling a picture from any other file, and from this run's own inputs.
-- The rest of judging a split: making the histogram, allowing for chance, the rules for gaps, and finding a third group. So are placing the threshold and comparing each reading with it.
-- The warnings about air, about more bone than stone, and about files out of order.
+- The rest of judging a split: making the histogram, allowing for chance, the rules for gaps and for rounding, and finding a third group. So are placing the threshold and comparing each reading with it.
+- Finding the signs of air, which are groups below a given threshold and the rule about a third, and the density that's offered for it. That `--air none` gives the same answers as a run that needs no `--air`.
+- The warnings about air, on the sheets too, about more bone than stone, and about files out of order.
+- What `histogram --under` leaves out.
 - That the largest fragment comes first.
 - Turning cells into millimeters, rounding down, and all that's printed or drawn. On small random blocks, the survey, the labels and the CSV maps are compared with a plain model. So is the depth sheet, as read by its own legend and rulers.
 - That the viewpoint never changes a volume. Volumes are worked out before the camera is made, and drawing can only read them.
