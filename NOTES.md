@@ -13,6 +13,9 @@ None.
 7. `--air none` changes no fragment, volume or thickness. It only keeps the program from warning or stopping about air.
 8. If I gave no `--air`, and the program sees signs of air, I get no survey, view, map or labels until I've said whether it's air.
 9. A block reads the same whether blank lines, comment lines or both part its slices.
+10. If I chip only as deep as the map shows, or right through a blank spot, none of the rock that I take is nearer than the margin to a kept fragment.
+11. Smoothing never turns air into rock, or rock into air.
+12. A margin changes no fragment or volume.
 
 ## Other rules
 - Bone is taken to be denser than the stone, unless `--bone lighter` says otherwise.
@@ -25,12 +28,16 @@ None.
 - A third group is found by a valley, or by two empty gaps that are each wider than the groups beside them, with at least 8 readings in every group. Readings that are only one last digit apart, such as 8 and 9 among whole numbers, are one group.
 - The lowest and highest 0.01% of the readings are left out when a split is judged, but not out of the block. So a fossil that's a smaller share than that needs `--threshold`. `histogram` charts those readings separately, above and below the rest.
 - `histogram --under` exits with 2 if it leaves nothing to chart.
-- With `--threshold`, it's a sign of air if the readings below it fall into groups of their own, and the advice names the lowest place where they part. With no `--air` that stops the command, even for two kinds of stone, or for two values that are one last digit apart. With a density after `--air` it's a warning, except for two such values. A PPM picture and a CSV map can't show that warning, so for them it's only on standard error.
+- With `--threshold` or with smoothing, it's a sign of air if the readings below the threshold, as they were scanned, fall into groups of their own, and the advice names the lowest place where they part. With no `--air` that stops the command, even for two kinds of stone, or for two values that are one last digit apart. With a density after `--air` it's a warning, except for two such values. A PPM picture and a CSV map can't show that warning, so for them it's only on standard error.
 - For the rule about a third, the median of an even count is the lower of the two in the middle. Just a third, such as 0.7 beside 2.1, doesn't stop. A negative median on the lighter side always does.
+- If a smoothed scan shows both signs of air, the stop names the groups below the threshold, since the rule about a third wouldn't point to a crack.
 - There's a warning whenever bone outnumbers stone, even with `--air none`.
 - With `--air none`, three groups still ask for a threshold, but that message leaves out its advice about air.
 - A reading that equals the threshold goes with the denser material.
 - Fragments are numbered from the largest, and ties go in the order written. Noise has the last numbers, so `--smallest` renumbers nothing.
+- `--smooth` takes 0, 1 or 2. Each reading that isn't declared air becomes the median of such readings within that many cells along each axis, whatever `--spacing` is. There are just fewer at the block's edge, and the median of an even count is the lower of the two in the middle. All but the check for groups below the threshold works on the smoothed readings.
+- With `--margin`, a map stops at the first cell, even one of air, that's less than the margin from a kept fragment. Distance is the straight line between two cells' nearest points, even through air. Just the margin is far enough, as the numbers are written, so three cells of 0.3 make 0.9.
+- With a margin, `over` names the kept fragment that's nearest to that first cell, or the lower number in a tie. The margin itself is shown with all its digits.
 - Thickness is measured straight in from a face, and doesn't count air. It says nothing about chipping at a slant.
 - A thickness is rounded down to six significant digits. A map's colors round down too, and the last one stands for that thickness or more.
 - A view has no perspective, and is zoomed to fit the block. Its bone is smoothed, which changes no volume or thickness. An SVG view lists the 20 largest fragments.
@@ -40,6 +47,8 @@ None.
 - Files are stacked in the order given. There's a warning if their numbers go neither up nor down. All the numbers in a name count, from the left, and a name that has none is passed over.
 
 ### Limits
+- Smoothing can erase thin bone, which no margin then protects, and can split a tiny barren block by chance.
+- `--margin`, `--cell` and `--spacing` are exact to 15 significant digits. Any more may be rounded as they're read.
 - A third group can be missed if it has under 8 cells, or under 0.01% of them, or up to some 60 cells that no wide gap sets apart. If it lies between two large groups, the threshold can go through it.
 - Among four or more groups that are too small or too exact to make peaks, only the two widest gaps are found. The advice about air names the lower of those.
 - A `--threshold` that's given between the air and the stone leaves only one group below it, so that air isn't noticed.
