@@ -12,6 +12,7 @@ import ./practice
 import ./render
 import ./report
 import ./scale { Millimeters, Scale }
+import ./smoothing { Radius }
 import ./split
 import ./survey { Survey }
 import ./svg { Footnote }
@@ -55,8 +56,9 @@ data InventOptions {
 }
 
 data HistogramOptions {
-  air: Air?,    // leave out readings of this density or less; none if the scan has no air
-  under: F64?,  // chart only the readings that are less than this density
+  air: Air?,           // leave out readings of this density or less; none if the scan has no air
+  under: F64?,         // chart only the readings that are less than this density
+  smooth: Radius = 0,  // replace each reading by the median of those within 1 or 2 cells
 }
 
 data ViewOptions {
@@ -110,7 +112,9 @@ DepthOptions is cli.Cli {
   face as "--face", format as "--format", out as "-o --out FILE"
 }
 
-HistogramOptions is cli.Cli { air as "--air DENSITY", under as "--under DENSITY" }
+HistogramOptions is cli.Cli {
+  air as "--air DENSITY", under as "--under DENSITY", smooth as "--smooth N"
+}
 
 Scan is cli.Cli {
   threshold as "-t --threshold DENSITY",
@@ -352,7 +356,12 @@ fn implied_format(out: cli.File?) -> Text {
 }
 
 fn chart_densities(slices: Slices, options: HistogramOptions) {
-  var readings = solid_readings(read_block(slices), options.air)
+  var block = read_block(slices)
+  if options.smooth > 0 {
+    block = smoothing.smooth(block, options.smooth, air_limit(options.air))
+  }
+
+  var readings = solid_readings(block, options.air)
   if options.under is some(limit) { readings.retain(reading => reading < limit) }
   if readings.is_empty() {
     fail Failure.bad_input("no reading is left to chart, so --under is too low")

@@ -211,6 +211,29 @@ test "--under works with --air, and has to leave a reading" with scenarios {
   })
 }
 
+test "the histogram is smoothed before --under leaves anything out" with scenarios {
+  with_tool(() => {
+    write_file("block", "10 12 11 900 13 12 14 11 700 800 750 900\n")
+    expect run_command("histogram block --smooth 2 --under 100") == CommandResult {
+      stdout: """
+        from  cells  log scale
+        10.5      2  ################################
+        11.5      2  ################################
+        12.5      3  ########################################
+        13.5      1  ####################
+
+        """,
+    }
+  })
+}
+
+test "air counts in no median of the histogram" with scenarios {
+  with_tool(() => {
+    expect run_command("histogram - --smooth 1 --air 0", input: "0 7 0 5 9 5 0")
+      == run_command("histogram -", input: "7 5 5 5")
+  })
+}
+
 test "a small fossil is found in readings that have no noise" with scenarios {
   with_tool(() => {
     write_file("block", "100 ".repeat(992) + "200 ".repeat(8))

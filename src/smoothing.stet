@@ -1,0 +1,56 @@
+// Takes the grain out of a scan, with a median filter.
+import parallel
+import sorted
+import ./block { Block }
+import ./grid { Cell }
+import ./materials { is_air }
+
+// How many cells a median reaches along each axis.
+pub type Radius = Int where 0 <= it <= 2, "has to be 0, 1 or 2"
+
+// Readings at or below `air` stay as they are, and count in no median.
+pub fn smooth(scanned: Block, radius: Radius, air: F64?) -> Block {
+  claim result.grid == scanned.grid
+
+  // It never turns air into rock, or rock into air.
+  claim every i, reading in scanned.readings {
+    if is_air(reading, air) {
+      identical(result.readings[i], reading)
+    } else {
+      not is_air(result.readings[i], air)
+    }
+  }
+
+  readings = parallel.filled_by(scanned.readings.size, i => {
+    reading = scanned.readings[i]
+    if is_air(reading, air) { return reading }
+    median(solid_around(scanned, scanned.grid.cell_at(i), radius, air))
+  })
+
+  Block { grid: scanned.grid, readings }
+}
+
+fn solid_around(block: Block, center: Cell, radius: Radius, air: F64?) -> List<F64> {
+  claim every reading in result { not is_air(reading, air) }
+
+  grid = block.grid
+  (left, right) = (max(center.x - radius, 0), min(center.x + radius + 1, grid.columns))
+  var found = List<F64>()
+  found.reserve((2 * radius + 1).pow(3))
+  for z in max(center.z - radius, 0)..min(center.z + radius + 1, grid.slices) {
+    for y in max(center.y - radius, 0)..min(center.y + radius + 1, grid.rows) {
+      row = grid.index_of(Cell { x: 0, y, z })
+      found.extend(block.readings[row + left..row + right])
+    }
+  }
+
+  found.retain(reading => not is_air(reading, air))
+  found
+}
+
+// Of an even count, this is the lower of the two in the middle.
+fn median(take readings: List<F64>) -> F64 {
+  middle = (readings.size - 1) / 2
+  sorted.select_nth(edit readings, middle, (a, b) => a < b)
+  readings[middle]
+}
