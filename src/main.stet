@@ -32,7 +32,7 @@ claim before Parser.finish(_) {
 
 // No command surveys a block by a threshold that didn't come from `choose_rule`.
 claim before Survey.new(block, rule, _) {
-  last choose_rule(examined, _) returned chosen
+  last choose_rule(_, examined, _) returned chosen
     and identical(examined, block)
     and identical(chosen, rule)
 }
@@ -84,6 +84,7 @@ data Scan {
   threshold: F64?,  // the density that divides bone from stone, if not chosen from the histogram
   bone: BoneDensity = :denser,  // how bone compares with the stone
   air: Air?,  // readings of this density or less are air; none if the scan has no air
+  smooth: Radius = 0,  // replace each reading by the median of those within 1 or 2 cells
   smallest: CellCount = 8,  // drop fragments of fewer cells as noise
   cell: Millimeters?,  // a cell's size in millimeters
   spacing: Millimeters?,  // the distance from one slice to the next, if it isn't the cell's size
@@ -119,6 +120,7 @@ HistogramOptions is cli.Cli {
 Scan is cli.Cli {
   threshold as "-t --threshold DENSITY",
   bone as "--bone",
+  smooth as "--smooth N",
   smallest as "--smallest CELLS",
   cell as "--cell MM",
   spacing as "--spacing MM",
@@ -189,7 +191,8 @@ fn analyze_solid(block: Block, air: Air?) -> split.Analysis {
   split.analyze(solid_readings(block, air))
 }
 
-fn choose_rule(block: Block, scan: Scan) -> Rule {
+// `block` is what's surveyed. It's the same as `scanned`, unless that was smoothed.
+fn choose_rule(scanned: Block, block: Block, scan: Scan) -> Rule {
   // A threshold is never a guess: it's the one that was given, or that of a clear split.
   claim if succeeds and scan.threshold is some(given) { identical(result.threshold, given) }
   claim if succeeds and scan.threshold is none {
@@ -198,13 +201,18 @@ fn choose_rule(block: Block, scan: Scan) -> Rule {
 
   // A given threshold is used if --air was given too, or else if all that's below it is one group.
   claim if scan.threshold is some(given) {
-    lighter = block.readings.filter(reading => reading < given)
+    lighter = scanned.readings.filter(reading => reading < given)
     succeeds == (scan.air is not none or split.lowest_valley(lighter) is none)
   }
 
   // With neither option, the split that's used was also checked for air.
   claim if succeeds and scan.threshold is none and scan.air is none {
     not analyze_solid(block, scan.air).suggests_air(result.threshold)
+  }
+
+  // Smoothing hides no group below the threshold, even one that was chosen.
+  claim if succeeds and scan.smooth > 0 and scan.air is none {
+    split.lowest_valley(scanned.readings.filter(reading => reading < result.threshold)) is none
   }
 
   claim if succeeds { result.bone == scan.bone }
@@ -216,28 +224,28 @@ fn choose_rule(block: Block, scan: Scan) -> Rule {
     }
   }
 
-  threshold = scan.threshold else find_threshold(block, scan.air)
-  rule = Rule { threshold, bone: scan.bone, air: air_limit(scan.air) }
-  if scan.air is none
-      and scan.threshold is not none
-      and valley_below_threshold(block, rule) is some(valley) {
-    fail air_stop(parting(valley), valley)
-  }
-
-  rule
-}
-
-fn find_threshold(block: Block, air: Air?) -> F64 {
-  analysis = analyze_solid(block, air)
-  threshold = clear_threshold(analysis.split, air)
-  if air is none and analysis.suggests_air(threshold) {
+  if scan.threshold is some(given) { return checked_rule(scanned, scan, given) }
+  analysis = analyze_solid(block, scan.air)
+  threshold = clear_threshold(analysis.split, scan.air)
+  rule = checked_rule(scanned, scan, threshold)
+  if scan.air is none and analysis.suggests_air(threshold) {
     fail air_stop(
       "the densities part at {threshold}, and the lighter group is under a third as dense as the other",
       threshold,
     )
   }
 
-  threshold
+  rule
+}
+
+// With no --air, this stops for groups below the threshold.
+fn checked_rule(scanned: Block, scan: Scan, threshold: F64) -> Rule {
+  rule = Rule { threshold, bone: scan.bone, air: air_limit(scan.air) }
+  if scan.air is none and valley_below_threshold(scanned, scan, rule) is some(valley) {
+    fail air_stop(parting(valley), valley)
+  }
+
+  rule
 }
 
 fn clear_threshold(found: split.Split, air: Air?) -> F64 {
@@ -266,9 +274,11 @@ fn air_stop(sign: Str, density: F64) -> Failure {
   :may_be_air("{sign}. {air_advice(density)}. If the scan has no air, say so with --air=none.")
 }
 
-// A threshold that's given skips the search for a third group, so air would pass for rock.
-fn valley_below_threshold(block: Block, rule: Rule) -> F64? {
-  lighter = block.readings.filter(
+// A threshold that's given skips the search for a third group, and smoothing can hide a crack from
+// that search. Either way, air would pass for rock.
+fn valley_below_threshold(scanned: Block, scan: Scan, rule: Rule) -> F64? {
+  if scan.threshold is none and scan.smooth == 0 { return none }
+  lighter = scanned.readings.filter(
     reading => reading < rule.threshold and not materials.is_air(reading, rule.air)
   )
 
@@ -279,9 +289,9 @@ fn valley_below_threshold(block: Block, rule: Rule) -> F64? {
 
 // The density after --air may be too low to leave out all the air. Returns the warning that it
 // gave, if any, in lines that fit on a sheet.
-fn warn_of_air(block: Block, scan: Scan, rule: Rule) -> Text {
-  if scan.threshold is none or rule.air is none { return "" }
-  valley = valley_below_threshold(block, rule) else return ""
+fn warn_of_air(scanned: Block, scan: Scan, rule: Rule) -> Text {
+  if rule.air is none { return "" }
+  valley = valley_below_threshold(scanned, scan, rule) else return ""
   lines = ["{parting(valley)}.", "{air_advice(valley)},", "or the maps will be wrong."]
   io.print_error("fossil: warning: {lines.join(" ")}")
   "Warning: {lines.join("\n")}"
@@ -297,9 +307,16 @@ fn Examined.footnote(self) -> Footnote { Footnote { warning: @air_warning, summa
 fn examine(slices: Slices, scan: Scan, out: cli.File? = none) -> Examined {
   claim if succeeds { result.survey.smallest == scan.smallest }
 
-  block = read_block(slices, out)
-  rule = choose_rule(block, scan)
-  air_warning = warn_of_air(block, scan, rule)
+  scanned = read_block(slices, out)
+  smoothed: Block? = if scan.smooth > 0 {
+    smoothing.smooth(scanned, scan.smooth, air_limit(scan.air))
+  } else {
+    none
+  }
+
+  block = smoothed else scanned
+  rule = choose_rule(scanned, block, scan)
+  air_warning = warn_of_air(scanned, scan, rule)
   survey = Survey(block, rule, scan.smallest)
   if survey.cells.count(material => material is :bone)
       > survey.cells.count(material => material is :stone) {
@@ -307,9 +324,10 @@ fn examine(slices: Slices, scan: Scan, out: cli.File? = none) -> Examined {
   }
 
   summary = report.block_line(block.grid)
+    + report.smoothing_line(scan.smooth)
     + report.rule_line(rule, scan.threshold is not none)
     + report.totals_lines(survey, scan.scale())
-  Examined { block, survey, summary, air_warning }
+  Examined { block: smoothed else scanned, survey, summary, air_warning }
 }
 
 // Saves what `fill` adds, or prints it if there's no file.

@@ -4,6 +4,7 @@ import ./depth { DepthMap }
 import ./grid { Grid }
 import ./materials { Rule }
 import ./scale { Scale, rounded_down }
+import ./smoothing { Radius }
 import ./split { Analysis, Histogram }
 import ./survey { Count, Survey }
 
@@ -11,6 +12,11 @@ const longest_bar = 40
 
 pub fn block_line(grid: Grid) -> Text {
   "Block: {grid.columns} x {grid.rows} x {grid.slices} cells (columns x rows x slices)\n"
+}
+
+pub fn smoothing_line(radius: Radius) -> Text {
+  side = 2 * radius + 1
+  if radius == 0 { "" } else { "Smoothed: median of {side} x {side} x {side} cells\n" }
 }
 
 pub fn rule_line(rule: Rule, was_given: Bool) -> Text {
