@@ -109,3 +109,38 @@ fn excess_along_rows(grid: Grid, take by_column: Lines) -> Lines {
     line.least_costs(List.filled_by(grid.columns, x => by_column[x][z][y]))
   }))
 }
+
+// Returns the kept fragment that's nearest to a cell of the zone, or the lower number in a tie.
+pub fn Zone.nearest_fragment(self, index: Int) -> Int {
+  survey = @survey
+  if survey.is_kept(survey.numbers[index]) { return survey.numbers[index] }
+
+  from = survey.grid.cell_at(index)
+  var nearest: (Integer, Int)? = none
+  for z, found in parallel.filled_by(survey.grid.slices, z => nearest_in_slice(survey, from, z)) {
+    (level, number) = found else continue
+    square = @squares.across.mul_int(level).add(@squares.down.mul_int(gap(from.z, z).pow(2)))
+    if nearest is some((least, lowest)) and (least.compare(square), lowest) <= (0, number) {
+      continue
+    }
+
+    nearest = (square, number)
+  }
+
+  nearest?.1 else panic("a cell of the zone is near some fragment")
+}
+
+// Returns the squares of the gaps in rows and in columns, added up, and the fragment's number.
+fn nearest_in_slice(survey: Survey, from: Cell, z: Int) -> (Int, Int)? {
+  var nearest: (Int, Int)? = none
+  for y in 0..survey.grid.rows {
+    for x in 0..survey.grid.columns {
+      number = survey.numbers[survey.grid.index_of(Cell { x, y, z })]
+      if not survey.is_kept(number) { continue }
+      found = (gap(from.x, x).pow(2) + gap(from.y, y).pow(2), number)
+      nearest = min(found, nearest else found)
+    }
+  }
+
+  nearest
+}

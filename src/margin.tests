@@ -57,3 +57,23 @@ test "a cell is too near just if some kept cell is less than the margin from it"
   scale = Scale { across: F64(across) / 10, down: F64(down) / 10, is_known: true }
   expect Zone(survey, F64(margin) / 10, scale).is_too_near == expected
 }
+
+// The fragment that's nearest to each cell, in the order written.
+fn nearest(sketch: Str, scale: Scale = Scale {}, smallest: Int = 1) -> Text {
+  survey = survey_of(sketch, smallest)
+  zone = Zone(survey, 100, scale)
+  List.filled_by(survey.cells.size, index => "{zone.nearest_fragment(index)}").join("")
+}
+
+test "the nearest fragment is named, or the lower number in a tie" {
+  expect nearest(each("#.....##", "# . . . . . # #", "#|.|.|.|.|.|#|#")) == "22211111"
+  expect nearest(each("##.....#", "# # . . . . . #", "#|#|.|.|.|.|.|#")) == "11111222"
+  expect nearest("#.....##", smallest: 2) == "11111111"
+}
+
+test "a tie between a slice and a row goes by the numbers as written" {
+  // From the first cell, fragment 1 is three columns off, and fragment 2 is one slice down.
+  sketch = "....##|......|#....."
+  expect nearest(sketch, Scale { across: 0.1, down: 0.3, is_known: true }).starts_with("1")
+  expect nearest(sketch, Scale { across: 0.1, down: 0.299, is_known: true }).starts_with("2")
+}
