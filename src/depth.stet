@@ -1,6 +1,8 @@
-// Measures the rock that lies over the bone, straight in from each face of the block.
+// Measures the rock that lies over the bone and its margin, straight in from each face of the
+// block.
 import parallel
 import ./grid { Cell, Grid }
+import ./margin { Zone }
 import ./scale { Scale, number_text, rounded_down }
 import ./survey { Survey }
 
@@ -43,45 +45,39 @@ fn Face.cell(self, grid: Grid, across: Int, down: Int, inward: Int) -> Cell {
   }
 }
 
-// How many cells of rock lie over the first kept fragment on a line, and that fragment's number.
-pub data Cover { rock: Int, fragment: Int }
-
-spec fn is_fossil(survey: Survey, index: Int) -> Bool {
-  survey.cells.get(index) is some(:bone)
-    and survey.numbers.get(index) is some(number)
-    and survey.sizes.get(number - 1) is some(size)
-    and size >= survey.smallest
-}
+// How many cells of rock lie over the first cell on a line that's too near, and that cell's index.
+// With no margin, it's the first cell of a kept fragment.
+pub data Cover { rock: Int, end: Int }
 
 spec fn solid_cells(survey: Survey, line: [Int]) -> Int {
   line.count(index => survey.cells.get(index) is not some(:air))
 }
 
 // `line` has the indexes of the cells that a drill would pass through. Noise counts as rock.
-fn cover_along(survey: Survey, line: [Int]) -> Cover? {
-  claim (result is none) == every index in line { not is_fossil(survey, index) }
+fn cover_along(zone: Zone, line: [Int]) -> Cover? {
+  claim (result is none) == every index in line { not zone.has(index) }
 
-  // Taking away that much rock cuts into no fragment, and it does lay one bare.
+  // Taking away that much rock cuts into no cell of the zone, and it does lay one bare.
   claim if result is some(cover) {
     every at in 0..line.size {
-      if is_fossil(survey, line[at]) { cover.rock <= solid_cells(survey, line[..at]) }
+      if zone.has(line[at]) { cover.rock <= solid_cells(zone.survey, line[..at]) }
     }
   }
 
   claim if result is some(cover) {
     any at in 0..line.size {
-      is_fossil(survey, line[at])
-        and survey.numbers[line[at]] == cover.fragment
-        and cover.rock == solid_cells(survey, line[..at])
+      zone.has(line[at])
+        and line[at] == cover.end
+        and cover.rock == solid_cells(zone.survey, line[..at])
     }
   }
 
-  at = try line.find_where(index => survey.is_kept(survey.numbers[index]))
-  rock = line[..at].count(index => survey.cells[index] is not :air)
-  Cover { rock, fragment: survey.numbers[line[at]] }
+  at = try line.find_where(index => zone.is_too_near[index])
+  rock = line[..at].count(index => zone.survey.cells[index] is not :air)
+  Cover { rock, end: line[at] }
 }
 
-// `covers` goes row by row, and has none where there's no bone below.
+// `covers` goes row by row, and has none where nothing below is too near.
 pub data DepthMap { face: Face, width: Int, height: Int, covers: List<Cover?> }
 
 // The claims about a map start from a cell and look out toward the face, where the code starts from
@@ -125,36 +121,38 @@ spec fn Face.is_behind(self, grid: Grid, across: Int, down: Int, cell: Cell) -> 
   grid.has(cell) and @beside.distance(grid, cell) == across and @above.distance(grid, cell) == down
 }
 
-// Whether taking away the rock that's shown at a spot leaves all the kept bone behind it whole.
-spec fn is_safe(survey: Survey, face: Face, across: Int, down: Int, shown: Cover?) -> Bool {
+// Whether taking away the rock that's shown at a spot leaves all of the zone behind it whole.
+spec fn is_safe(zone: Zone, face: Face, across: Int, down: Int, shown: Cover?) -> Bool {
   opaque
+  grid = zone.survey.grid
   every cell: Cell {
-    at = place_of(survey.grid, cell.x, cell.y, cell.z)
-    if face.is_behind(survey.grid, across, down, cell) and is_fossil(survey, at) {
-      shown is some(cover) and cover.rock <= solid_cells(survey, face.way_to(survey.grid, cell))
+    at = place_of(grid, cell.x, cell.y, cell.z)
+    if face.is_behind(grid, across, down, cell) and zone.has(at) {
+      shown is some(cover) and cover.rock <= solid_cells(zone.survey, face.way_to(grid, cell))
     }
   }
 }
 
-// Whether it lays bare the fragment that's shown there.
-spec fn is_exact(survey: Survey, face: Face, across: Int, down: Int, cover: Cover) -> Bool {
+// Whether it lays bare the cell that the cover ends at, and that's in the zone.
+spec fn is_exact(zone: Zone, face: Face, across: Int, down: Int, cover: Cover) -> Bool {
   opaque
+  grid = zone.survey.grid
   any cell: Cell {
-    at = place_of(survey.grid, cell.x, cell.y, cell.z)
-    face.is_behind(survey.grid, across, down, cell)
-      and is_fossil(survey, at)
-      and survey.numbers[at] == cover.fragment
-      and cover.rock == solid_cells(survey, face.way_to(survey.grid, cell))
+    at = place_of(grid, cell.x, cell.y, cell.z)
+    face.is_behind(grid, across, down, cell)
+      and zone.has(at)
+      and at == cover.end
+      and cover.rock == solid_cells(zone.survey, face.way_to(grid, cell))
   }
 }
 
-fn cover_at(survey: Survey, face: Face, across: Int, down: Int) -> Cover? {
-  proved require 0 <= across < face.extent(survey.grid).across
-    and 0 <= down < face.extent(survey.grid).down
-  claim is_safe(survey, face, across, down, result)
-  claim if result is some(cover) { is_exact(survey, face, across, down, cover) }
+fn cover_at(zone: Zone, face: Face, across: Int, down: Int) -> Cover? {
+  proved require 0 <= across < face.extent(zone.survey.grid).across
+    and 0 <= down < face.extent(zone.survey.grid).down
+  claim is_safe(zone, face, across, down, result)
+  claim if result is some(cover) { is_exact(zone, face, across, down, cover) }
 
-  grid = survey.grid
+  grid = zone.survey.grid
   line = List.filled_by(
     face.extent(grid).inward,
     inward => grid.index_of(face.cell(grid, across, down, inward)),
@@ -172,31 +170,31 @@ fn cover_at(survey: Survey, face: Face, across: Int, down: Int) -> Cover? {
       and face.distance(grid, face.cell(grid, across, down, at)) == at
   }
 
-  cover_along(survey, line)
+  cover_along(zone, line)
 }
 
-pub fn measure(survey: Survey, face: Face) -> DepthMap {
+pub fn measure(zone: Zone, face: Face) -> DepthMap {
   claim result.face == face and result.covers.size == result.width * result.height
 
   // The map covers the whole face.
   claim every cell: Cell {
-    if survey.grid.has(cell) {
-      0 <= face.beside.distance(survey.grid, cell) < result.width
-        and 0 <= face.above.distance(survey.grid, cell) < result.height
+    if zone.survey.grid.has(cell) {
+      0 <= face.beside.distance(zone.survey.grid, cell) < result.width
+        and 0 <= face.above.distance(zone.survey.grid, cell) < result.height
     }
   }
 
-  // Chipping as deep as it shows cuts into no kept fragment, and does reach the one that it names.
+  // Chipping as deep as it shows takes nothing that's too near, and does reach a cell that is.
   claim every spot, shown in result.covers {
-    is_safe(survey, face, spot % result.width, spot / result.width, shown)
+    is_safe(zone, face, spot % result.width, spot / result.width, shown)
       and if shown is some(cover) {
-        is_exact(survey, face, spot % result.width, spot / result.width, cover)
+        is_exact(zone, face, spot % result.width, spot / result.width, cover)
       }
   }
 
-  size = face.extent(survey.grid)
+  size = face.extent(zone.survey.grid)
   covers = parallel.filled_by(size.across * size.down, spot => {
-    cover_at(survey, face, spot % size.across, spot / size.across)
+    cover_at(zone, face, spot % size.across, spot / size.across)
   })
 
   DepthMap { face, width: size.across, height: size.down, covers }
@@ -206,7 +204,7 @@ pub fn DepthMap.thickness(self, cover: Cover, scale: Scale) -> F64 {
   F64(cover.rock) * @face.cell_size(scale).inward
 }
 
-// Where the bone comes nearest to a face. `across` and `down` are counted from 0, on its map.
+// Where the zone comes nearest to a face. `across` and `down` are counted from 0, on its map.
 pub data Spot { across: Int, down: Int, cover: Cover }
 
 pub fn DepthMap.thinnest(self) -> Spot? {
@@ -228,7 +226,7 @@ pub fn DepthMap.thinnest(self) -> Spot? {
   Spot { across: at % @width, down: at / @width, cover: try @covers[at] }
 }
 
-// A spot with no bone below it has a dash, since an empty field is easily read as 0.
+// A blank spot has a dash, since an empty field is easily read as 0.
 pub fn DepthMap.csv(self, scale: Scale) -> Text {
   fields = @covers.map(spot => if spot is some(cover) {
     number_text(rounded_down(@thickness(cover, scale)))

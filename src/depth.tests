@@ -1,7 +1,12 @@
 import ./sketches { survey_of }
 
+fn map_of(sketch: Str, face: Face, smallest: Int = 1) -> DepthMap {
+  survey = survey_of(sketch, smallest)
+  measure(Zone(survey, 0, Scale {}), face)
+}
+
 fn csv(sketch: Str, face: Face, smallest: Int = 1, scale: Scale = Scale {}) -> Text {
-  measure(survey_of(sketch, smallest), face).csv(scale).trim().replace("\n", " ")
+  map_of(sketch, face, smallest).csv(scale).trim().replace("\n", " ")
 }
 
 // One bone cell, near the left, the back and the top.
@@ -20,7 +25,7 @@ test "each face is seen from outside" {
 test "thickness is in millimeters, with slices spaced differently from rows" {
   scale = Scale { across: 0.5, down: 3, is_known: true }
   thinnest = Face.all.map(face => {
-    map = measure(survey_of(lone_cell), face)
+    map = map_of(lone_cell, face)
     map.thinnest().map(spot => map.thickness(spot.cover, scale))
   })
 
@@ -37,7 +42,7 @@ test "a thickness loses only the digits after its sixth" (rock: u16, cell: Nanom
   kept = exact - exact % last_digit
   expected = "{kept / 1_000_000}.{(kept % 1_000_000).zero_pad(6)}".without_trailing_zeros()
 
-  map = DepthMap { face: :top, width: 1, height: 1, covers: [Cover { rock, fragment: 1 }] }
+  map = DepthMap { face: :top, width: 1, height: 1, covers: [Cover { rock, end: 0 }] }
   expect map.csv(Scale { down: F64(cell) / 1e6, is_known: true }) == "{expected}\n"
 }
 
@@ -48,15 +53,15 @@ test "air isn't rock, and noise is" {
 }
 
 test "the thinnest spot is the first of those with the least rock" {
-  expect measure(survey_of("#.... ..... ...## ...##"), :right).thinnest()
-    == Spot { across: 0, down: 0, cover: Cover { rock: 0, fragment: 1 } }
-  expect measure(survey_of("..."), :top).thinnest() is none
+  expect map_of("#.... ..... ...## ...##", :right).thinnest()
+    == Spot { across: 0, down: 0, cover: Cover { rock: 0, end: 19 } }
+  expect map_of("...", :top).thinnest() is none
 }
 
 // The model starts from each bone cell, where the code starts from each spot on the face.
 test "no bone is nearer to a face than its map says" (marks: [Bool; 24], face: Face) {
   rows = marks.chunks(4).map(row => row.map(is_bone => if is_bone { "#" } else { "." }).join(""))
-  map = measure(survey_of(rows.chunks(3).map(slice => slice.join(" ")).join("|")), face)
+  map = map_of(rows.chunks(3).map(slice => slice.join(" ")).join("|"), face)
   var expected = List.filled<Int?>(map.covers.size, none)
   for index, is_bone in marks {
     if not is_bone { continue }

@@ -1,6 +1,7 @@
 // Draws depth maps on one sheet, all to the same scale and with the same colors.
 import markup
 import ./depth { Cover, DepthMap }
+import ./margin { Zone }
 import ./scale { Scale, number_text, rounded_down }
 import ./svg { Footnote, faint_ink, ink, label, px }
 
@@ -11,7 +12,7 @@ const band_colors: List<Text> = [
 ]
 
 const no_bone_color = "#d9d2c5"
-const margin = 56.0
+const border = 56.0
 const heading_height = 140.0
 const caption_height = 100.0
 const longest_side = 440.0
@@ -59,25 +60,26 @@ fn Style.band_of(self, map: DepthMap, cover: Cover) -> Int {
 fn Style.start_of(self, band: Int) -> F64 { rounded_down((@skipped_bands + F64(band)) * @band) }
 
 // Opposite faces come in pairs, and each pair makes a column.
-pub fn draw(maps: [DepthMap], scale: Scale, footnote: Footnote) -> Text {
+pub fn draw(maps: [DepthMap], zone: Zone, footnote: Footnote) -> Text {
   require not maps.is_empty()
 
+  scale = zone.scale
   style = style_for(maps, scale)
   title = "Thickness of the rock over the bone"
-  var parts: List<Html> = [label(margin, 44, title, size: 24), legend(maps, style)]
+  var parts: List<Html> = [label(border, 44, title, size: 24), legend(maps, style)]
   tallest = maps.map(map => real_size(map, scale).1).max() else panic("there's a map")
   row_height = tallest * style.zoom + caption_height
-  var left = margin
+  var left = border
   for pair in maps.chunks(2) {
     for row, map in pair {
-      parts.push(panel(map, style, left, heading_height + F64(row) * row_height))
+      parts.push(panel(map, zone, style, left, heading_height + F64(row) * row_height))
     }
 
-    left += max(real_size(pair[0], scale).0 * style.zoom, narrowest_panel) + margin
+    left += max(real_size(pair[0], scale).0 * style.zoom, narrowest_panel) + border
   }
 
   bottom = heading_height + F64(min(maps.size, 2)) * row_height
-  parts.push(svg.footnote(margin, bottom - 20, footnote))
+  parts.push(svg.footnote(border, bottom - 20, footnote))
   svg.document(max(left, 880), bottom + svg.footnote_height(footnote), title, parts)
 }
 
@@ -86,23 +88,23 @@ fn legend(maps: [DepthMap], style: Style) -> Html {
     map => map.covers.filter_map(spot => spot.map(cover => style.band_of(map, cover)))
   )
   thickest =
-    bands.max() else return label(margin, 80, "No fragment was kept, so there's nothing to map.")
+    bands.max() else return label(border, 80, "No fragment was kept, so there's nothing to map.")
   swatch = 46.0
   var parts = List<Html>()
   for band in 0..=thickest {
-    x = margin + F64(band) * swatch
+    x = border + F64(band) * swatch
     parts.push(svg.rectangle(x, 64, swatch, 18, band_colors[band]))
     parts.push(label(x, 98, number_text(style.start_of(band)), size: 12, anchor: :middle))
   }
 
-  end = margin + F64(thickest + 1) * swatch
+  end = border + F64(thickest + 1) * swatch
   parts.push(label(end - 16, 98, "{style.scale.unit()} or more", size: 12))
   parts.push(svg.rectangle(end + 72, 64, 26, 18, no_bone_color))
   parts.push(label(end + 106, 78, "no fragment below"))
   Html.join(parts)
 }
 
-fn panel(map: DepthMap, style: Style, left: F64, top: F64) -> Html {
+fn panel(map: DepthMap, zone: Zone, style: Style, left: F64, top: F64) -> Html {
   (width, height) = real_size(map, style.scale)
   cell = map.face.cell_size(style.scale)
   (cell_width, cell_height) = (cell.across * style.zoom, cell.down * style.zoom)
@@ -132,7 +134,8 @@ fn panel(map: DepthMap, style: Style, left: F64, top: F64) -> Html {
     }
 
     thickness = style.scale.length_text(rounded_down(map.thickness(spot.cover, style.scale)))
-    caption = "Thinnest at the ring: {thickness}, over fragment {spot.cover.fragment}"
+    fragment = zone.nearest_fragment(spot.cover.end)
+    caption = "Thinnest at the ring: {thickness}, over fragment {fragment}"
     parts.push(label(0, height * style.zoom + 40, caption))
   }
 

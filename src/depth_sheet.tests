@@ -5,7 +5,8 @@ import ./sketches { survey_of }
 
 fn sheet(sketch: Str, faces: [Face], scale: Scale = Scale {}) -> Text {
   survey = survey_of(sketch)
-  draw(faces.map(face => depth.measure(survey, face)), scale, Footnote {})
+  zone = Zone(survey, 0, scale)
+  draw(faces.map(face => depth.measure(zone, face)), zone, Footnote {})
 }
 
 test "each run of cells gets the color of its thickness" {
@@ -23,7 +24,7 @@ test "a color never promises more rock than there is" (
   down: Millimeters,
 ) {
   scale = Scale { across, down, is_known: true }
-  covers = rocks.map(rock => Cover { rock, fragment: 1 })
+  covers = rocks.map(rock => Cover { rock, end: 0 })
   map = DepthMap { face: :left, width: 7, height: 1, covers: covers.map(cover => some(cover)) }
   style = style_for([map], scale)
   for cover in covers {
@@ -37,9 +38,10 @@ test "a color never promises more rock than there is" (
 
 test "the legend starts at the thinnest rock, and its last color takes all that's thicker" {
   rocks = [5, 6, 6, 6, 6, 6, 6, 6, 6, 15, 16, 90]
-  covers = rocks.map(rock => some(Cover { rock, fragment: 1 }))
+  covers = rocks.map(rock => some(Cover { rock, end: 0 }))
   map = DepthMap { face: :top, width: rocks.size, height: 1, covers }
-  drawn = read_sheet(draw([map], Scale {}, Footnote {}))
+  survey = survey_of("#")
+  drawn = read_sheet(draw([map], Zone(survey, 0, Scale {}), Footnote {}))
   expect drawn.legend.map(swatch => swatch.thickness) == List.filled_by(12, i => F64(5 + i))
   expect [0, 9, 10, 11].map(x => copy drawn.panels[0].colors[(x, 0)])
     == [0, 10, 11, 11].map(band => copy drawn.legend[band].color)

@@ -6,6 +6,7 @@ import ./block { Block, Parser, Problem, is_shuffled, write_slices }
 import ./camera { Camera, Viewpoint }
 import ./depth { Face }
 import ./depth_sheet
+import ./margin { Margin, Zone }
 import ./materials { Air, BoneDensity, Rule, air_limit }
 import ./outputs
 import ./practice
@@ -41,7 +42,7 @@ claim before Survey.new(block, rule, _) {
 type Command =
   | invent(InventOptions)  // make up a block to practice on
   | histogram(slices: Slices, HistogramOptions)  // chart the densities
-  | survey(slices: Slices, Scan)  // list the fragments of bone
+  | survey(slices: Slices, Scan, Clearance)  // list the fragments of bone
   | view(slices: Slices, Scan, ViewOptions)  // draw the fossil through the stone
   | depth(slices: Slices, Scan, DepthOptions)  // map the rock's thickness over the bone
   | labels(slices: Slices, Scan)  // print each cell's fragment number, or 0 if it isn't bone
@@ -90,6 +91,10 @@ data Scan {
   spacing: Millimeters?,  // the distance from one slice to the next, if it isn't the cell's size
 } where spacing is none or cell is not none, "--spacing needs --cell"
 
+data Clearance {
+  margin: Margin = 0,  // keep this far from the bone, in millimeters with --cell, or else in cells
+}
+
 type CellCount = Int where it >= 1, "has to be at least 1"
 
 fn Scan.scale(self) -> Scale {
@@ -116,6 +121,8 @@ DepthOptions is cli.Cli {
 HistogramOptions is cli.Cli {
   air as "--air DENSITY", under as "--under DENSITY", smooth as "--smooth N"
 }
+
+Clearance is cli.Cli { margin as "--margin LENGTH" }
 
 Scan is cli.Cli {
   threshold as "-t --threshold DENSITY",
@@ -304,7 +311,7 @@ data Examined { block: Block, survey: Survey, summary: Text, air_warning: Text }
 
 fn Examined.footnote(self) -> Footnote { Footnote { warning: @air_warning, summary: @summary } }
 
-fn examine(slices: Slices, scan: Scan, out: cli.File? = none) -> Examined {
+fn examine(slices: Slices, scan: Scan, out: cli.File? = none, margin: Margin = 0) -> Examined {
   claim if succeeds { result.survey.smallest == scan.smallest }
 
   scanned = read_block(slices, out)
@@ -327,6 +334,7 @@ fn examine(slices: Slices, scan: Scan, out: cli.File? = none) -> Examined {
     + report.smoothing_line(scan.smooth)
     + report.rule_line(rule, scan.threshold is not none)
     + report.totals_lines(survey, scan.scale())
+    + report.margin_line(margin, scan.scale())
   Examined { block: smoothed else scanned, survey, summary, air_warning }
 }
 
@@ -388,6 +396,14 @@ fn chart_densities(slices: Slices, options: HistogramOptions) {
   print(report.density_charts(split.analyze(readings)))
 }
 
+fn print_survey(slices: Slices, scan: Scan, margin: Margin) {
+  examined = examine(slices, scan, margin: margin)
+  zone = Zone(examined.survey, margin, scan.scale())
+  maps = Face.all.map(face => depth.measure(zone, face))
+  fragments = report.fragments_table(examined.survey, scan.scale())
+  print(examined.summary + fragments + report.cover_table(maps, zone))
+}
+
 fn draw_view(slices: Slices, scan: Scan, options: ViewOptions) {
   format = options.format
     else ViewFormat.from_name(implied_format(options.out))
@@ -415,9 +431,10 @@ fn map_depth(slices: Slices, scan: Scan, options: DepthOptions) {
 
   examined = examine(slices, scan, options.out)
   faces = Face.all.filter(face => options.face is none or options.face == face)
-  maps = faces.map(face => depth.measure(examined.survey, face))
+  zone = Zone(examined.survey, 0, scan.scale())
+  maps = faces.map(face => depth.measure(zone, face))
   text = match format {
-    :svg => depth_sheet.draw(maps, scan.scale(), examined.footnote())
+    :svg => depth_sheet.draw(maps, zone, examined.footnote())
     :csv => maps[0].csv(scan.scale())
   }
 
@@ -432,12 +449,7 @@ fn run(command: Command) {
       deliver(options.out, add => write_slices(invented.grid, invented.readings, add))
     }
     :histogram(slices, options) => chart_densities(slices, options)
-    :survey(slices, scan) => {
-      examined = examine(slices, scan)
-      maps = Face.all.map(face => depth.measure(examined.survey, face))
-      fragments = report.fragments_table(examined.survey, scan.scale())
-      print(examined.summary + fragments + report.cover_table(maps, scan.scale()))
-    }
+    :survey(slices, scan, clearance) => print_survey(slices, scan, clearance.margin)
     :view(slices, scan, options) => draw_view(slices, scan, options)
     :depth(slices, scan, options) => map_depth(slices, scan, options)
     :labels(slices, scan) => {

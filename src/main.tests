@@ -719,6 +719,91 @@ test "--smooth takes only 0, 1 or 2, and 0 changes nothing" with scenarios {
   })
 }
 
+// Each word is a row, with # for bone, . for stone and _ for air. A | ends a slice.
+fn drawn_block(sketch: Str) -> Text {
+  slices = sketch.split('|').map(slice => slice.words().map(row => "{row}\n").join(""))
+  slices.join("\n").replace("#", "170 ").replace(".", "100 ").replace("_", "0 ")
+}
+
+test "with a margin, a survey gives the safe depth" with scenarios {
+  block = drawn_block("""
+    .....#....... ............. ............. .............
+    ............. ............. ............. ............. |
+    ............. ............. ............. .............
+    ............. ............. ............. ...........#. |
+    ............. ............. ............. .............
+    ............. ............. ............. ............. |
+    ............. ............. ............. ......####...
+    ......####... ......####... ......####... ............. |
+    ............. ............. ###.......... ###...####...
+    ###...#.##... ###...####... ......####... ............. |
+    ............. ............. ###.......... ###...####...
+    ###...####... ###...####... ......####... ............. |
+    ............. ............. ###.......... ###...####...
+    ###...####... ###...####... ......####... ............. |
+    ............. ............. ###.......... ###..........
+    ###.......... ###.......... ............. .............
+    """)
+
+  with_tool(() => {
+    expect run_command("survey - --cell 2 --smooth 1 --margin 3", input: block) == CommandResult {
+      stdout: """
+        Block: 13 x 8 x 8 cells (columns x rows x slices)
+        Smoothed: median of 3 x 3 x 3 cells
+        Bone: density 135 or more (chosen from the histogram)
+        Kept: 2 fragments, 528 mm³
+        Dropped as noise (under 8 cells each): 0 fragments, 0 mm³
+        All bone: 528 mm³
+        Margin: 3 mm
+
+        fragment   volume  columns  rows  slices
+               1  272 mm³  1-3      3-6   5-8
+               2  256 mm³  7-10     4-7   4-7
+
+        face    safe depth  over        at
+        top           2 mm  fragment 2  13 mm from the left, 5 mm from the back
+        bottom        0 mm  fragment 1  1 mm from the left, 1 mm from the front
+        front         0 mm  fragment 2  13 mm from the left, 3 mm from the top
+        back          0 mm  fragment 1  21 mm from the right, 7 mm from the top
+        left          0 mm  fragment 1  3 mm from the back, 5 mm from the top
+        right         2 mm  fragment 2  3 mm from the front, 5 mm from the top
+
+        """,
+    }
+  })
+}
+
+test "the margin is shown as it was given" with scenarios {
+  (options, shown) = each(
+    ("--margin 1", "1 cell"),
+    ("--margin 2.50", "2.5 cells"),
+    ("--margin 1e9", "1000000000 cells"),
+    ("--margin 1 --cell 2", "1 mm"),
+    ("--margin 2.9999999 --cell 2", "2.9999999 mm"),
+  )
+
+  with_tool(() => {
+    expect run_command("survey - -t 135 {options}", input: "100 170").stdout
+      .ends_with("\nMargin: {shown}\n")
+  })
+}
+
+test "a margin can't be negative, and has to be a number" with scenarios {
+  with_tool(() => {
+    margin = each("-1", "-0.001", "x", "3mm", "nan", "inf", "")
+    refused = run_command("survey - -t 135 --margin={margin}", input: "100 170\n")
+    expect refused.exit_code == 2 and refused.stdout == "" and refused.stderr.contains("--margin")
+  })
+}
+
+test "a margin of 0 changes nothing" with scenarios {
+  with_tool(() => {
+    write_file("block", layers([100, 100, 200, 100]))
+    expect run_command("survey block --margin={each("0", "0.0", "-0")}")
+      == run_command("survey block")
+  })
+}
+
 // One fragment of 3 cells, and two specks.
 const small_block = """
   1 1 1 1 1 1

@@ -57,6 +57,8 @@ pub fn Zone.new(survey: Survey, margin: Margin, scale: Scale) -> Zone {
   Zone { survey, margin, scale, squares, is_too_near }
 }
 
+pub spec fn Zone.has(self, index: Int) -> Bool { @is_too_near.get(index) is some(true) }
+
 // Each pass takes in the bone along one more axis. A cell's excess is how far it is beyond the
 // reach of that bone, in squares of gaps, so it's negative for a cell that's too near.
 fn cells_within_margin(survey: Survey, squares: Squares) -> List<Bool> {

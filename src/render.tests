@@ -1,6 +1,7 @@
 import ./camera { Viewpoint }
 import ./depth { Face }
 import ./grid { Cell }
+import ./margin { Zone }
 import ./scale { Millimeters, Scale }
 import ./sketches { block_of, survey_of }
 
@@ -44,12 +45,13 @@ test "a straight view shows the same fragments as that face's map" {
 
   sketch = "##.# .... #... | .... .... #..# | #... .... ...#"
   (seen_by, view) = look(sketch, turn, tilt)
-  map = depth.measure(survey_of(sketch), face)
+  survey = survey_of(sketch)
+  map = depth.measure(Zone(survey, 0, Scale {}), face)
   for spot, cover in map.covers {
     x = 32 + (F64(spot % map.width) + 0.5 - F64(map.width) / 2) * seen_by.zoom
     y = 24 + (F64(spot / map.width) + 0.5 - F64(map.height) / 2) * seen_by.zoom
     shown = view.fragments[y.floor().to_int_clamped() * 64 + x.floor().to_int_clamped()]
-    expect shown == (cover?.fragment else 0)
+    expect shown == (cover.map(found => survey.numbers[found.end]) else 0)
   }
 }
 

@@ -2,6 +2,7 @@
 import unicode
 import ./depth { DepthMap }
 import ./grid { Grid }
+import ./margin { Margin, Zone }
 import ./materials { Rule }
 import ./scale { Scale, rounded_down }
 import ./smoothing { Radius }
@@ -45,6 +46,10 @@ pub fn totals_lines(survey: Survey, scale: Scale) -> Text {
     """
 }
 
+pub fn margin_line(margin: Margin, scale: Scale) -> Text {
+  if margin > 0 { "Margin: {scale.exact_length_text(margin)}\n" } else { "" }
+}
+
 // Rows, columns and slices are counted from 1 here. It's empty if no fragment was kept.
 pub fn fragments_table(survey: Survey, scale: Scale) -> Text {
   fragments = survey.kept_fragments()
@@ -65,9 +70,11 @@ pub fn fragments_table(survey: Survey, scale: Scale) -> Text {
   "\n{unicode.format_table(rows, [:right, :right])}"
 }
 
-// Says where the bone comes nearest to each face. It's empty if there's no bone.
-pub fn cover_table(maps: [DepthMap], scale: Scale) -> Text {
-  var rows: List<List<Text>> = [["face", "thinnest rock", "over", "at"]]
+// Says where the zone comes nearest to each face. It's empty if there's no bone.
+pub fn cover_table(maps: [DepthMap], zone: Zone) -> Text {
+  scale = zone.scale
+  heading = if zone.margin > 0 { "safe depth" } else { "thinnest rock" }
+  var rows: List<List<Text>> = [["face", heading, "over", "at"]]
   for map in maps {
     spot = map.thinnest() else return ""
     size = map.face.cell_size(scale)
@@ -76,7 +83,7 @@ pub fn cover_table(maps: [DepthMap], scale: Scale) -> Text {
     rows.push([
       map.face.name,
       scale.length_text(rounded_down(map.thickness(spot.cover, scale))),
-      "fragment {spot.cover.fragment}",
+      "fragment {zone.nearest_fragment(spot.cover.end)}",
       "{across} from the {map.face.beside.name}, {down} from the {map.face.above.name}",
     ])
   }

@@ -11,8 +11,15 @@ pub fn Scale.unit(self) -> Str {
   if @is_known { "mm" } else { "cells" }
 }
 
-pub fn Scale.length_text(self, length: F64) -> Text {
-  "{number_text(length)} {if length == 1 and not @is_known { "cell" } else { @unit() }}"
+pub fn Scale.length_text(self, length: F64) -> Text { "{number_text(length)} {@unit_of(length)}" }
+
+// This is for a length that was given, which keeps all its digits.
+pub fn Scale.exact_length_text(self, length: F64) -> Text {
+  "{length.without_exponent()} {@unit_of(length)}"
+}
+
+fn Scale.unit_of(self, length: F64) -> Str {
+  if length == 1 and not @is_known { "cell" } else { @unit() }
 }
 
 pub fn Scale.volume_text(self, cells: Int) -> Text {
