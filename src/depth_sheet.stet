@@ -16,6 +16,7 @@ const border = 56.0
 const heading_height = 140.0
 const caption_height = 100.0
 const longest_side = 440.0
+const longest_legend = 792.0   // This leaves out the words after its last number.
 const narrowest_panel = 290.0  // This leaves room for the caption.
 
 data Style {
@@ -23,6 +24,30 @@ data Style {
   zoom: F64,           // pixels for each unit of length
   band: F64,           // the thickness that one color spans
   skipped_bands: F64,  // how many whole bands of rock cover all the bone
+}
+
+// `color` follows the legend's last number, and `room` is how many pixels it needs.
+data Wording { title: Text, color: Text, room: F64, blank: Text, ring: Text }
+
+// A sheet with a margin mustn't pass for a map of the bone itself.
+fn wording_for(zone: Zone) -> Wording {
+  if zone.margin > 0 {
+    Wording {
+      title: "Safe depth, with a margin of {zone.scale.exact_length_text(zone.margin)} from the bone",
+      color: "{zone.scale.unit()} or more of safe depth",
+      room: 164,
+      blank: "safe right through",
+      ring: "Least safe depth at the ring",
+    }
+  } else {
+    Wording {
+      title: "Thickness of the rock over the bone",
+      color: "{zone.scale.unit()} or more",
+      room: 88,
+      blank: "no fragment below",
+      ring: "Thinnest at the ring",
+    }
+  }
 }
 
 fn real_size(map: DepthMap, scale: Scale) -> (F64, F64) {
@@ -65,8 +90,8 @@ pub fn draw(maps: [DepthMap], zone: Zone, footnote: Footnote) -> Text {
 
   scale = zone.scale
   style = style_for(maps, scale)
-  title = "Thickness of the rock over the bone"
-  var parts: List<Html> = [label(border, 44, title, size: 24), legend(maps, style)]
+  wording = wording_for(zone)
+  var parts: List<Html> = [label(border, 44, wording.title, size: 24), legend(maps, style, wording)]
   tallest = maps.map(map => real_size(map, scale).1).max() else panic("there's a map")
   row_height = tallest * style.zoom + caption_height
   var left = border
@@ -80,10 +105,11 @@ pub fn draw(maps: [DepthMap], zone: Zone, footnote: Footnote) -> Text {
 
   bottom = heading_height + F64(min(maps.size, 2)) * row_height
   parts.push(svg.footnote(border, bottom - 20, footnote))
-  svg.document(max(left, 880), bottom + svg.footnote_height(footnote), title, parts)
+  width = max(left, longest_legend + wording.room)
+  svg.document(width, bottom + svg.footnote_height(footnote), wording.title, parts)
 }
 
-fn legend(maps: [DepthMap], style: Style) -> Html {
+fn legend(maps: [DepthMap], style: Style, wording: Wording) -> Html {
   bands = maps.flat_map(
     map => map.covers.filter_map(spot => spot.map(cover => style.band_of(map, cover)))
   )
@@ -97,10 +123,10 @@ fn legend(maps: [DepthMap], style: Style) -> Html {
     parts.push(label(x, 98, number_text(style.start_of(band)), size: 12, anchor: :middle))
   }
 
-  end = border + F64(thickest + 1) * swatch
-  parts.push(label(end - 16, 98, "{style.scale.unit()} or more", size: 12))
-  parts.push(svg.rectangle(end + 72, 64, 26, 18, no_bone_color))
-  parts.push(label(end + 106, 78, "no fragment below"))
+  end = border + F64(thickest + 1) * swatch - 16
+  parts.push(label(end, 98, wording.color, size: 12))
+  parts.push(svg.rectangle(end + wording.room, 64, 26, 18, no_bone_color))
+  parts.push(label(end + wording.room + 34, 78, wording.blank))
   Html.join(parts)
 }
 
@@ -135,7 +161,7 @@ fn panel(map: DepthMap, zone: Zone, style: Style, left: F64, top: F64) -> Html {
 
     thickness = style.scale.length_text(rounded_down(map.thickness(spot.cover, style.scale)))
     fragment = zone.nearest_fragment(spot.cover.end)
-    caption = "Thinnest at the ring: {thickness}, over fragment {fragment}"
+    caption = "{wording_for(zone).ring}: {thickness}, over fragment {fragment}"
     parts.push(label(0, height * style.zoom + 40, caption))
   }
 

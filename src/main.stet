@@ -44,7 +44,7 @@ type Command =
   | histogram(slices: Slices, HistogramOptions)  // chart the densities
   | survey(slices: Slices, Scan, Clearance)  // list the fragments of bone
   | view(slices: Slices, Scan, ViewOptions)  // draw the fossil through the stone
-  | depth(slices: Slices, Scan, DepthOptions)  // map the rock's thickness over the bone
+  | depth(slices: Slices, Scan, Clearance, DepthOptions)  // map the rock's thickness over the bone
   | labels(slices: Slices, Scan)  // print each cell's fragment number, or 0 if it isn't bone
 
 type Slices = List<cli.FileOrDash> where it.size > 0
@@ -423,15 +423,15 @@ fn draw_view(slices: Slices, scan: Scan, options: ViewOptions) {
   io.print_error(examined.summary.trim_end())
 }
 
-fn map_depth(slices: Slices, scan: Scan, options: DepthOptions) {
+fn map_depth(slices: Slices, scan: Scan, margin: Margin, options: DepthOptions) {
   format = options.format
     else MapFormat.from_name(implied_format(options.out))
     else fail Failure.bad_input("--out has to end in .svg or .csv, unless you give --format")
   if format is :csv and options.face is none { fail Failure.bad_input("a CSV map needs --face") }
 
-  examined = examine(slices, scan, options.out)
+  examined = examine(slices, scan, options.out, margin)
   faces = Face.all.filter(face => options.face is none or options.face == face)
-  zone = Zone(examined.survey, 0, scan.scale())
+  zone = Zone(examined.survey, margin, scan.scale())
   maps = faces.map(face => depth.measure(zone, face))
   text = match format {
     :svg => depth_sheet.draw(maps, zone, examined.footnote())
@@ -451,7 +451,7 @@ fn run(command: Command) {
     :histogram(slices, options) => chart_densities(slices, options)
     :survey(slices, scan, clearance) => print_survey(slices, scan, clearance.margin)
     :view(slices, scan, options) => draw_view(slices, scan, options)
-    :depth(slices, scan, options) => map_depth(slices, scan, options)
+    :depth(slices, scan, clearance, options) => map_depth(slices, scan, clearance.margin, options)
     :labels(slices, scan) => {
       examined = examine(slices, scan)
       deliver(none, add => write_slices(examined.survey.grid, examined.survey.numbers, add))

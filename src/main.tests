@@ -773,6 +773,59 @@ test "with a margin, a survey gives the safe depth" with scenarios {
   })
 }
 
+test "a margin spreads the marked area sideways, but not from noise" with scenarios {
+  row = "......... "
+  (stone, speck) = (row.repeat(7), "........# {row.repeat(6)}")
+  bone = "{row.repeat(3)} ...#..... {row.repeat(3)}"
+  block = drawn_block([stone, speck, stone, stone, stone, bone, bone].join("|"))
+  with_tool(() => {
+    options = "-t 135 --smallest 2 --margin 2.5 --face top --format csv"
+    mapped = run_command("depth - {options}", input: block)
+    expect mapped.exit_code == 0
+      and mapped.stderr.ends_with("All bone: 3 cells\nMargin: 2.5 cells\n")
+    expect mapped.stdout == """
+      -,3,3,3,3,3,-,-,-
+      3,2,2,2,2,2,3,-,-
+      3,2,2,2,2,2,3,-,-
+      3,2,2,2,2,2,3,-,-
+      3,2,2,2,2,2,3,-,-
+      3,2,2,2,2,2,3,-,-
+      -,3,3,3,3,3,-,-,-
+
+      """
+  })
+}
+
+test "a map stops at air that's too near, and just the margin is far enough" with scenarios {
+  block = drawn_block("___________|" + "......_____|".repeat(5) + "...#.......|...#.......")
+  with_tool(() => {
+    options = "-t 135 --air 0 --smallest 2 --cell 0.3 --spacing 0.5 --margin 0.9"
+    mapped = run_command("depth - {options} --face top --format csv", input: block)
+    expect mapped.exit_code == 0 and mapped.stdout == "1.5,1.5,1.5,1.5,1.5,1.5,0,-,-,-,-\n"
+  })
+}
+
+test "a sheet with a margin speaks only of safe depth" with scenarios {
+  with_tool(() => {
+    write_file("block", layers([100, 100, 100, 100, 200, 100]))
+    drawn = run_command("depth block --cell 2 --margin 3 --face top").stdout
+    title = "Safe depth, with a margin of 3 mm from the bone"
+    sheet = read_sheet(drawn)
+    expect drawn.contains("<title>{title}</title>")
+    expect sheet.notes == [title, "mm or more of safe depth", "safe right through"]
+    expect sheet.panels[0].captions[2] == "Least safe depth at the ring: 4 mm, over fragment 1"
+    expect sheet.panels[0].captions.last_items(2) == ["All bone: 64 mm³", "Margin: 3 mm"]
+    expect not drawn.contains("Thickness") and not drawn.contains("Thinnest")
+  })
+}
+
+test "only survey and depth take a margin" with scenarios {
+  with_tool(() => {
+    command = each("histogram", "view", "labels")
+    expect run_command("{command} - --margin 1", input: layers([100, 200, 100])).exit_code == 2
+  })
+}
+
 test "the margin is shown as it was given" with scenarios {
   (options, shown) = each(
     ("--margin 1", "1 cell"),
@@ -791,7 +844,8 @@ test "the margin is shown as it was given" with scenarios {
 test "a margin can't be negative, and has to be a number" with scenarios {
   with_tool(() => {
     margin = each("-1", "-0.001", "x", "3mm", "nan", "inf", "")
-    refused = run_command("survey - -t 135 --margin={margin}", input: "100 170\n")
+    refused =
+      run_command("{each("survey", "depth")} - -t 135 --margin={margin}", input: "100 170\n")
     expect refused.exit_code == 2 and refused.stdout == "" and refused.stderr.contains("--margin")
   })
 }
@@ -799,8 +853,8 @@ test "a margin can't be negative, and has to be a number" with scenarios {
 test "a margin of 0 changes nothing" with scenarios {
   with_tool(() => {
     write_file("block", layers([100, 100, 200, 100]))
-    expect run_command("survey block --margin={each("0", "0.0", "-0")}")
-      == run_command("survey block")
+    command = "{each("survey", "depth", "depth --face top --format csv")} block"
+    expect run_command("{command} --margin={each("0", "0.0", "-0")}") == run_command(command)
   })
 }
 
