@@ -1144,13 +1144,15 @@ fn model_survey(specimen: Specimen) -> List<Text> {
     "All bone: {volume_of(pieces)}",
   ]
 
+  if specimen.margin > 0 { lines.push("Margin: {specimen.margin} mm") }
   if kept.is_empty() { return lines }
   lines.append(["", "fragment volume columns rows slices"])
   for piece in kept {
     lines.push("{piece.number} {volume_of([piece])} {piece.ranges}")
   }
 
-  lines.append(["", "face thinnest rock over at"])
+  heading = if specimen.margin > 0 { "safe depth" } else { "thinnest rock" }
+  lines.append(["", "face {heading} over at"])
   for side in sides {
     spot = specimen.thinnest(side) else panic("a kept fragment lies under every face")
     across = (F64(spot.across) + 0.5) * specimen.pitch(side.beside)
@@ -1165,18 +1167,30 @@ fn model_survey(specimen: Specimen) -> List<Text> {
 }
 
 test "the survey, the labels and the CSV maps agree with a plain model" with scenarios {
-  specimen = Specimen(each(0..40))
+  specimen = Specimen(each(0..40), has_margin: each(false, true))
   with_tool(() => {
     write_file("block", specimen.readings())
-    surveyed = run_command("survey block {specimen.options()}").stdout
+    surveyed = run_command("survey block {specimen.map_options()}").stdout
     expect surveyed.lines().map(line => line.words().list().join(" ")) == model_survey(specimen)
     expect run_command("labels block {specimen.options()}").stdout == specimen.labels()
     for side in sides {
       rows =
         specimen.map(side).map(row => row.map(spot => spot.map(burial => "{burial.rock}") else "-"))
-      expect run_command("depth block {specimen.options()} --face {side.face} --format csv").stdout
-        == rows.map(row => row.join(",") + "\n").join("")
+      expect run_command(
+        "depth block {specimen.map_options()} --face {side.face} --format csv"
+      ).stdout == rows.map(row => row.join(",") + "\n").join("")
     }
+  })
+}
+
+test "a margin changes no fragment or volume" with scenarios {
+  specimen = Specimen(each(0..10), has_margin: true)
+  with_tool(() => {
+    write_file("block", specimen.readings())
+    plain = run_command("survey block {specimen.options()}").stdout
+    with_margin = run_command("survey block {specimen.map_options()}").stdout
+    expect with_margin.replace("Margin: {specimen.margin} mm\n", "").cut_text("\nface ").0
+      == plain.cut_text("\nface ").0
   })
 }
 
@@ -1184,7 +1198,13 @@ test "the survey, the labels and the CSV maps agree with a plain model" with sce
 fn expect_colors(panel: Panel, sheet: Sheet, specimen: Specimen, side: Side) {
   legend = sheet.legend
   if not legend.is_empty() {
-    expect sheet.notes[1..] == ["mm or more", "no fragment below"]
+    expect sheet.notes[1..]
+      == if specimen.margin > 0 {
+        ["mm or more of safe depth", "safe right through"]
+      } else {
+        ["mm or more", "no fragment below"]
+      }
+
     expect panel.bare_color == sheet.bare_color
   }
 
@@ -1227,7 +1247,8 @@ fn expect_ring_and_captions(panel: Panel, specimen: Specimen, side: Side) {
   thinnest = specimen.thinnest(side)
   expect panel.rings.is_empty() == (thinnest is none)
   spot = thinnest else return
-  expect panel.captions[2] == "Thinnest at the ring: {spot.rock} mm, over fragment {spot.fragment}"
+  least = if specimen.margin > 0 { "Least safe depth" } else { "Thinnest" }
+  expect panel.captions[2] == "{least} at the ring: {spot.rock} mm, over fragment {spot.fragment}"
   for (x, y) in panel.rings {
     expect is_at(x, (F64(spot.across) + 0.5) * panel.cell_size.0)
     expect is_at(y, (F64(spot.down) + 0.5) * panel.cell_size.1)
@@ -1236,11 +1257,11 @@ fn expect_ring_and_captions(panel: Panel, specimen: Specimen, side: Side) {
 
 test "a depth sheet, read by its own legend and rulers, agrees with a plain model" with scenarios {
   seed = each(0..40)
-  (specimen, one_side) = (Specimen(seed), sides[seed % sides.size])
+  (specimen, one_side) = (Specimen(seed, has_margin: each(false, true)), sides[seed % sides.size])
   with_tool(() => {
     write_file("block", specimen.readings())
     for (option, shown) in [("", sides), ("--face {one_side.face}", List.filled(1, one_side))] {
-      sheet = read_sheet(run_command("depth block {specimen.options()} {option}").stdout)
+      sheet = read_sheet(run_command("depth block {specimen.map_options()} {option}").stdout)
       expect sheet.panels.map(panel => copy panel.face) == shown.map(side => copy side.face)
       zoom = sheet.panels[0].cell_size.0 / specimen.pitch(shown[0].beside)
       for i, panel in sheet.panels {

@@ -11,16 +11,19 @@ pub type Specimen {
   pub cell: F64,
   pub spacing: F64,
   pub smallest: Int,
+  pub margin: F64,
   points: List<Point>,
 }
 
 // These lengths give sums and products that print exactly.
 const lengths = [0.5, 1.0, 2.0, 3.0, 7.0]
 
-pub fn Specimen.new(seed: Int) -> Specimen {
+pub fn Specimen.new(seed: Int, has_margin: Bool) -> Specimen {
   var rng = random.new(seed), points = List<Point>()
   (columns, rows, slices) = (rng.between(1, 7), rng.between(1, 5), rng.between(1, 5))
-  bone_percent = rng.between(5, 25)
+
+  // A margin around much bone would cover the whole block.
+  bone_percent = rng.between(5, 25) / if has_margin { 3 } else { 1 }
   for z in 0..slices {
     for y in 0..rows {
       for x in 0..columns {
@@ -32,7 +35,9 @@ pub fn Specimen.new(seed: Int) -> Specimen {
 
   number_fragments(edit points)
   (cell, spacing) = (lengths[rng.below(lengths.size)], lengths[rng.below(lengths.size)])
-  Specimen { columns, rows, slices, cell, spacing, smallest: rng.between(1, 3), points }
+  smallest = rng.between(1, if has_margin { 2 } else { 3 })
+  margin = if has_margin { cell * F64(rng.between(1, 5)) / 2 } else { 0.0 }
+  Specimen { columns, rows, slices, cell, spacing, smallest, margin, points }
 }
 
 // Each bone cell in turn merges all the groups that it touches.
@@ -57,6 +62,8 @@ fn touch(a: Point, b: Point) -> Bool {
 pub fn Specimen.options(self) -> Text {
   "--threshold 5 --air 0 --smallest {@smallest} --cell {@cell} --spacing {@spacing}"
 }
+
+pub fn Specimen.map_options(self) -> Text { "{@options()} --margin {@margin}" }
 
 pub fn Specimen.readings(self) -> Text { @slices_of(point => point.reading) }
 pub fn Specimen.labels(self) -> Text { @slices_of(point => point.fragment) }
@@ -111,22 +118,35 @@ pub fn Specimen.pitch(self, face: Str) -> F64 {
   if face is "top" | "bottom" { @spacing } else { @cell }
 }
 
-// A kept fragment under a spot on a map, and the millimeters of rock over it.
+// The square of the distance between two cells' nearest points.
+fn Specimen.squared_distance(self, a: Point, b: Point) -> F64 {
+  [(a.x, b.x, @cell), (a.y, b.y, @cell), (a.z, b.z, @spacing)].sum(((first, second, size)) => {
+    (lower_end, upper_start) = (F64(min(first, second) + 1) * size, F64(max(first, second)) * size)
+    if first == second { 0.0 } else { (upper_start - lower_end) * (upper_start - lower_end) }
+  })
+}
+
+// The millimeters of rock over the first cell that's too near, and the fragment nearest to that.
 pub data Burial { across: Int, down: Int, rock: F64, fragment: Int }
 
 // Returns the map's rows.
 pub fn Specimen.map(self, side: Side) -> List<List<Burial?>> {
   kept = @pieces().filter(piece => piece.is_kept).map(piece => piece.number)
+  bone = @points.filter(point => kept.has(point.fragment))
   var rows = List<List<Burial?>>()
   for row in @sorted_layers(@points, side.above) {
     rows.push(@sorted_layers(row, side.beside).map(line => {
       inward = line.sorted_by(point => @cells_from(side.face, point))
-      at = try inward.find_where(point => kept.has(point.fragment))
+      at = try inward.find_where(
+        point => kept.has(point.fragment)
+          or bone.any(other => @squared_distance(point, other) < @margin * @margin)
+      )
+      nearest = bone.sorted_by(other => (@squared_distance(inward[at], other), other.fragment))[0]
       Burial {
         across: @cells_from(side.beside, inward[at]),
         down: @cells_from(side.above, inward[at]),
         rock: F64(inward[..at].count(point => point.reading != 0)) * @pitch(side.face),
-        fragment: inward[at].fragment,
+        fragment: nearest.fragment,
       }
     }))
   }
