@@ -1,7 +1,7 @@
 // Measures the rock that lies over the bone and its margin, straight in from each face of the
 // block.
 import parallel
-import ./grid { Cell, Grid }
+import ./grid { Cell, Grid, place_of }
 import ./margin { Zone }
 import ./scale { Scale, number_text, rounded_down }
 import ./survey { Survey }
@@ -93,11 +93,6 @@ spec fn Face.distance(self, grid: Grid, cell: Cell) -> Int {
     :left => cell.x
     :right => grid.columns - 1 - cell.x
   }
-}
-
-// A cell's place among the readings, as they're written.
-spec fn place_of(grid: Grid, x: Int, y: Int, z: Int) -> Int {
-  (z * grid.rows + y) * grid.columns + x
 }
 
 // The places of the cells between a face and a cell, from the outside in.
@@ -198,6 +193,20 @@ pub fn measure(zone: Zone, face: Face) -> DepthMap {
   })
 
   DepthMap { face, width: size.across, height: size.down, covers }
+}
+
+// Chipping as deep as a map shows, or right through a blank spot, takes no kept bone, and no cell
+// that's nearer than the margin to any.
+pub proof fn chipping_keeps_the_margin(zone: Zone, face: Face, spot: Int, taken: Cell, bone: Cell) {
+  grid = zone.survey.grid
+  map = measure(zone, face)
+  claim if 0 <= spot < map.covers.size
+      and face.is_behind(grid, spot % map.width, spot / map.width, taken)
+      and (map.covers[spot] is not some(cover)
+        or solid_cells(zone.survey, face.way_to(grid, taken)) < cover.rock)
+      and zone.survey.is_fossil(bone) {
+    taken != bone and not zone.squares.is_within_margin(taken, bone)
+  }
 }
 
 pub fn DepthMap.thickness(self, cover: Cover, scale: Scale) -> F64 {

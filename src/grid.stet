@@ -32,6 +32,11 @@ pub fn Grid.cell_at(self, index: Int) -> Cell {
   Cell { x: index % @columns, y: line % @rows, z: line / @rows }
 }
 
+// A cell's place among the readings, as they're written.
+pub spec fn place_of(grid: Grid, x: Int, y: Int, z: Int) -> Int {
+  (z * grid.rows + y) * grid.columns + x
+}
+
 // `touches` relies on `cell_at`, and this ties that to the order in which cells are written.
 pub proof fn index_leads_back(grid: Grid, index: Int) {
   require 0 <= index < grid.cell_count()

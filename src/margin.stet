@@ -2,10 +2,12 @@
 //
 // The distance between two cells is the straight line between their nearest points. It's compared
 // in whole numbers, since in floating point three cells of 0.3 would fall short of 0.9.
+part margin_proofs
+
 import big { Integer }
 import parallel
-import ./grid { Cell, Grid }
-import ./line { gap }
+import ./grid { Cell, Grid, place_of }
+import ./line { gap, squared_gap }
 import ./scale { Scale }
 import ./survey { Survey }
 
@@ -14,6 +16,23 @@ pub type Margin = F64 where it >= 0, "can't be negative"
 
 // The squares of the margin and of a cell's two sizes, in a unit that makes all three whole.
 pub data Squares { margin: Integer, across: Integer, down: Integer }
+  where margin.sign() >= 0 and across.sign() > 0 and down.sign() > 0
+
+// `level` is the squares of the gaps in rows and in columns, added up, and `upright` is the square
+// of the gap in slices.
+spec fn Squares.of_distance(self, level: Int, upright: Int) -> Int {
+  @across.value() * level + @down.value() * upright
+}
+
+spec fn level_between(a: Cell, b: Cell) -> Int { squared_gap(a.x, b.x) + squared_gap(a.y, b.y) }
+
+spec fn Squares.between(self, a: Cell, b: Cell) -> Int {
+  @of_distance(level_between(a, b), squared_gap(a.z, b.z))
+}
+
+pub spec fn Squares.is_within_margin(self, a: Cell, b: Cell) -> Bool {
+  @between(a, b) < @margin.value()
+}
 
 fn Squares.new(margin: Margin, scale: Scale) -> Squares {
   lengths = [F64(margin), scale.across, scale.down].map(
@@ -30,6 +49,12 @@ fn Squares.new(margin: Margin, scale: Scale) -> Squares {
 // With this many slices between them, two cells are too near if the squares of their gaps in rows
 // and in columns add up to less than the result. No two cells of the grid need more than `enough`.
 fn Squares.reach(self, slices_between: Int, enough: Int) -> Int {
+  require slices_between >= 0 and enough >= 0
+  claim 0 <= result <= enough
+  claim every level in 0..enough {
+    (level < result) == (@of_distance(level, slices_between * slices_between) < @margin.value())
+  }
+
   left = @margin.sub(@down.mul_int(slices_between * slices_between))
   if left.sign() <= 0 { return 0 }
   if left.compare(@across.mul_int(enough)) > 0 { return enough }
@@ -45,11 +70,29 @@ pub type Zone {
   pub readonly squares: Squares,
   pub readonly is_too_near: List<Bool>,
 }
+  claim marks_the_zone(@survey, @squares, @is_too_near)
+
+spec fn marks_the_zone(survey: Survey, squares: Squares, marks: [Bool]) -> Bool {
+  marks.size == survey.cells.size and every cell: Cell {
+    if survey.grid.has(cell) {
+      marks.get(place_of(survey.grid, cell.x, cell.y, cell.z)) is some(is_marked)
+        and is_marked == (survey.is_fossil(cell) or is_near_fossil(survey, squares, cell))
+    }
+  }
+}
+
+spec fn is_near_fossil(survey: Survey, squares: Squares, cell: Cell) -> Bool {
+  any bone: Cell {
+    survey.is_fossil(bone) and squares.is_within_margin(cell, bone)
+  }
+}
 
 pub fn Zone.new(survey: Survey, margin: Margin, scale: Scale) -> Zone {
+  claim identical(result.survey, survey) and identical(result.squares, Squares(margin, scale))
+
   squares = Squares(margin, scale)
   is_too_near = if squares.margin.is_zero() {
-    parallel.map(survey.numbers, number => survey.is_kept(number))
+    kept_cells(survey, squares)
   } else {
     cells_within_margin(survey, squares)
   }
@@ -59,11 +102,50 @@ pub fn Zone.new(survey: Survey, margin: Margin, scale: Scale) -> Zone {
 
 pub spec fn Zone.has(self, index: Int) -> Bool { @is_too_near.get(index) is some(true) }
 
+fn kept_cells(survey: Survey, squares: Squares) -> List<Bool> {
+  proved require squares.margin.value() == 0
+  claim marks_the_zone(survey, squares, result)
+
+  prove every a: Cell {
+    every b: Cell { not squares.is_within_margin(a, b) }
+  } by {
+    prove level_between(a, b) >= 0 and squared_gap(a.z, b.z) >= 0
+  }
+
+  parallel.map(survey.numbers, number => survey.is_kept(number))
+}
+
 // Each pass takes in the bone along one more axis. A cell's excess is how far it is beyond the
 // reach of that bone, in squares of gaps, so it's negative for a cell that's too near.
 fn cells_within_margin(survey: Survey, squares: Squares) -> List<Bool> {
+  proved require squares.margin.value() > 0
+  claim marks_the_zone(survey, squares, result)
+
   grid = survey.grid
-  by_slice = excess_along_rows(grid, excess_along_columns(grid, excess_upright(survey, squares)))
+  upright = excess_upright(survey, squares)
+  spec first = upright
+  by_column = excess_along_first(upright, grid.rows, grid.columns, grid.slices)  // x, z and y
+  spec second = by_column
+  by_slice = excess_along_first(by_column, grid.columns, grid.slices, grid.rows)  // z, y and x
+  prove every cell: Cell {
+    if grid.has(cell) {
+      (by_slice[cell.z][cell.y][cell.x] < 0) == is_near_fossil(survey, squares, cell)
+    }
+  } by {
+    passes_add_up(survey, squares, first, second, by_slice, cell)
+  }
+
+  prove every cell: Cell {
+    if survey.is_fossil(cell) { squares.is_within_margin(cell, cell) }
+  }
+
+  prove every cell: Cell {
+    if grid.has(cell) {
+      0 <= place_of(grid, cell.x, cell.y, cell.z) < grid.cell_count()
+        and grid.cell_at(place_of(grid, cell.x, cell.y, cell.z)) == cell
+    }
+  }
+
   parallel.filled_by(grid.cell_count(), index => {
     cell = grid.cell_at(index)
     by_slice[cell.z][cell.y][cell.x] < 0
@@ -75,40 +157,54 @@ type Lines = List<List<List<Int>>>
 
 // Takes in the bone straight above and below each cell. The result is indexed by y, x and z.
 fn excess_upright(survey: Survey, squares: Squares) -> Lines {
+  claim is_upright_pass(survey, squares, result)
+
   grid = survey.grid
   enough = grid.columns * grid.columns + grid.rows * grid.rows
   reaches = parallel.filled_by(grid.slices, between => squares.reach(between, enough))
-  parallel.filled_by(grid.rows, y => parallel.filled_by(grid.columns, x => {
-    is_kept = List.filled_by(
-      grid.slices,
-      z => survey.is_kept(survey.numbers[grid.index_of(Cell { x, y, z })]),
-    )
+  prove are_reaches(grid, squares, reaches)
 
-    excess_in_line(is_kept, reaches)
+  parallel.filled_by(grid.rows, y => parallel.filled_by(grid.columns, x => {
+    excess_in_line(survey, squares, reaches, x, y)
   }))
 }
 
-fn excess_in_line(is_kept: [Bool], reaches: [Int]) -> List<Int> {
-  farther_than_any = is_kept.size * is_kept.size
-  nearest = line.cheapest_sources(is_kept.map(kept => if kept { 0 } else { farther_than_any }))
-  List.filled_by(is_kept.size, z => if is_kept[nearest[z]] {
+fn excess_in_line(survey: Survey, squares: Squares, reaches: [Int], x: Int, y: Int) -> List<Int> {
+  proved require 0 <= x < survey.grid.columns and 0 <= y < survey.grid.rows
+  proved require are_reaches(survey.grid, squares, reaches)
+  claim result.size == survey.grid.slices
+  claim every z, excess in result { is_upright_excess(survey, squares, x, y, z, excess) }
+
+  grid = survey.grid
+  is_kept = List.filled_by(
+    grid.slices,
+    z => survey.is_kept(survey.numbers[grid.index_of(Cell { x, y, z })]),
+  )
+  prove every z in 0..grid.slices { is_kept[z] == survey.is_fossil(Cell { x, y, z }) }
+
+  nearest = line.nearest_marked(is_kept)
+  excesses = List.filled_by(grid.slices, z => if is_kept[nearest[z]] {
     -reaches[gap(z, nearest[z])]
   } else {
     0
   })
+
+  prove every z in 0..grid.slices { is_upright_excess(survey, squares, x, y, z, excesses[z]) } by {
+    between = gap(z, nearest[z])
+    prove 0 <= between < grid.slices and between * between == squared_gap(z, nearest[z])
+    nearest_gives_the_excess(survey, squares, x, y, z, nearest[z], reaches[between], excesses[z])
+  }
+
+  excesses
 }
 
-// The result is indexed by x, z and y.
-fn excess_along_columns(grid: Grid, take upright: Lines) -> Lines {
-  parallel.filled_by(grid.columns, x => parallel.filled_by(grid.slices, z => {
-    line.least_costs(List.filled_by(grid.rows, y => upright[y][x][z]))
-  }))
-}
+// Takes in the bone along the first index, which becomes the last. The sizes are those of `lines`.
+fn excess_along_first(take lines: Lines, first: Int, second: Int, third: Int) -> Lines {
+  proved require first > 0 and second > 0 and third > 0 and has_shape(lines, first, second, third)
+  claim is_level_pass(old lines, result, first, second, third)
 
-// The result is indexed by z, y and x.
-fn excess_along_rows(grid: Grid, take by_column: Lines) -> Lines {
-  parallel.filled_by(grid.slices, z => parallel.filled_by(grid.rows, y => {
-    line.least_costs(List.filled_by(grid.columns, x => by_column[x][z][y]))
+  parallel.filled_by(second, j => parallel.filled_by(third, k => {
+    line.least_costs(List.filled_by(first, i => lines[i][j][k]))
   }))
 }
 

@@ -1,6 +1,5 @@
 // Takes the grain out of a scan, with a median filter.
 import parallel
-import sorted
 import ./block { Block }
 import ./grid { Cell }
 import ./materials { is_air }
@@ -21,13 +20,20 @@ pub fn smooth(scanned: Block, radius: Radius, air: F64?) -> Block {
     }
   }
 
-  readings = parallel.filled_by(scanned.readings.size, i => {
-    reading = scanned.readings[i]
-    if is_air(reading, air) { return reading }
-    median(solid_around(scanned, scanned.grid.cell_at(i), radius, air))
-  })
-
+  readings = parallel.filled_by(scanned.readings.size, i => smoothed_at(scanned, i, radius, air))
   Block { grid: scanned.grid, readings }
+}
+
+fn smoothed_at(block: Block, index: Int, radius: Radius, air: F64?) -> F64 {
+  require 0 <= index < block.readings.size
+  claim if is_air(block.readings[index], air) {
+    identical(result, block.readings[index])
+  } else {
+    not is_air(result, air)
+  }
+
+  if is_air(block.readings[index], air) { return block.readings[index] }
+  median(solid_around(block, block.grid.cell_at(index), radius, air))
 }
 
 fn solid_around(block: Block, center: Cell, radius: Radius, air: F64?) -> List<F64> {
@@ -50,7 +56,25 @@ fn solid_around(block: Block, center: Cell, radius: Radius, air: F64?) -> List<F
 
 // Of an even count, this is the lower of the two in the middle.
 fn median(take readings: List<F64>) -> F64 {
-  middle = (readings.size - 1) / 2
-  sorted.select_nth(edit readings, middle, (a, b) => a < b)
-  readings[middle]
+  claim any reading in old readings { identical(reading, result) }
+
+  // Each round keeps the side of a guess that has the median, which is `rank` from its lightest.
+  var rank = (readings.size - 1) / 2
+  loop {
+    invariant every kept in readings {
+      any reading in old readings { identical(reading, kept) }
+    }
+
+    guess = readings[readings.size / 2]
+    lighter = readings.count(reading => reading < guess)
+    no_denser = readings.count(reading => reading <= guess)
+    if rank < lighter {
+      readings.retain(reading => reading < guess)
+    } else if rank >= no_denser {
+      rank -= no_denser
+      readings.retain(reading => reading > guess)
+    } else {
+      return guess
+    }
+  }
 }

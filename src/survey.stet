@@ -1,7 +1,7 @@
 // What was found in a block. Reports, maps and views only read it, so none can change a volume.
 import ./block { Block }
 import ./fragments
-import ./grid { Cell, Grid }
+import ./grid { Cell, Grid, place_of }
 import ./materials { Material, Rule }
 
 pub type Survey {
@@ -30,6 +30,16 @@ pub fn Survey.new(block: Block, rule: Rule, smallest: Int) -> Survey {
 }
 
 pub fn Survey.is_kept(self, number: Int) -> Bool { number != 0 and @sizes[number - 1] >= @smallest }
+
+// Whether a cell is in a kept fragment.
+pub spec fn Survey.is_fossil(self, cell: Cell) -> Bool {
+  index = place_of(@grid, cell.x, cell.y, cell.z)
+  @grid.has(cell)
+    and @cells.get(index) is some(:bone)
+    and @numbers.get(index) is some(number)
+    and @sizes.get(number - 1) is some(size)
+    and size >= @smallest
+}
 
 pub data Count { fragments: Int, cells: Int }
 pub data Totals { kept: Count, noise: Count }
