@@ -210,6 +210,12 @@ fn excess_along_first(take lines: Lines, first: Int, second: Int, third: Int) ->
 
 // Returns the kept fragment that's nearest to a cell of the zone, or the lower number in a tie.
 pub fn Zone.nearest_fragment(self, index: Int) -> Int {
+  claim every cell: Cell {
+    if @survey.is_fossil(cell) and index == place_of(@survey.grid, cell.x, cell.y, cell.z) {
+      result == @survey.numbers[index]
+    }
+  }
+
   survey = @survey
   if survey.is_kept(survey.numbers[index]) { return survey.numbers[index] }
 
