@@ -71,19 +71,7 @@ pub fn nearest_marked(marks: [Bool]) -> List<Int> {
 
   farther_than_any = marks.size * marks.size
   costs = marks.map(is_marked => if is_marked { 0 } else { farther_than_any })
-  sources = cheapest_sources(costs)
-  prove every at in 0..marks.size {
-    every other in 0..marks.size {
-      if marks[other] {
-        marks[sources[at]] and squared_gap(at, sources[at]) <= squared_gap(at, other)
-      }
-    }
-  } by {
-    prove 0 <= squared_gap(at, other) < farther_than_any and 0 <= squared_gap(at, sources[at])
-    prove is_no_dearer(costs, at, sources[at], other)
-  }
-
-  sources
+  cheapest_sources(costs)
 }
 
 // Returns what each cell's cheapest source costs.
@@ -110,12 +98,15 @@ fn add_sources(costs: [Int], edit sources: List<Int>, end: Int, first: Int, last
   middle = (sources.size + end) / 2
   source = cheapest_between(costs, middle, first, last)
   prove every other in 0..costs.size { is_no_dearer(costs, middle, source, other) }
+
+  // A later source that's no cheaper for the middle cell is no cheaper for an earlier cell.
   prove every at in sources.size..middle {
     every other in source + 1..costs.size { is_no_dearer(costs, at, source, other) }
   } by {
     crossing_gains_nothing(at, middle, source, other)
   }
 
+  // The same goes the other way.
   prove every at in middle + 1..end {
     every other in 0..source { is_no_dearer(costs, at, source, other) }
   } by {

@@ -108,8 +108,6 @@ fn kept_cells(survey: Survey, squares: Squares) -> List<Bool> {
 
   prove every a: Cell {
     every b: Cell { not squares.is_within_margin(a, b) }
-  } by {
-    prove level_between(a, b) >= 0 and squared_gap(a.z, b.z) >= 0
   }
 
   parallel.map(survey.numbers, number => survey.is_kept(number))
@@ -133,17 +131,6 @@ fn cells_within_margin(survey: Survey, squares: Squares) -> List<Bool> {
     }
   } by {
     passes_add_up(survey, squares, first, second, by_slice, cell)
-  }
-
-  prove every cell: Cell {
-    if survey.is_fossil(cell) { squares.is_within_margin(cell, cell) }
-  }
-
-  prove every cell: Cell {
-    if grid.has(cell) {
-      0 <= place_of(grid, cell.x, cell.y, cell.z) < grid.cell_count()
-        and grid.cell_at(place_of(grid, cell.x, cell.y, cell.z)) == cell
-    }
   }
 
   parallel.filled_by(grid.cell_count(), index => {
@@ -180,7 +167,6 @@ fn excess_in_line(survey: Survey, squares: Squares, reaches: [Int], x: Int, y: I
     grid.slices,
     z => survey.is_kept(survey.numbers[grid.index_of(Cell { x, y, z })]),
   )
-  prove every z in 0..grid.slices { is_kept[z] == survey.is_fossil(Cell { x, y, z }) }
 
   nearest = line.nearest_marked(is_kept)
   excesses = List.filled_by(grid.slices, z => if is_kept[nearest[z]] {
@@ -191,7 +177,6 @@ fn excess_in_line(survey: Survey, squares: Squares, reaches: [Int], x: Int, y: I
 
   prove every z in 0..grid.slices { is_upright_excess(survey, squares, x, y, z, excesses[z]) } by {
     between = gap(z, nearest[z])
-    prove 0 <= between < grid.slices and between * between == squared_gap(z, nearest[z])
     nearest_gives_the_excess(survey, squares, x, y, z, nearest[z], reaches[between], excesses[z])
   }
 

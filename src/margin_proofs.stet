@@ -94,8 +94,6 @@ proof fn passes_add_up(
       cell.z,
       upright[bone.y][bone.x][cell.z],
     )
-    prove survey.is_fossil(Cell { x: bone.x, y: bone.y, z: bone.z })
-    prove upright[bone.y][bone.x][cell.z] + level_between(cell, bone) < 0
     prove by_column[bone.x][cell.z][cell.y]
       <= upright[bone.y][bone.x][cell.z] + squared_gap(cell.y, bone.y)
   }
@@ -144,10 +142,4 @@ proof fn nearest_gives_the_excess(
   require excess == if survey.is_fossil(Cell { x, y, z: nearest }) { -reach } else { 0 }
 
   claim is_upright_excess(survey, squares, x, y, z, excess)
-
-  prove every other in 0..grid.slices {
-    if survey.is_fossil(Cell { x, y, z: other }) {
-      squares.down.value() * squared_gap(z, nearest) <= squares.down.value() * squared_gap(z, other)
-    }
-  }
 }
