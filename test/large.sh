@@ -22,6 +22,10 @@ diff expected summary
 "$PROGRAM" depth block.txt -o depth.svg 2> summary
 diff expected summary
 
+# A margin that's larger than the block leaves no safe depth anywhere.
+"$PROGRAM" depth block.txt --smooth 1 --margin 1000 --face top -o safe.csv 2> summary
+[ "$(tr , '\n' < safe.csv | sort -u)" = 0 ]
+
 # A slice of air on top stops the command, even with a threshold.
 head -n 180 block.txt | sed 's/[0-9][0-9]*/-1000/g' > air.txt
 code=0
