@@ -47,7 +47,7 @@ None.
 - Files are stacked in the order given. There's a warning if their numbers go neither up nor down. All the numbers in a name count, from the left, and a name that has none is passed over.
 
 ### Limits
-- Smoothing can erase thin bone, which no margin then protects, and can split a tiny barren block by chance.
+- Smoothing can erase thin bone, which no margin then protects, and can split a tiny barren block by chance. It takes air for rock if that air is neither declared nor noticed.
 - `--margin`, `--cell` and `--spacing` are exact to 15 significant digits. Any more may be rounded as they're read.
 - A third group can be missed if it has under 8 cells, or under 0.01% of them, or up to some 60 cells that no wide gap sets apart. If it lies between two large groups, the threshold can go through it.
 - Among four or more groups that are too small or too exact to make peaks, only the two widest gaps are found. The advice about air names the lower of those.

@@ -28,6 +28,29 @@ If something very dense, such as a metal pin, squeezes the stone and the bone in
 
 Each command has `--help`. The exit code is 1 for no clear split or for signs of air, 2 for bad input or options, and 3 if the output can't be written.
 
+## A grainy scan
+To practice, add noise of a third of the contrast to an invented block, which has a skull and six loose bones:
+
+    out/fossil invent -o clean.txt
+    python3 -c 'import random; random.seed(1)
+    for row in open("clean.txt"): print(*(round(int(n) + random.gauss(0, 23)) for n in row.split()))' > grainy.txt
+
+    out/fossil survey grainy.txt -t 135                  # 2,066 fragments
+    out/fossil histogram grainy.txt --smooth 1           # stone near 100, bone near 160, and a dip between
+    out/fossil survey grainy.txt -t 135 --smooth 1       # 7 fragments
+    out/fossil depth grainy.txt -t 135 --smooth 1 --margin 2 -o safe.svg
+
+Smoothing shaves the bone, so use a margin with it. Without one, 32% of the spots over bone are too deep or blank here. With two cells, under 2% are. Smooth no more than you need, since `--smooth 2` takes that back up to 9%.
+
+**`--smooth 1` or `--smooth 2`** replaces each reading by the median of the 3 x 3 x 3 or 5 x 5 x 5 cells around it. Air that `--air` declares stays as it is, and counts in no median. Every command that reads a block takes it, and then works on the smoothed readings. Only the check for groups below the threshold looks at them as scanned, since smoothing can hide a crack.
+
+**`--margin LENGTH`** has `survey` and `depth` show the safe depth, which is the rock over the first cell that's less than that far from a kept fragment, in any direction, even through air. So the marked area spreads sideways too, and a spot is blank only if you can chip right through. It's in millimeters with `--cell`, and otherwise in cells. Cells that touch are 0 apart, and just the margin is far enough. `over` names the fragment that's nearest to that first cell.
+
+Their limits:
+- **Smoothing can erase thin bone, which no margin then protects.** Nor does noise get a margin.
+- Smoothing can split a tiny barren block by chance.
+- The limits about air still stand, below and in NOTES.md. Air that's neither declared nor noticed is smoothed as if it were rock.
+
 ## Your own readings
 Write each row on a line, with spaces or commas between the numbers, and leave a blank line between slices. A `#` starts a comment. A line with only a comment, such as `# slice 2`, ends a slice just as a blank line does. **So a remark on its own line between two rows cuts the slice in two.** Put it after a row's readings, where it ends nothing. Slices can also be in separate files, named in order, and `-` reads standard input.
 
@@ -36,16 +59,16 @@ The first slice is the top of the block. Seen from above, its first row is at th
 | Option | Use it |
 |-|-|
 | `--cell MM`, `--spacing MM` | for millimeters in place of cells. `--spacing` is the distance between slices, if that differs |
-| `--air DENSITY` | if the scan has air around the block. Readings at or below it aren't rock. With `--threshold`, there's a warning if it seems too low, and both SVG sheets show it |
+| `--air DENSITY` | if the scan has air around the block. Readings at or below it aren't rock. With `--threshold` or `--smooth`, there's a warning if it seems too low, and both SVG sheets show it |
 | `--air none` | to say that the scan has no air. Every reading is then stone or bone, and the command never warns or stops about air |
 | `--bone lighter` | if the bone is less dense than the stone |
 | `--smallest CELLS` | to change what's dropped as noise, from 8 cells. 1 keeps everything |
 
 Air that counts as rock makes the maps show too much. So without `--air`, signs of air stop the command, with nothing printed or saved, and it offers both `--air=DENSITY` and `--air=none`:
-- With `--threshold`, it stops if the readings below that fall into groups of their own.
-- Without it, it stops if the median of the readings below the threshold that it chose is less than a third of the median of the rest, as for a barren boulder in air. That goes for either `--bone`. **Air that reads higher than that isn't noticed,** and the rock can then come out as one big fragment.
+- With `--threshold` or `--smooth`, it stops if the readings below the threshold, as scanned, fall into groups of their own.
+- Without `--threshold`, it stops if the median of the readings below the threshold that it chose is less than a third of the median of the rest, as for a barren boulder in air. That goes for either `--bone`. **Air that reads higher than that isn't noticed,** and the rock can then come out as one big fragment.
 
-The block is held in memory. One of 130 million cells takes about 3 GB, and under 10 seconds to survey or draw on four cores.
+The block is held in memory. One of 130 million cells takes about 3 GB, and under 10 seconds to survey or draw on four cores. With `--smooth 2 --margin 30`, that's 5 GB and 40 seconds, or about 15 seconds for 40 million cells.
 
 ## What's proved, and what's tested
 Proved, for every block and every command:
@@ -53,7 +76,8 @@ Proved, for every block and every command:
 - **Totals.** A fragment's size is the number of cells that have its number. Noise is what's smaller than `--smallest`. The kept fragments and those dropped as noise add up to all the bone cells.
 - **The threshold** is the one that you gave, or else one from a split that was judged clear. It's applied with your `--air` and `--bone`. A point in the smoothed histogram counts as a valley only if it's at most half as high as a point on each side.
 - **Air.** Without `--air`, no survey, view, map or labels are made unless the check for air found no sign of it. With `--air`, a threshold that you give is never refused. What counts as a sign is only tested.
-- **Depth.** At every spot on every face, the measured rock is exactly the cells, other than the air that `--air` declares, between the face and the first kept fragment. So taking away that much cuts into none. A spot is blank only if no kept fragment lies behind it, and no spot has less rock than the thinnest. The proof stops at a count of cells, before anything is printed or drawn.
+- **Depth.** At every spot on every face, the measured rock is exactly the cells, other than the air that `--air` declares, between the face and the first cell that's too near. That's a cell of a kept fragment, or one that's less than the margin from any. So taking away that much cuts into no kept fragment, and takes no rock that's nearer to one than the margin. A spot is blank only if no such cell lies behind it, and no spot has less rock than the thinnest. The proof starts once the margin and a cell's sizes are whole numbers of one unit, and stops at a count of cells, before anything is printed or drawn.
+- **Smoothing** leaves each reading that's declared to be air as it is, and turns no other into air.
 - **Your files.** A file is saved only under a free name, or after the check that it holds no readings has passed. Nothing else changes or removes one. That check passes no text that begins with a digit, a sign, a point, a comma, a `#` or a blank. Handing it the start of the right file is only tested.
 - **Damage.** Once a line or a file has been refused or couldn't be read, no block is made from the rest. Noticing the damage is only tested.
 
@@ -64,8 +88,11 @@ Only tested:
 - Finding the signs of air, which are groups below a given threshold and the rule about a third, and the density that's offered for it. That `--air none` gives the same answers as a run that needs no `--air`.
 - The warnings about air, on the sheets too, about more bone than stone, and about files out of order.
 - What `histogram --under` leaves out.
+- That a smoothed reading is the median of those around it. That smoothing is given your `--air`, and that the check for groups is given the readings as scanned.
+- Handing your margin and a cell's sizes to the maps, and turning them into whole numbers. Which fragment is named as the nearest, when there's a margin.
+- That a margin changes no fragment or volume. They're found before the margin is used, and it can only read them.
 - That the largest fragment comes first.
-- Turning cells into millimeters, rounding down, and all that's printed or drawn. On small random blocks, the survey, the labels and the CSV maps are compared with a plain model. So is the depth sheet, as read by its own legend and rulers.
+- Turning cells into millimeters, rounding down, and all that's printed or drawn. On small random blocks, with and without a margin, the survey, the labels and the CSV maps are compared with a plain model. So is the depth sheet, as read by its own legend and rulers.
 - That the viewpoint never changes a volume. Volumes are worked out before the camera is made, and drawing can only read them.
 
 Checked as it runs: that a block has one reading for each cell, and any index or arithmetic that isn't proved.
