@@ -68,7 +68,7 @@ Air that counts as rock makes the maps show too much. So without `--air`, signs 
 - With `--threshold` or `--smooth`, it stops if the readings below the threshold, as scanned, fall into groups of their own.
 - Without `--threshold`, it stops if the median of the readings below the threshold that it chose is less than a third of the median of the rest, as for a barren boulder in air. That goes for either `--bone`. **Air that reads higher than that isn't noticed,** and the rock can then come out as one big fragment.
 
-The block is held in memory. One of 130 million cells takes about 3 GB, and under 10 seconds to survey or draw on four cores. With `--smooth 2 --margin 30`, that's 5 GB and 40 seconds, or about 15 seconds for 40 million cells.
+The block is held in memory. One of 130 million cells takes about 3 GB, and under 10 seconds to survey or draw on four cores. With `--smooth 2 --margin 30`, that's 5 GB and 40 seconds, or about 15 seconds for 40 million cells, which slow/speed.sh holds to under a minute.
 
 ## What's proved, and what's tested
 Proved, for every block and every command:

@@ -1,5 +1,6 @@
 #!/bin/sh
 # On 40 million cells, a survey with the widest smoothing and a margin takes under a minute.
+# The limit is for an optimized build, so run this in an empty folder with PROGRAM naming one.
 set -eu
 
 "$PROGRAM" invent --columns 490 -o block.txt
