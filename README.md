@@ -88,7 +88,7 @@ Only tested:
 - Finding the signs of air, which are groups below a given threshold and the rule about a third, and the density that's offered for it. That `--air none` gives the same answers as a run that needs no `--air`.
 - The warnings about air, on the sheets too, about more bone than stone, and about files out of order.
 - What `histogram --under` leaves out.
-- That a smoothed reading is the median of those around it. That smoothing is given your `--air`, and that the check for groups is given the readings as scanned.
+- That a smoothed reading is the median of those around it. That smoothing is given your `--air` and compares each reading with it rightly, and that the check for groups is given the readings as scanned.
 - Handing your margin and a cell's sizes to the maps, and turning them into whole numbers. Which fragment is named as the nearest, when there's a margin.
 - That a margin changes no fragment or volume. They're found before the margin is used, and it can only read them.
 - That the largest fragment comes first.
