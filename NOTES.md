@@ -1,7 +1,7 @@
 # Notes
 
 ## Open questions
-None.
+- What should `depth --fragment` show where another kept fragment, or its margin, lies in the way? The ticket asks how deep to chip for the chosen one, but chipping that deep would break rules 5 and 10. So such a spot shows the depth to what's in the way. Should it have a mark of its own too?
 
 ## Rules that must always hold
 1. Every bone cell belongs to exactly one numbered fragment, and no other cell belongs to any. Bone cells that touch are in the same fragment, and bone that isn't joined is in different ones.
@@ -13,9 +13,10 @@ None.
 7. `--air none` changes no fragment, volume or thickness. It only keeps the program from warning or stopping about air.
 8. If I gave no `--air`, and the program sees signs of air, I get no survey, view, map or labels until I've said whether it's air.
 9. A block reads the same whether blank lines, comment lines or both part its slices.
-10. If I chip only as deep as the map shows, or right through a blank spot, none of the rock that I take is nearer than the margin to a kept fragment.
+10. If I chip only as deep as the map shows, or right through a blank spot, none of the rock that I take is nearer than the margin to a kept fragment. A spot that `--fragment` leaves out isn't blank, and promises nothing.
 11. Smoothing never turns air into rock, or rock into air.
 12. A margin changes no fragment or volume.
+13. Choosing a fragment changes no fragment's number or volume, and no total.
 
 ## Other rules
 - Bone is taken to be denser than the stone, unless `--bone lighter` says otherwise.
@@ -38,6 +39,8 @@ None.
 - `--smooth` takes 0, 1 or 2. Each reading that isn't declared air becomes the median of such readings within that many cells along each axis, whatever `--spacing` is. There are just fewer at the block's edge, and the median of an even count is the lower of the two in the middle. All but the check for groups below the threshold works on the smoothed readings.
 - With `--margin`, a map stops at the first cell, even one of air, that's less than the margin from a kept fragment. Distance is the straight line between two cells' nearest points, even through air. Just the margin is far enough, as the numbers are written, so three cells of 0.3 make 0.9.
 - With a margin, `over` names the kept fragment that's nearest to that first cell, or the lower number in a tie. The margin itself is shown with all its digits.
+- With `--fragment`, a spot is shown if its line has a cell of that fragment, or one that's less than the margin from it, even behind another fragment. It has the same depth as on the map of the whole block. The ring's caption names the fragment that chipping there meets first, which may not be the chosen one.
+- A `--fragment` that isn't a whole number of 1 or more is refused before the block is read, like any other bad option. Only the refusal of noise, or of no fragment, comes after a stop for no clear split or for air.
 - Thickness is measured straight in from a face, and doesn't count air. It says nothing about chipping at a slant.
 - A thickness is rounded down to six significant digits. A map's colors round down too, and the last one stands for that thickness or more.
 - A view has no perspective, and is zoomed to fit the block. Its bone is smoothed, which changes no volume or thickness. An SVG view lists the 20 largest fragments.
