@@ -9,7 +9,7 @@ import parallel
 import ./grid { Cell, Grid, place_of }
 import ./line { gap, squared_gap }
 import ./scale { Scale }
-import ./survey { Survey }
+import ./survey { Choice, Survey }
 
 // It's in millimeters if the scale is known, and otherwise in cells.
 pub type Margin = F64 where it >= 0, "can't be negative"
@@ -62,75 +62,98 @@ fn Squares.reach(self, slices_between: Int, enough: Int) -> Int {
   (division.quotient.to_int() else panic("it's less than enough")) + 1
 }
 
-// The kept fragments, and all the cells that are less than the margin from one.
+// One fragment, and all the cells that are less than the margin from it.
+pub data Focus { fragment: Int, is_too_near: List<Bool> }
+
+pub spec fn Focus.has(self, index: Int) -> Bool { @is_too_near.get(index) is some(true) }
+
+// The kept fragments, and all the cells that are less than the margin from one. A focus picks out
+// the part that's to be mapped. It takes nothing from the zone, since the rest is still in the way.
 pub type Zone {
   pub readonly survey: read Survey,
   pub readonly margin: Margin,
   pub readonly scale: Scale,
   pub readonly squares: Squares,
   pub readonly is_too_near: List<Bool>,
+  pub readonly focus: Focus?,
 }
-  claim marks_the_zone(@survey, @squares, @is_too_near)
+  claim marks_the_zone(@survey, :all, @squares, @is_too_near)
+  claim if @focus is some(focus) {
+    marks_the_zone(@survey, :only(focus.fragment), @squares, focus.is_too_near)
+  }
 
-spec fn marks_the_zone(survey: Survey, squares: Squares, marks: [Bool]) -> Bool {
+spec fn marks_the_zone(survey: Survey, choice: Choice, squares: Squares, marks: [Bool]) -> Bool {
   marks.size == survey.cells.size and every cell: Cell {
     if survey.grid.has(cell) {
       marks.get(place_of(survey.grid, cell.x, cell.y, cell.z)) is some(is_marked)
-        and is_marked == (survey.is_fossil(cell) or is_near_fossil(survey, squares, cell))
+        and is_marked
+          == (survey.is_in(choice, cell) or is_near_fossil(survey, choice, squares, cell))
     }
   }
 }
 
-spec fn is_near_fossil(survey: Survey, squares: Squares, cell: Cell) -> Bool {
+spec fn is_near_fossil(survey: Survey, choice: Choice, squares: Squares, cell: Cell) -> Bool {
   any bone: Cell {
-    survey.is_fossil(bone) and squares.is_within_margin(cell, bone)
+    survey.is_in(choice, bone) and squares.is_within_margin(cell, bone)
   }
 }
 
-pub fn Zone.new(survey: Survey, margin: Margin, scale: Scale) -> Zone {
+pub fn Zone.new(survey: Survey, margin: Margin, scale: Scale, fragment: Int? = none) -> Zone {
   claim identical(result.survey, survey) and identical(result.squares, Squares(margin, scale))
+  claim result.focus?.fragment == fragment
 
   squares = Squares(margin, scale)
-  is_too_near = if squares.margin.is_zero() {
-    kept_cells(survey, squares)
+  is_too_near = cells_too_near(survey, :all, squares)
+  focus: Focus? = if fragment is some(number) {
+    Focus { fragment: number, is_too_near: cells_too_near(survey, :only(number), squares) }
   } else {
-    cells_within_margin(survey, squares)
+    none
   }
 
-  Zone { survey, margin, scale, squares, is_too_near }
+  Zone { survey, margin, scale, squares, is_too_near, focus }
 }
 
 pub spec fn Zone.has(self, index: Int) -> Bool { @is_too_near.get(index) is some(true) }
 
-fn kept_cells(survey: Survey, squares: Squares) -> List<Bool> {
+fn cells_too_near(survey: Survey, choice: Choice, squares: Squares) -> List<Bool> {
+  claim marks_the_zone(survey, choice, squares, result)
+
+  if squares.margin.is_zero() {
+    chosen_cells(survey, choice, squares)
+  } else {
+    cells_within_margin(survey, choice, squares)
+  }
+}
+
+fn chosen_cells(survey: Survey, choice: Choice, squares: Squares) -> List<Bool> {
   proved require squares.margin.value() == 0
-  claim marks_the_zone(survey, squares, result)
+  claim marks_the_zone(survey, choice, squares, result)
 
   prove every a: Cell {
     every b: Cell { not squares.is_within_margin(a, b) }
   }
 
-  parallel.map(survey.numbers, number => survey.is_kept(number))
+  parallel.map(survey.numbers, number => survey.is_chosen(choice, number))
 }
 
 // Each pass takes in the bone along one more axis. A cell's excess is how far it is beyond the
 // reach of that bone, in squares of gaps, so it's negative for a cell that's too near.
-fn cells_within_margin(survey: Survey, squares: Squares) -> List<Bool> {
+fn cells_within_margin(survey: Survey, choice: Choice, squares: Squares) -> List<Bool> {
   proved require squares.margin.value() > 0
-  claim marks_the_zone(survey, squares, result)
+  claim marks_the_zone(survey, choice, squares, result)
 
   grid = survey.grid
-  upright = excess_upright(survey, squares)
+  upright = excess_upright(survey, choice, squares)
   spec first = upright
   by_column = excess_along_first(upright, grid.rows, grid.columns, grid.slices)  // x, z and y
   spec second = by_column
   by_slice = excess_along_first(by_column, grid.columns, grid.slices, grid.rows)  // z, y and x
   prove every cell: Cell {
     if grid.has(cell) {
-      (by_slice[cell.z][cell.y][cell.x] < 0) == is_near_fossil(survey, squares, cell)
+      (by_slice[cell.z][cell.y][cell.x] < 0) == is_near_fossil(survey, choice, squares, cell)
     }
   } by {
-    passes_add_up(survey, squares, first, second, by_slice, cell)
+    passes_add_up(survey, choice, squares, first, second, by_slice, cell)
   }
 
   parallel.filled_by(grid.cell_count(), index => {
@@ -143,8 +166,8 @@ fn cells_within_margin(survey: Survey, squares: Squares) -> List<Bool> {
 type Lines = List<List<List<Int>>>
 
 // Takes in the bone straight above and below each cell. The result is indexed by y, x and z.
-fn excess_upright(survey: Survey, squares: Squares) -> Lines {
-  claim is_upright_pass(survey, squares, result)
+fn excess_upright(survey: Survey, choice: Choice, squares: Squares) -> Lines {
+  claim is_upright_pass(survey, choice, squares, result)
 
   grid = survey.grid
   enough = grid.columns * grid.columns + grid.rows * grid.rows
@@ -152,32 +175,51 @@ fn excess_upright(survey: Survey, squares: Squares) -> Lines {
   prove are_reaches(grid, squares, reaches)
 
   parallel.filled_by(grid.rows, y => parallel.filled_by(grid.columns, x => {
-    excess_in_line(survey, squares, reaches, x, y)
+    excess_in_line(survey, choice, squares, reaches, x, y)
   }))
 }
 
-fn excess_in_line(survey: Survey, squares: Squares, reaches: [Int], x: Int, y: Int) -> List<Int> {
+fn excess_in_line(
+  survey: Survey,
+  choice: Choice,
+  squares: Squares,
+  reaches: [Int],
+  x: Int,
+  y: Int,
+) -> List<Int> {
   proved require 0 <= x < survey.grid.columns and 0 <= y < survey.grid.rows
   proved require are_reaches(survey.grid, squares, reaches)
   claim result.size == survey.grid.slices
-  claim every z, excess in result { is_upright_excess(survey, squares, x, y, z, excess) }
+  claim every z, excess in result { is_upright_excess(survey, choice, squares, x, y, z, excess) }
 
   grid = survey.grid
-  is_kept = List.filled_by(
+  is_chosen = List.filled_by(
     grid.slices,
-    z => survey.is_kept(survey.numbers[grid.index_of(Cell { x, y, z })]),
+    z => survey.is_chosen(choice, survey.numbers[grid.index_of(Cell { x, y, z })]),
   )
 
-  nearest = line.nearest_marked(is_kept)
-  excesses = List.filled_by(grid.slices, z => if is_kept[nearest[z]] {
+  nearest = line.nearest_marked(is_chosen)
+  excesses = List.filled_by(grid.slices, z => if is_chosen[nearest[z]] {
     -reaches[gap(z, nearest[z])]
   } else {
     0
   })
 
-  prove every z in 0..grid.slices { is_upright_excess(survey, squares, x, y, z, excesses[z]) } by {
+  prove every z in 0..grid.slices {
+    is_upright_excess(survey, choice, squares, x, y, z, excesses[z])
+  } by {
     between = gap(z, nearest[z])
-    nearest_gives_the_excess(survey, squares, x, y, z, nearest[z], reaches[between], excesses[z])
+    nearest_gives_the_excess(
+      survey,
+      choice,
+      squares,
+      x,
+      y,
+      z,
+      nearest[z],
+      reaches[between],
+      excesses[z],
+    )
   }
 
   excesses

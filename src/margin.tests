@@ -3,9 +3,13 @@ import ./block { Block }
 import ./sketches { sketch_rule, survey_of }
 
 // Draws each cell that's too near as an x, in the order written.
+fn drawn(is_too_near: [Bool]) -> Text {
+  is_too_near.map(is_near => if is_near { "x" } else { "." }).join("")
+}
+
 fn marks(sketch: Str, margin: Margin, scale: Scale = Scale {}, smallest: Int = 1) -> Text {
   survey = survey_of(sketch, smallest)
-  Zone(survey, margin, scale).is_too_near.map(is_near => if is_near { "x" } else { "." }).join("")
+  drawn(Zone(survey, margin, scale).is_too_near)
 }
 
 test "with no margin, only the bone is too near, and the least margin adds what touches it" {
@@ -37,6 +41,22 @@ test "a margin can be larger than the block, whatever the scale" {
   margin = each(1e7, F64.max_value())
   expect marks("#.. ... ...|... ... ...|... ... ...", margin, scale) == "x".repeat(27)
   expect marks("... ...|... ...", margin, scale) == ".".repeat(12)
+}
+
+test "a focus has just the cells that are too near one fragment, and the zone keeps the rest" {
+  (margin, fragment, expected) = each(
+    (0.0, 1, "......xx..."),
+    (0.0, 2, "...x......."),
+    (2.0, 1, "....xxxxxx."),
+    (2.0, 2, ".xxxxx....."),
+    (3.0, 2, "xxxxxxx...."),
+  )
+
+  sketch = "...#..##..."
+  survey = survey_of(sketch)
+  zone = Zone(survey, margin, Scale {}, fragment)
+  expect zone.focus is some(focus) and drawn(focus.is_too_near) == expected
+  expect drawn(zone.is_too_near) == marks(sketch, margin)
 }
 
 // The model looks at every pair of cells, and has whole tenths of a millimeter.

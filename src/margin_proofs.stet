@@ -22,6 +22,7 @@ spec fn are_reaches(grid: Grid, squares: Squares, reaches: [Int]) -> Bool {
 // Whether an excess says just how far to the side the bone above and below a cell still reaches.
 spec fn is_upright_excess(
   survey: Survey,
+  choice: Choice,
   squares: Squares,
   x: Int,
   y: Int,
@@ -32,17 +33,19 @@ spec fn is_upright_excess(
   grid = survey.grid
   every level in 0..level_limit(grid) {
     (excess + level < 0) == any other in 0..grid.slices {
-      survey.is_fossil(Cell { x, y, z: other })
+      survey.is_in(choice, Cell { x, y, z: other })
         and squares.of_distance(level, squared_gap(z, other)) < squares.margin.value()
     }
   }
 }
 
-spec fn is_upright_pass(survey: Survey, squares: Squares, after: Lines) -> Bool {
+spec fn is_upright_pass(survey: Survey, choice: Choice, squares: Squares, after: Lines) -> Bool {
   grid = survey.grid
   has_shape(after, grid.rows, grid.columns, grid.slices) and every y in 0..grid.rows {
     every x in 0..grid.columns {
-      every z in 0..grid.slices { is_upright_excess(survey, squares, x, y, z, after[y][x][z]) }
+      every z in 0..grid.slices {
+        is_upright_excess(survey, choice, squares, x, y, z, after[y][x][z])
+      }
     }
   }
 }
@@ -67,6 +70,7 @@ spec fn is_level_pass(before: Lines, after: Lines, first: Int, second: Int, thir
 
 proof fn passes_add_up(
   survey: Survey,
+  choice: Choice,
   squares: Squares,
   upright: Lines,
   by_column: Lines,
@@ -75,19 +79,20 @@ proof fn passes_add_up(
 ) {
   grid = survey.grid
 
-  require grid.has(cell) and is_upright_pass(survey, squares, upright)
+  require grid.has(cell) and is_upright_pass(survey, choice, squares, upright)
   require is_level_pass(upright, by_column, grid.rows, grid.columns, grid.slices)
   require is_level_pass(by_column, by_slice, grid.columns, grid.slices, grid.rows)
 
-  claim (by_slice[cell.z][cell.y][cell.x] < 0) == is_near_fossil(survey, squares, cell)
+  claim (by_slice[cell.z][cell.y][cell.x] < 0) == is_near_fossil(survey, choice, squares, cell)
 
   excess = by_slice[cell.z][cell.y][cell.x]
   prove every bone: Cell {
-    if survey.is_fossil(bone) and squares.is_within_margin(cell, bone) { excess < 0 }
+    if survey.is_in(choice, bone) and squares.is_within_margin(cell, bone) { excess < 0 }
   } by {
     prove 0 <= level_between(cell, bone) < level_limit(grid)
     prove is_upright_excess(
       survey,
+      choice,
       squares,
       bone.x,
       bone.y,
@@ -101,21 +106,22 @@ proof fn passes_add_up(
   prove every x in 0..grid.columns {
     every y in 0..grid.rows {
       if upright[y][x][cell.z] + squared_gap(cell.x, x) + squared_gap(cell.y, y) < 0 {
-        is_near_fossil(survey, squares, cell)
+        is_near_fossil(survey, choice, squares, cell)
       }
     }
   } by {
     level = squared_gap(cell.x, x) + squared_gap(cell.y, y)
     prove 0 <= level < level_limit(grid)
-    prove is_upright_excess(survey, squares, x, y, cell.z, upright[y][x][cell.z])
+    prove is_upright_excess(survey, choice, squares, x, y, cell.z, upright[y][x][cell.z])
     prove any z in 0..grid.slices {
-      survey.is_fossil(Cell { x, y, z }) and squares.is_within_margin(cell, Cell { x, y, z })
+      survey.is_in(choice, Cell { x, y, z }) and squares.is_within_margin(cell, Cell { x, y, z })
     }
   }
 }
 
 proof fn nearest_gives_the_excess(
   survey: Survey,
+  choice: Choice,
   squares: Squares,
   x: Int,
   y: Int,
@@ -128,8 +134,8 @@ proof fn nearest_gives_the_excess(
 
   require 0 <= nearest < grid.slices
   require every other in 0..grid.slices {
-    if survey.is_fossil(Cell { x, y, z: other }) {
-      survey.is_fossil(Cell { x, y, z: nearest })
+    if survey.is_in(choice, Cell { x, y, z: other }) {
+      survey.is_in(choice, Cell { x, y, z: nearest })
         and squared_gap(z, nearest) <= squared_gap(z, other)
     }
   }
@@ -139,7 +145,7 @@ proof fn nearest_gives_the_excess(
       == (squares.of_distance(level, squared_gap(z, nearest)) < squares.margin.value())
   }
 
-  require excess == if survey.is_fossil(Cell { x, y, z: nearest }) { -reach } else { 0 }
+  require excess == if survey.is_in(choice, Cell { x, y, z: nearest }) { -reach } else { 0 }
 
-  claim is_upright_excess(survey, squares, x, y, z, excess)
+  claim is_upright_excess(survey, choice, squares, x, y, z, excess)
 }

@@ -41,6 +41,21 @@ pub spec fn Survey.is_fossil(self, cell: Cell) -> Bool {
     and size >= @smallest
 }
 
+// Which of the kept fragments are meant.
+pub type Choice = all | only(number: Int)
+
+pub fn Survey.is_chosen(self, choice: Choice, number: Int) -> Bool {
+  @is_kept(number) and (choice is not :only(chosen) or number == chosen)
+}
+
+// Whether a cell is in one of the chosen fragments.
+pub spec fn Survey.is_in(self, choice: Choice, cell: Cell) -> Bool {
+  @is_fossil(cell)
+    and if choice is :only(number) {
+      @numbers.get(place_of(@grid, cell.x, cell.y, cell.z)) == some(number)
+    }
+}
+
 pub data Count { fragments: Int, cells: Int }
 pub data Totals { kept: Count, noise: Count }
 
