@@ -77,8 +77,15 @@ fn cover_along(zone: Zone, line: [Int]) -> Cover? {
   Cover { rock, end: line[at] }
 }
 
-// `covers` goes row by row, and has none where nothing below is too near.
-pub data DepthMap { face: Face, width: Int, height: Int, covers: List<Cover?> }
+// `covers` goes row by row, and has none where nothing below is too near. On a map of one
+// `fragment`, it has none wherever a spot isn't over that one, though other bone may lie below.
+pub data DepthMap {
+  face: Face,
+  width: Int,
+  height: Int,
+  covers: List<Cover?>,
+  fragment: Int? = none,
+}
 
 // The claims about a map start from a cell and look out toward the face, where the code starts from
 // the face and looks in. So they share none of its geometry.
@@ -116,6 +123,15 @@ spec fn Face.is_behind(self, grid: Grid, across: Int, down: Int, cell: Cell) -> 
   grid.has(cell) and @beside.distance(grid, cell) == across and @above.distance(grid, cell) == down
 }
 
+// Whether a spot is on the map. With a focus, some of that has to lie behind it.
+spec fn is_mapped(zone: Zone, face: Face, across: Int, down: Int) -> Bool {
+  opaque
+  grid = zone.survey.grid
+  zone.focus is not some(focus) or any cell: Cell {
+    face.is_behind(grid, across, down, cell) and focus.has(place_of(grid, cell.x, cell.y, cell.z))
+  }
+}
+
 // Whether taking away the rock that's shown at a spot leaves all of the zone behind it whole.
 spec fn is_safe(zone: Zone, face: Face, across: Int, down: Int, shown: Cover?) -> Bool {
   opaque
@@ -144,7 +160,12 @@ spec fn is_exact(zone: Zone, face: Face, across: Int, down: Int, cover: Cover) -
 fn cover_at(zone: Zone, face: Face, across: Int, down: Int) -> Cover? {
   proved require 0 <= across < face.extent(zone.survey.grid).across
     and 0 <= down < face.extent(zone.survey.grid).down
-  claim is_safe(zone, face, across, down, result)
+  claim if is_mapped(zone, face, across, down) {
+    is_safe(zone, face, across, down, result)
+  } else {
+    result is none
+  }
+
   claim if result is some(cover) { is_exact(zone, face, across, down, cover) }
 
   grid = zone.survey.grid
@@ -165,11 +186,15 @@ fn cover_at(zone: Zone, face: Face, across: Int, down: Int) -> Cover? {
       and face.distance(grid, face.cell(grid, across, down, at)) == at
   }
 
+  if zone.focus is some(focus) and not line.any(index => focus.is_too_near[index]) { return none }
+
+  // Even on the way to a focus, chipping has to stop at any other fragment, or at its margin.
   cover_along(zone, line)
 }
 
 pub fn measure(zone: Zone, face: Face) -> DepthMap {
   claim result.face == face and result.covers.size == result.width * result.height
+  claim result.fragment == zone.focus?.fragment
 
   // The map covers the whole face.
   claim every cell: Cell {
@@ -181,10 +206,14 @@ pub fn measure(zone: Zone, face: Face) -> DepthMap {
 
   // Chipping as deep as it shows takes nothing that's too near, and does reach a cell that is.
   claim every spot, shown in result.covers {
-    is_safe(zone, face, spot % result.width, spot / result.width, shown)
-      and if shown is some(cover) {
-        is_exact(zone, face, spot % result.width, spot / result.width, cover)
-      }
+    if is_mapped(zone, face, spot % result.width, spot / result.width) {
+      is_safe(zone, face, spot % result.width, spot / result.width, shown)
+        and if shown is some(cover) {
+          is_exact(zone, face, spot % result.width, spot / result.width, cover)
+        }
+    } else {
+      shown is none
+    }
   }
 
   size = face.extent(zone.survey.grid)
@@ -192,18 +221,22 @@ pub fn measure(zone: Zone, face: Face) -> DepthMap {
     cover_at(zone, face, spot % size.across, spot / size.across)
   })
 
-  DepthMap { face, width: size.across, height: size.down, covers }
+  DepthMap { face, width: size.across, height: size.down, covers, fragment: zone.focus?.fragment }
 }
 
 // Chipping as deep as a map shows, or right through a blank spot, takes no kept bone, and no cell
-// that's nearer than the margin to any.
+// that's nearer than the margin to any. A map of one fragment has no blank spots, only ones that
+// are left out.
 pub proof fn chipping_keeps_the_margin(zone: Zone, face: Face, spot: Int, taken: Cell, bone: Cell) {
   grid = zone.survey.grid
   map = measure(zone, face)
   claim if 0 <= spot < map.covers.size
       and face.is_behind(grid, spot % map.width, spot / map.width, taken)
-      and (map.covers[spot] is not some(cover)
-        or solid_cells(zone.survey, face.way_to(grid, taken)) < cover.rock)
+      and (if map.covers[spot] is some(cover) {
+        solid_cells(zone.survey, face.way_to(grid, taken)) < cover.rock
+      } else {
+        map.fragment is none
+      })
       and zone.survey.is_fossil(bone) {
     taken != bone and not zone.squares.is_within_margin(taken, bone)
   }
@@ -235,12 +268,14 @@ pub fn DepthMap.thinnest(self) -> Spot? {
   Spot { across: at % @width, down: at / @width, cover: try @covers[at] }
 }
 
-// A blank spot has a dash, since an empty field is easily read as 0.
+// A blank spot has a dash, since an empty field is easily read as 0. One that's left out has an x,
+// since a dash would say that it's safe to chip right through.
 pub fn DepthMap.csv(self, scale: Scale) -> Text {
+  no_depth = if @fragment is none { "-" } else { "x" }
   fields = @covers.map(spot => if spot is some(cover) {
     number_text(rounded_down(@thickness(cover, scale)))
   } else {
-    "-"
+    no_depth
   })
 
   fields.chunks(@width).map(row => row.join(",") + "\n").join("")

@@ -58,6 +58,39 @@ test "the thinnest spot is the first of those with the least rock" {
   expect map_of("...", :top).thinnest() is none
 }
 
+fn fragment_csv(
+  sketch: Str,
+  fragment: Int,
+  face: Face,
+  margin: F64 = 0,
+  smallest: Int = 1,
+) -> Text {
+  survey = survey_of(sketch, smallest)
+  map = measure(Zone(survey, margin, Scale {}, fragment), face)
+  map.csv(Scale {}).trim().replace("\n", " ")
+}
+
+test "a map of one fragment spans the face, and leaves out the spots that aren't over it" {
+  sketch = "......_ | ##..... | ......#"
+  expect fragment_csv(sketch, 1, :top) == "1,1,x,x,x,x,x"
+  expect fragment_csv(sketch, 2, :top) == "x,x,x,x,x,x,1"
+  expect fragment_csv(sketch, 2, :top, margin: 1) == "x,x,x,x,x,1,0"
+}
+
+test "the way to one fragment stops at another, but not at noise" {
+  sketch = "..... | .#... | ..... | ..... | ###.."
+  expect fragment_csv(sketch, 1, :top) == "4,1,4,x,x"
+  expect fragment_csv(sketch, 1, :top, smallest: 2) == "4,4,4,x,x"
+
+  // A fragment that's wholly hidden still has its spots.
+  expect fragment_csv(sketch, 2, :bottom) == "x,0,x,x,x"
+}
+
+test "it stops at another's margin too, even if that fragment is off to the side" {
+  sketch = "...... | ...... | ....#. | ...... | ...... | ...... | ###..."
+  expect fragment_csv(sketch, 1, :top, margin: 1) == "5,5,5,1,x,x"
+}
+
 // The model starts from each bone cell, where the code starts from each spot on the face.
 test "no bone is nearer to a face than its map says" (marks: [Bool; 24], face: Face) {
   rows = marks.chunks(4).map(row => row.map(is_bone => if is_bone { "#" } else { "." }).join(""))
