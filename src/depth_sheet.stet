@@ -29,8 +29,23 @@ data Style {
 // `color` follows the legend's last number, and `room` is how many pixels it needs.
 data Wording { title: Text, color: Text, room: F64, blank: Text, ring: Text }
 
-// A sheet with a margin mustn't pass for a map of the bone itself.
+// A sheet of one fragment mustn't pass for a map of the whole block, or hide that chipping may meet
+// another fragment first.
 fn wording_for(zone: Zone) -> Wording {
+  whole = whole_block_wording(zone)
+  fragment = zone.focus?.fragment else return whole
+  title = if zone.margin > 0 {
+    margin = zone.scale.exact_length_text(zone.margin)
+    "Safe depth for fragment {fragment}, with a margin of {margin} from every fragment"
+  } else {
+    "How deep to chip for fragment {fragment}, stopping at any fragment in the way"
+  }
+
+  Wording { ..whole, title, blank: "not over fragment {fragment}" }
+}
+
+// A sheet with a margin mustn't pass for a map of the bone itself.
+fn whole_block_wording(zone: Zone) -> Wording {
   if zone.margin > 0 {
     Wording {
       title: "Safe depth, with a margin of {zone.scale.exact_length_text(zone.margin)} from the bone",

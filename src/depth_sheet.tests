@@ -1,6 +1,6 @@
 import ./depth { Face }
 import ./scale { Millimeters }
-import ./sheet_reader { read_sheet }
+import ./sheet_reader { Sheet, read_sheet }
 import ./sketches { survey_of }
 
 fn sheet(sketch: Str, faces: [Face], scale: Scale = Scale {}) -> Text {
@@ -50,4 +50,36 @@ test "the legend starts at the thinnest rock, and its last color takes all that'
 test "every face gets a panel, even with no bone" {
   drawn = sheet(each("..", "#."), Face.all, Scale { across: each(1e-6, 1e6), is_known: true })
   for face in Face.all { expect drawn.contains("<g id=\"{face.name}\"") }
+}
+
+fn top_sheet(sketch: Str, fragment: Int, margin: F64 = 0) -> Sheet {
+  survey = survey_of(sketch)
+  zone = Zone(survey, margin, Scale {}, fragment)
+  read_sheet(draw([depth.measure(zone, :top)], zone, Footnote {}))
+}
+
+test "a sheet of one fragment names it, and goes by the spots that are shown" {
+  drawn = top_sheet("###... | ...... | ...... | .....# | ....#.", 2)
+  expect drawn.notes == [
+    "How deep to chip for fragment 2, stopping at any fragment in the way",
+    "cells or more",
+    "not over fragment 2",
+  ]
+
+  expect drawn.legend.map(swatch => swatch.thickness) == [3, 4]
+  expect drawn.panels[0].colors.keys() == [(5, 0), (4, 0)]
+  expect drawn.panels[0].captions[2] == "Thinnest at the ring: 3 cells, over fragment 2"
+}
+
+test "with a margin, it doesn't call the spots that are left out safe" {
+  expect top_sheet("##...#", 2, margin: 1.5).notes == [
+    "Safe depth for fragment 2, with a margin of 1.5 cells from every fragment",
+    "cells or more of safe depth",
+    "not over fragment 2",
+  ]
+}
+
+test "its caption names the fragment that's in the way at the ring" {
+  expect top_sheet(".. | ## | .. | #.", 2).panels[0].captions[2]
+    == "Thinnest at the ring: 1 cell, over fragment 1"
 }
