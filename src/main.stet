@@ -1,4 +1,5 @@
 // The command line. This is the only module that reads or writes anything.
+import big { Integer }
 import cli
 import io
 import system
@@ -72,10 +73,14 @@ data ViewOptions {
 }
 
 data DepthOptions {
-  face: Face?,         // map only this face
-  format: MapFormat?,  // by default, it goes by the name after --out, or else is svg
-  out: cli.File?,      // save it here, and don't print it
+  face: Face?,                // map only this face
+  fragment: FragmentNumber?,  // map only the spots over this fragment, as survey numbers it
+  format: MapFormat?,         // by default, it goes by the name after --out, or else is svg
+  out: cli.File?,             // save it here, and don't print it
 }
+
+// However large it is, a number that no fragment has gets the same answer.
+type FragmentNumber = Integer where it.sign() > 0, "has to be at least 1"
 
 type ViewFormat = svg | ppm
 type MapFormat = svg | csv
@@ -115,7 +120,7 @@ ViewOptions is cli.Cli {
 }
 
 DepthOptions is cli.Cli {
-  face as "--face", format as "--format", out as "-o --out FILE"
+  face as "--face", fragment as "--fragment N", format as "--format", out as "-o --out FILE"
 }
 
 HistogramOptions is cli.Cli {
@@ -423,6 +428,19 @@ fn draw_view(slices: Slices, scan: Scan, options: ViewOptions) {
   io.print_error(examined.summary.trim_end())
 }
 
+fn kept_fragment(survey: Survey, asked: FragmentNumber) -> Int {
+  // Every kept fragment can be mapped, and nothing else can.
+  claim succeeds == (survey.sizes.get(asked.value() - 1) is some(size) and size >= survey.smallest)
+  claim if succeeds { result == asked.value() }
+
+  if asked.to_int() is some(number) and number <= survey.sizes.size and survey.is_kept(number) {
+    return number
+  }
+
+  kept = survey.totals().kept.fragments.with_noun("fragment was", "fragments were")
+  fail Failure.bad_input("--fragment {asked} isn't in the survey's table, where {kept} kept")
+}
+
 fn map_depth(slices: Slices, scan: Scan, margin: Margin, options: DepthOptions) {
   format = options.format
     else MapFormat.from_name(implied_format(options.out))
@@ -431,15 +449,17 @@ fn map_depth(slices: Slices, scan: Scan, margin: Margin, options: DepthOptions) 
 
   examined = examine(slices, scan, options.out, margin)
   faces = Face.all.filter(face => options.face is none or options.face == face)
-  zone = Zone(examined.survey, margin, scan.scale())
+  fragment = options.fragment.map(asked => kept_fragment(examined.survey, asked))
+  summary = examined.summary + report.mapped_line(fragment)
+  zone = Zone(examined.survey, margin, scan.scale(), fragment)
   maps = faces.map(face => depth.measure(zone, face))
   text = match format {
-    :svg => depth_sheet.draw(maps, zone, examined.footnote())
+    :svg => depth_sheet.draw(maps, zone, Footnote { ..examined.footnote(), summary })
     :csv => maps[0].csv(scan.scale())
   }
 
   deliver(options.out, add => add(text))
-  io.print_error(examined.summary.trim_end())
+  io.print_error(summary.trim_end())
 }
 
 fn run(command: Command) {

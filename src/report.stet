@@ -50,6 +50,10 @@ pub fn margin_line(margin: Margin, scale: Scale) -> Text {
   if margin > 0 { "Margin: {scale.exact_length_text(margin)}\n" } else { "" }
 }
 
+pub fn mapped_line(fragment: Int?) -> Text {
+  if fragment is some(number) { "Mapped: fragment {number}\n" } else { "" }
+}
+
 // Rows, columns and slices are counted from 1 here. It's empty if no fragment was kept.
 pub fn fragments_table(survey: Survey, scale: Scale) -> Text {
   fragments = survey.kept_fragments()
