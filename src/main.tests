@@ -1316,14 +1316,19 @@ test "the survey, the labels and the CSV maps agree with a plain model" with sce
     surveyed = run_command("survey block {specimen.map_options()}").stdout
     expect surveyed.lines().map(line => line.words().list().join(" ")) == model_survey(specimen)
     expect run_command("labels block {specimen.options()}").stdout == specimen.labels()
-    for side in sides {
-      rows =
-        specimen.map(side).map(row => row.map(spot => spot.map(burial => "{burial.rock}") else "-"))
-      expect run_command(
-        "depth block {specimen.map_options()} --face {side.face} --format csv"
-      ).stdout == rows.map(row => row.join(",") + "\n").join("")
-    }
+    expect_csv_maps(specimen, no_depth: "-")
   })
+}
+
+fn expect_csv_maps(specimen: Specimen, no_depth: Str) {
+  for side in sides {
+    rows = specimen
+      .map(side)
+      .map(row => row.map(spot => spot.map(burial => "{burial.rock}") else no_depth))
+    expect run_command(
+      "depth block {specimen.map_options()} --face {side.face} --format csv"
+    ).stdout == rows.map(row => row.join(",") + "\n").join("")
+  }
 }
 
 test "a margin changes no fragment or volume" with scenarios {
@@ -1341,12 +1346,12 @@ test "a margin changes no fragment or volume" with scenarios {
 fn expect_colors(panel: Panel, sheet: Sheet, specimen: Specimen, side: Side) {
   legend = sheet.legend
   if not legend.is_empty() {
-    expect sheet.notes[1..]
-      == if specimen.margin > 0 {
-        ["mm or more of safe depth", "safe right through"]
-      } else {
-        ["mm or more", "no fragment below"]
-      }
+    expect sheet.notes[1..] == match (specimen.margin > 0, specimen.mapped) {
+      (true, none) => ["mm or more of safe depth", "safe right through"]
+      (false, none) => ["mm or more", "no fragment below"]
+      (true, some(fragment)) => ["mm or more of safe depth", "not over fragment {fragment}"]
+      (false, some(fragment)) => ["mm or more", "not over fragment {fragment}"]
+    }
 
     expect panel.bare_color == sheet.bare_color
   }
@@ -1398,21 +1403,38 @@ fn expect_ring_and_captions(panel: Panel, specimen: Specimen, side: Side) {
   }
 }
 
+// Reads the sheet of all six faces, and that of just one.
+fn expect_sheets(specimen: Specimen, one_side: Side) {
+  for (option, shown) in [("", sides), ("--face {one_side.face}", List.filled(1, one_side))] {
+    sheet = read_sheet(run_command("depth block {specimen.map_options()} {option}").stdout)
+    expect sheet.panels.map(panel => copy panel.face) == shown.map(side => copy side.face)
+    zoom = sheet.panels[0].cell_size.0 / specimen.pitch(shown[0].beside)
+    for i, panel in sheet.panels {
+      expect sheet.panels[..i].all(earlier => is_past(panel, earlier))
+      expect_colors(panel, sheet, specimen, shown[i])
+      expect_to_scale(panel, zoom, specimen, shown[i])
+      expect_ring_and_captions(panel, specimen, shown[i])
+    }
+  }
+}
+
 test "a depth sheet, read by its own legend and rulers, agrees with a plain model" with scenarios {
   seed = each(0..40)
-  (specimen, one_side) = (Specimen(seed, has_margin: each(false, true)), sides[seed % sides.size])
+  specimen = Specimen(seed, has_margin: each(false, true))
   with_tool(() => {
     write_file("block", specimen.readings())
-    for (option, shown) in [("", sides), ("--face {one_side.face}", List.filled(1, one_side))] {
-      sheet = read_sheet(run_command("depth block {specimen.map_options()} {option}").stdout)
-      expect sheet.panels.map(panel => copy panel.face) == shown.map(side => copy side.face)
-      zoom = sheet.panels[0].cell_size.0 / specimen.pitch(shown[0].beside)
-      for i, panel in sheet.panels {
-        expect sheet.panels[..i].all(earlier => is_past(panel, earlier))
-        expect_colors(panel, sheet, specimen, shown[i])
-        expect_to_scale(panel, zoom, specimen, shown[i])
-        expect_ring_and_captions(panel, specimen, shown[i])
-      }
+    expect_sheets(specimen, sides[seed % sides.size])
+  })
+}
+
+test "so do the sheets and the CSV maps of each fragment" with scenarios {
+  seed = each(0..40)
+  block = Specimen(seed, has_margin: each(false, true))
+  with_tool(() => {
+    write_file("block", block.readings())
+    for specimen in block.one_at_a_time() {
+      expect_csv_maps(specimen, no_depth: "x")
+      expect_sheets(specimen, sides[seed % sides.size])
     }
   })
 }

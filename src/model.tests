@@ -12,6 +12,7 @@ pub type Specimen {
   pub spacing: F64,
   pub smallest: Int,
   pub margin: F64,
+  pub mapped: Int? = none,  // The one fragment that's to be mapped.
   points: List<Point>,
 }
 
@@ -40,6 +41,12 @@ pub fn Specimen.new(seed: Int, has_margin: Bool) -> Specimen {
   Specimen { columns, rows, slices, cell, spacing, smallest, margin, points }
 }
 
+// The same block once for each kept fragment, with that one to be mapped.
+pub fn Specimen.one_at_a_time(self) -> List<Specimen> {
+  kept = @pieces().filter(piece => piece.is_kept)
+  kept.map(piece => Specimen { ..self, mapped: piece.number })
+}
+
 // Each bone cell in turn merges all the groups that it touches.
 fn number_fragments(edit points: List<Point>) {
   var groups = List<List<Int>>()
@@ -63,7 +70,10 @@ pub fn Specimen.options(self) -> Text {
   "--threshold 5 --air 0 --smallest {@smallest} --cell {@cell} --spacing {@spacing}"
 }
 
-pub fn Specimen.map_options(self) -> Text { "{@options()} --margin {@margin}" }
+pub fn Specimen.map_options(self) -> Text {
+  "{@options()} --margin {@margin}"
+    + if @mapped is some(number) { " --fragment {number}" } else { "" }
+}
 
 pub fn Specimen.readings(self) -> Text { @slices_of(point => point.reading) }
 pub fn Specimen.labels(self) -> Text { @slices_of(point => point.fragment) }
@@ -136,6 +146,7 @@ pub fn Specimen.map(self, side: Side) -> List<List<Burial?>> {
   var rows = List<List<Burial?>>()
   for row in @sorted_layers(@points, side.above) {
     rows.push(@sorted_layers(row, side.beside).map(line => {
+      if @mapped is some(number) and not @is_over(line, number) { return none }
       inward = line.sorted_by(point => @cells_from(side.face, point))
       at = try inward.find_where(
         point => kept.has(point.fragment)
@@ -152,6 +163,14 @@ pub fn Specimen.map(self, side: Side) -> List<List<Burial?>> {
   }
 
   rows
+}
+
+// Whether a line has a cell of a fragment, or one that's too near to it.
+fn Specimen.is_over(self, line: [Point], fragment: Int) -> Bool {
+  own = @points.filter(point => point.fragment == fragment)
+  line.any(
+    point => own.has(point) or own.any(other => @squared_distance(point, other) < @margin * @margin)
+  )
 }
 
 // Groups points by their distance from a face, with the nearest first.
