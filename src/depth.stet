@@ -242,6 +242,20 @@ pub proof fn chipping_keeps_the_margin(zone: Zone, face: Face, spot: Int, taken:
   }
 }
 
+// A map of one fragment shows just the spots whose lines have a cell that's too near to it.
+pub proof fn a_focus_shows_the_spots_over_it(zone: Zone, face: Face, spot: Int) {
+  survey = zone.survey
+  map = measure(zone, face)
+  claim if 0 <= spot < map.covers.size and map.fragment is some(number) {
+    (map.covers[spot] is not none) == any cell: Cell {
+      face.is_behind(survey.grid, spot % map.width, spot / map.width, cell) and any bone: Cell {
+        survey.is_in(:only(number), bone)
+          and (cell == bone or zone.squares.is_within_margin(cell, bone))
+      }
+    }
+  }
+}
+
 pub fn DepthMap.thickness(self, cover: Cover, scale: Scale) -> F64 {
   F64(cover.rock) * @face.cell_size(scale).inward
 }
