@@ -26,6 +26,19 @@ diff expected summary
 "$PROGRAM" depth block.txt --smooth 1 --margin 1000 --face top -o safe.csv 2> summary
 [ "$(tr , '\n' < safe.csv | sort -u)" = 0 ]
 
+# The skull hides part of the jaw from above, and a map of just the jaw goes no deeper there.
+for margin in 0 3; do
+  "$PROGRAM" depth block.txt --margin $margin --face top --format csv 2> summary | tr , '\n' > whole
+  "$PROGRAM" depth block.txt --margin $margin --face top --format csv --fragment 2 2> mapped |
+    tr , '\n' > jaw
+  echo 'Mapped: fragment 2' | cat summary - | diff - mapped
+  paste whole jaw | awk '
+    $2 == "x" { if ($1 != "-") left_out++; next }
+    $2 == "-" || $2 != $1 { wrong++ }
+    { shown++ }
+    END { exit wrong || !shown || !left_out }'
+done
+
 # A slice of air on top stops the command, even with a threshold.
 head -n 180 block.txt | sed 's/[0-9][0-9]*/-1000/g' > air.txt
 code=0
