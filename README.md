@@ -28,6 +28,21 @@ If something very dense, such as a metal pin, squeezes the stone and the bone in
 
 Each command has `--help`. The exit code is 1 for no clear split or for signs of air, 2 for bad input or options, and 3 if the output can't be written.
 
+## One fragment at a time
+`depth --fragment N` maps just one fragment. N is its number in the table that `survey` prints with the same options. In the practice block, 1 is the skull and 2 is the jaw:
+
+    out/fossil survey block.txt --cell 2                                      # 7 fragments
+    out/fossil depth block.txt --cell 2 --fragment 2 -o jaw.svg               # the jaw, from all six faces
+    out/fossil depth block.txt --cell 2 --fragment 2 --face bottom -o jaw.csv
+    out/fossil depth block.txt --cell 2 --fragment 2 --margin 3 -o safe-jaw.svg
+
+Each map still spans its whole face, and the totals are still those of the whole block. The colors, rings and captions go by the spots over that fragment. With `--margin`, those are the spots whose lines have a cell that's too near to it.
+
+- **Where another kept fragment is in the way, the depth stops there,** or at its margin, so that you never chip through one bone to reach another. On jaw.svg, the ring on the bottom is 22 mm over the jaw itself. The one on top says `36 mm, over fragment 1`, since the skull comes first. So dig from below.
+- **A spot that's left out isn't safe to chip through,** since other bone may lie under it. It's `x` in a CSV map, and `not over fragment 2` on a sheet.
+
+The number of noise, or of no fragment, is refused with exit code 2, and the message says how many fragments were kept.
+
 ## A grainy scan
 To practice, add noise of a third of the contrast to an invented block, which has a skull and six loose bones:
 
@@ -76,7 +91,8 @@ Proved, for every block and every command:
 - **Totals.** A fragment's size is the number of cells that have its number. Noise is what's smaller than `--smallest`. The kept fragments and those dropped as noise add up to all the bone cells.
 - **The threshold** is the one that you gave, or else one from a split that was judged clear. It's applied with your `--air` and `--bone`. A point in the smoothed histogram counts as a valley only if it's at most half as high as a point on each side.
 - **Air.** Without `--air`, no survey, view, map or labels are made unless the check for air found no sign of it. With `--air`, a threshold that you give is never refused. What counts as a sign is only tested.
-- **Depth.** At every spot on every face, the measured rock is exactly the cells, other than the air that `--air` declares, between the face and the first cell that's too near. That's a cell of a kept fragment, or one that's less than the margin from any. So taking away that much cuts into no kept fragment, and takes no rock that's nearer to one than the margin. A spot is blank only if no such cell lies behind it, and no spot has less rock than the thinnest. The proof starts once the margin and a cell's sizes are whole numbers of one unit, and stops at a count of cells, before anything is printed or drawn.
+- **Depth.** At every spot that's mapped, on every face, the measured rock is exactly the cells, other than the air that `--air` declares, between the face and the first cell that's too near. That's a cell of a kept fragment, or one that's less than the margin from any. So taking away that much cuts into no kept fragment, and takes no rock that's nearer to one than the margin. A spot is blank only if no such cell lies behind it, and no spot has less rock than the thinnest. The proof starts once the margin and a cell's sizes are whole numbers of one unit, and stops at a count of cells, before anything is printed or drawn.
+- **One fragment.** A map of one fragment shows just the spots whose lines have a cell of it, or one that's less than the margin from it. What's proved of depth holds at each of them, for all the kept fragments. The check on the number passes every kept fragment, and nothing else. Handing that number to the maps is only tested.
 - **Smoothing** leaves each reading that's declared to be air as it is, and turns no other into air.
 - **Your files.** A file is saved only under a free name, or after the check that it holds no readings has passed. Nothing else changes or removes one. That check passes no text that begins with a digit, a sign, a point, a comma, a `#` or a blank. Handing it the start of the right file is only tested.
 - **Damage.** Once a line or a file has been refused or couldn't be read, no block is made from the rest. Noticing the damage is only tested.
@@ -90,9 +106,9 @@ Only tested:
 - What `histogram --under` leaves out.
 - That a smoothed reading is the median of those around it. That smoothing is given your `--air` and compares each reading with it rightly, and that the check for groups is given the readings as scanned.
 - Handing your margin and a cell's sizes to the maps, and turning them into whole numbers. Which fragment is named as the nearest, when there's a margin.
-- That a margin changes no fragment or volume. They're found before the margin is used, and it can only read them.
+- That a margin, or choosing a fragment, changes no fragment, volume or total. They're found before either is used, and can only be read after that.
 - That the largest fragment comes first.
-- Turning cells into millimeters, rounding down, and all that's printed or drawn. On small random blocks, with and without a margin, the survey, the labels and the CSV maps are compared with a plain model. So is the depth sheet, as read by its own legend and rulers.
+- Turning cells into millimeters, rounding down, and all that's printed or drawn. On small random blocks, with and without a margin, the survey, the labels and the CSV maps are compared with a plain model. So is the depth sheet, as read by its own legend and rulers, and so are the maps and the sheet of each fragment.
 - That the viewpoint never changes a volume. Volumes are worked out before the camera is made, and drawing can only read them.
 
 Checked as it runs: that a block has one reading for each cell, and any index or arithmetic that isn't proved.
