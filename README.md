@@ -86,26 +86,29 @@ Air that counts as rock makes the maps show too much. So without `--air`, signs 
 The block is held in memory. One of 130 million cells takes about 3 GB, and under 10 seconds to survey or draw on four cores. With `--smooth 2 --margin 30`, that's 5 GB and 40 seconds, or about 15 seconds for 40 million cells, which slow/speed.sh holds to under a minute.
 
 ## What's proved, and what's tested
-Proved, for every block and every command:
-- **Fragments.** Every cell that's taken for bone has exactly one fragment number, and no other cell has one. Two bone cells have the same number if they're joined by touching bone, and only then. No number is skipped, so each fragment that's counted has some bone.
-- **Totals.** A fragment's size is the number of cells that have its number. Noise is what's smaller than `--smallest`. The kept fragments and those dropped as noise add up to all the bone cells.
-- **The threshold** is the one that you gave, or else one from a split that was judged clear. It's applied with your `--air` and `--bone`. A point in the smoothed histogram counts as a valley only if it's at most half as high as a point on each side.
-- **Air.** Without `--air`, no survey, view, map or labels are made unless the check for air found no sign of it. With `--air`, a threshold that you give is never refused. What counts as a sign is only tested.
-- **Depth.** At every spot that's mapped, on every face, the measured rock is exactly the cells, other than the air that `--air` declares, between the face and the first cell that's too near. That's a cell of a kept fragment, or one that's less than the margin from any. So taking away that much cuts into no kept fragment, and takes no rock that's nearer to one than the margin. A spot is blank only if no such cell lies behind it, and no spot has less rock than the thinnest. The proof starts once the margin and a cell's sizes are whole numbers of one unit, and stops at a count of cells, before anything is printed or drawn.
-- **One fragment.** A map of one fragment shows just the spots whose lines have a cell of it, or one that's less than the margin from it. What's proved of depth holds at each of them, for all the kept fragments. The check on the number passes every kept fragment, and nothing else. Handing that number to the maps is only tested.
-- **Smoothing** leaves each reading that's declared to be air as it is, and turns no other into air.
-- **Your files.** A file is saved only under a free name, or after the check that it holds no readings has passed. Nothing else changes or removes one. That check passes no text that begins with a digit, a sign, a point, a comma, a `#` or a blank. Handing it the start of the right file is only tested.
+The proofs about fragments and depth start once each reading has been sorted into air, stone or bone, and stop at counts of cells, before anything is printed or drawn. **They can't tell whether that sorting fits the real block.** Air that's taken for stone, or bone that's missed, makes a map show too much rock. REVIEWS.md has cases where air goes unnoticed, and where plain stone is split.
+
+Proved, for every block:
+- **Fragments.** Every bone cell has exactly one fragment number, and no other cell has one. Two bone cells have the same number if they're joined by touching bone, and only then. No number is skipped.
+- **Totals.** A fragment's size is the number of cells that have its number. Noise is what's smaller than `--smallest`. The kept fragments and the noise add up to all the bone cells.
+- **The threshold** is the one that you gave, or else one from a split that the program judged clear. A dip in the histogram counts as a valley only if it's at most half as high as a point on each side. The rest of that judgment is only tested.
+- **Air.** Without `--air`, no survey, view, map or labels are made unless the check for air found no sign of it. What counts as a sign is only tested. With `--air`, a threshold that you give is never refused.
+- **Depth.** The depth at a spot is exactly the rock, not counting air, between the face and the first cell that's in a kept fragment or less than the margin from one. So chipping that deep cuts no kept fragment, and keeps the margin. On a map of the whole block, a spot is blank only if there's no such cell behind it. No spot on a map has less rock than the one that's called thinnest.
+- **One fragment.** Its map shows just the spots that have that fragment, or its margin, somewhere behind them. The depth there is as above, so it may end at another fragment. Nothing is promised of a spot that's left out. `--fragment` accepts the number of every kept fragment, and no other.
+- **Smoothing** leaves declared air as it is, and turns nothing else into air.
+- **Your files.** A file is replaced only after a check for readings has passed, and nothing else changes or removes one. A text that begins with a digit, a sign, a point, a comma, a `#` or a blank always counts as readings. That the check looks at the right file, and goes by what it finds, is only tested.
 - **Damage.** Once a line or a file has been refused or couldn't be read, no block is made from the rest. Noticing the damage is only tested.
 
 Only tested:
-- Reading the slices, whatever parts them, stacking the files in order, and noticing damage.
+- Reading the slices, whatever parts them, and stacking the files in order.
+- Sorting each reading into air, stone or bone by the threshold, `--air` and `--bone`. Smoothing tells air from rock in the same way.
 - Telling a picture from any other file, and from this run's own inputs.
-- The rest of judging a split: making the histogram, allowing for chance, the rules for gaps and for rounding, and finding a third group. So are placing the threshold and comparing each reading with it.
+- Making the histogram, allowing for chance, the rules for gaps and for rounding, finding a third group, and placing the threshold.
 - Finding the signs of air, which are groups below a given threshold and the rule about a third, and the density that's offered for it. That `--air none` gives the same answers as a run that needs no `--air`.
 - The warnings about air, on the sheets too, about more bone than stone, and about files out of order.
 - What `histogram --under` leaves out.
-- That a smoothed reading is the median of those around it. That smoothing is given your `--air` and compares each reading with it rightly, and that the check for groups is given the readings as scanned.
-- Handing your margin and a cell's sizes to the maps, and turning them into whole numbers. Which fragment is named as the nearest, when there's a margin.
+- That a smoothed reading is the median of those around it. That smoothing is given your `--air`, and that the check for groups is given the readings as scanned.
+- Handing your `--fragment`, your margin and a cell's sizes to the maps, and turning those lengths into whole numbers of one unit. Which fragment is named as the nearest, when there's a margin.
 - That a margin, or choosing a fragment, changes no fragment, volume or total. They're found before either is used, and can only be read after that.
 - That the largest fragment comes first.
 - Turning cells into millimeters, rounding down, and all that's printed or drawn. On small random blocks, with and without a margin, the survey, the labels and the CSV maps are compared with a plain model. So is the depth sheet, as read by its own legend and rulers, and so are the maps and the sheet of each fragment.
