@@ -63,3 +63,34 @@ I saw each of these. They're known or deliberate, but could hurt.
 - **An `--air` that's too low can turn a boulder into a fossil.** With stone near 100 in air near 5, and no bone, `--air 0` keeps the whole boulder as one fragment, with no warning. So does `--air 0 --smooth 1`. Without `--air`, it stops.
 - **A slice that's given twice, or left out, gets no warning.** `slice1.txt slice2.txt slice2.txt slice3.txt` shows 3 cells of rock where there are 2, as overlapping shell patterns could.
 - **Smoothing shaves bone, even with a margin.** On README.md's grainy scan, with `--smooth 1 --margin 2`, 1.7% of the top's spots over bone are too deep or blank, though a sheet would call them safe.
+
+## 2027-01-07, second review, at 86dbe57
+The code is as it was for the review above, so those findings still stand. I looked where it didn't.
+
+### What I tried
+- Choosing the threshold: 264 invented blocks at each `--smooth`, and blocks with metal pins, dense specks, dead cells, clipped readings and stretched readings. That's where the bug came from.
+- `view`: about 600 small random blocks, with odd angles and spacings. The volumes matched `survey`, the SVG's picture matched the PPM, and a lone cell was always drawn where my own projection put it. I looked at two views and a map in Chromium.
+- `histogram`: 300 random blocks, some with `--air` or `--under`. The counts always added up.
+- 5,000 slice files, spreadsheet error marks, and `-o` to a pipe, a dangling link, and one name from eight runs at once. No readings were overwritten.
+- 545,616 fragments (4 s to survey), a core of 4,000 slices seen end on (20 s), and `--width 6000` (24 s). Nothing panicked.
+
+### Bug
+
+**A metal pin with a blurred edge is taken for the bone, and the whole skull is mapped as `safe right through`.** This adds 2,000 to the practice block, so stone is near 2,100 and bone near 2,170. It runs a pin near 4,100 through one corner, well clear of the fossil. The pin's edge fades over one cell, as a scan's would.
+
+    fossil invent --seed 3 | python3 -c 'import sys, math
+    for z, s in enumerate(sys.stdin.read().split("\n\n")):
+      for y, row in enumerate(s.splitlines()):
+        print(*(int(n) + 2000 + round(2000 * min(1, max(0, 3.5 - math.hypot(x - 10 - z / 7, y - 80 + z / 13)))) for x, n in enumerate(row.split())))
+      print()' > pin.txt
+    fossil survey pin.txt
+    fossil depth pin.txt --margin 3 -o pin.svg
+
+- Right: exit 1, and ask for a threshold (rule 3). There are three groups, and NOTES.md says that the program then doesn't guess which is bone. It also says that the command asks when wild readings squeeze the rest into one row. None of its limits on missing a group applies: the bone has 21,900 cells, or 1.5% of the block, and `histogram pin.txt --under 2300` shows its peak and a deep valley. With a sharp edge, the same pin does stop the command: `they part at 2140 and 3153`. With `-t 2140`, all seven bones are found.
+- Did: exit 0, no warning, and `Bone: density 3153 or more (chosen from the histogram)`. The pin is the only fragment, and the fossil isn't even counted as noise. All 3,100 of the top's spots over bone are blank, though the skull is 12 cells down. Without the first `+ 2000`, it stops, but only to ask about air. The true answer, `--air none`, then loses the fossil in the same way.
+
+### For the owner to decide
+I saw each of these. They follow the written rules, but could hurt.
+- **A few dense specks hide a faint fossil.** `invent --contrast 24` stops and asks for a threshold, as README.md shows. Set 200 scattered cells of its 1,440,000 to 250, and it chooses 195 and exits with 0. The specks are all noise, and the sheet says `No fragment was kept`, for a block with seven bones. The histogram does have one clear valley, but should a split that keeps nothing count as clear?
+- **A spreadsheet's `#N/A` or `#DIV/0!` is read as a comment,** though rule 6 refuses an unreadable reading. If it's the first reading of every slice, as a dead corner would be, that whole row is dropped with any bone in it. The practice block then reads as 160 x 89 x 100, with no warning, and each distance from the back is a cell short. With tabs, a last column of them is dropped too.
+- **A sheet doesn't show the warnings about files out of order, or about more bone than stone,** as it does the one about air. With the practice block in slice1.txt to slice100.txt, `depth slice*.txt -o s.svg` warns on standard error and exits with 0. The sheet that gets pinned up maps a shuffled block, with 37 fragments for 7, and no mark.
