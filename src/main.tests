@@ -3,6 +3,7 @@ import random
 import server/scenarios {
   CommandResult, check_concurrent, read_file, read_file_bytes, run_command, write_file,
 }
+import ./grid { Cell, Grid }
 import ./model { Piece, Side, Specimen, sides }
 import ./sheet_reader { Panel, Sheet, elements, number, read_sheet, words_in }
 
@@ -270,6 +271,32 @@ test "air, stone and bone are three groups even if the readings have no noise" w
     advice = "{ask_for_threshold}. If the lightest group is air, leave it out with --air=50."
     expect run_command("survey block")
       == refusal(1, "the densities show no clear split, as they part at 50 and 178. {advice}")
+  })
+}
+
+// 20 x 12 x 12 cells, with a box of bone. A slanting pin's edge fades over one cell.
+fn pinned_block(stone: Int) -> Text {
+  var rng = random.new(1)
+  grid = Grid { columns: 20, rows: 12, slices: 12 }
+  readings = List.filled_by(grid.cell_count(), index => {
+    Cell { x, y, z } = grid.cell_at(index)
+    bone = if 11 <= x < 18 and 3 <= y < 9 and 3 <= z < 9 { 70.0 } else { 0.0 }
+    from_pin = (F64(x) - 3.2 - F64(z) / 7).hypot(F64(y) - 6 + F64(z) / 13)
+    (F64(stone) + bone + 2000 * (2.7 - from_pin).clamp(0, 1) + 5 * rng.normal()).round()
+  })
+
+  var text = List<u8>()
+  write_slices(grid, readings, piece => text.extend(piece))
+  text.utf8_lossy()
+}
+
+test "a pin with a blurred edge isn't taken for the fossil" with scenarios {
+  (stone, command) = each((2100, "survey -"), (100, "depth - --air none --face top --format csv"))
+  with_tool(() => {
+    asked = run_command(command, input: pinned_block(stone))
+    expect asked.exit_code == 1 and asked.stdout == "" and asked.stderr.contains(ask_for_threshold)
+    expect run_command("survey - -t {stone + 35}", input: pinned_block(stone)).stdout
+      .contains("252 cells  12-18")
   })
 }
 

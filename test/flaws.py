@@ -1,0 +1,35 @@
+#!/usr/bin/env python3
+# Gives full-sized blocks the flaws that real scans have.
+import math, os, subprocess
+
+
+def fossil(*arguments, block=None):
+    return subprocess.run([os.environ["PROGRAM"], *arguments], input=block, capture_output=True, text=True)
+
+
+practice = fossil("invent", "--seed", "3").stdout
+
+
+def practice_plus(extra):
+    return "\n".join(
+        "".join(
+            " ".join(str(int(reading) + round(extra(x, y, z))) for x, reading in enumerate(row.split())) + "\n"
+            for y, row in enumerate(rows.splitlines())
+        )
+        for z, rows in enumerate(practice.split("\n\n"))
+    )
+
+
+def share(amount):
+    return min(1, max(0, amount))
+
+
+def expect_stop(answer, advice):
+    assert answer.returncode == 1 and answer.stdout == "" and advice in answer.stderr, answer.stdout + answer.stderr
+
+
+# A pin through one corner, whose edge fades over one cell.
+for lift, options in [(2000, []), (0, ["--air", "none"])]:
+    pinned = practice_plus(lambda x, y, z: lift + 2000 * share(3.5 - math.hypot(x - 10 - z / 7, y - 80 + z / 13)))
+    for radius in "012":
+        expect_stop(fossil("survey", "-", "--smooth", radius, *options, block=pinned), "give a threshold")
