@@ -300,6 +300,23 @@ test "a pin with a blurred edge isn't taken for the fossil" with scenarios {
   })
 }
 
+// Up close, the blurred edges of these blocks' bones have bumps that could pass for a third group.
+test "practice blocks keep their thresholds and fragments, even with very dense bone"
+    with scenarios {
+  (options, radius, threshold, kept) = each(
+    ("--seed 7 --columns 48 --contrast 150", 1, 176, "2 fragments, 956 cells"),
+    ("--seed 7 --columns 64 --contrast 300", 0, 258, "7 fragments, 2,446 cells"),
+    ("--seed 8 --columns 40 --contrast 1000", 2, 245, "1 fragment, 303 cells"),
+    ("--seed 17 --columns 40 --contrast 5000", 0, 2599, "3 fragments, 1,027 cells"),
+  )
+
+  with_tool(() => {
+    _ = run_command("invent {options} -o block")
+    expect run_command("survey block --air none --smooth {radius}").stdout
+      .contains("density {threshold} or more (chosen from the histogram)\nKept: {kept}\n")
+  })
+}
+
 test "with an --air that's too low, a map that counts air as rock comes with a warning"
     with scenarios {
   with_tool(() => {

@@ -1,4 +1,5 @@
 import random
+import sim
 
 // Readings in a bell curve.
 data Group { count: Int, mean: F64, spread: F64 }
@@ -88,6 +89,26 @@ test "a third group, such as air or pyrite, is never taken for the split" {
   third = Group { count: each(300, 40_000), mean: each(-1000.0, 0.0, 300.0, 9000.0), spread: 5 }
   split = analyze(draw([stone, third, Group { count: 500, mean: 180, spread: 8 }])).split
   expect split is :several(thresholds) and thresholds.size == 2
+}
+
+// The readings of cells that are part stone and part something else.
+fn blurred_edge(count: Int, other: F64, seed: Int) -> List<F64> {
+  var rng = random.new(seed)
+  List.filled_by(count, _ => stone.mean + (other - stone.mean) * rng.float())
+}
+
+test "stone and bone are never lumped together, whatever else is in the block" (seed: u16) {
+  var rng = random.new(seed)
+  spread = sim.one_of([0.0, 2.0, 8.0])
+  bone = Group { count: sim.one_of([500, 2000, 9000]), mean: sim.one_of([30.0, 170.0]), spread }
+
+  // It's from 500 to 500,000 denser or lighter than the stone.
+  away = sim.one_of([-500.0, 500.0]) * F64(1000).pow(rng.float())
+  other = Group { count: rng.between(100, 3000), mean: stone.mean + away, spread }
+  edge = blurred_edge(rng.between(0, 2 * min(other.count, bone.count)), other.mean, seed)
+  groups = draw([Group { ..stone, count: 6000, spread }, bone, other], seed)
+  unit = sim.one_of([1.0, 100.0])
+  expect analyze((groups + edge).map(reading => reading.round() / unit)).split is not :clear(_)
 }
 
 test "a small group between two large ones isn't cut in half" {
