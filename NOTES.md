@@ -27,6 +27,7 @@
 - With no such valley, as in a tiny block, a split is also clear if an empty gap covers over half of the readings' range, with at least 1% of them on each side. If there are only two different readings, and they're more than one last digit apart, 8 of each will do.
 - If the readings that aren't air have just two values, one last digit apart, the split is never clear. Zeros at the end of the decimals don't count, so 2.50 and 2.60 are such a pair.
 - A third group is found by a valley, or by two empty gaps that are each wider than the groups beside them, with at least 8 readings in every group. Readings that are only one last digit apart, such as 8 and 9 among whole numbers, are one group.
+- If the middle half of the readings on one side of a split spans under an eighth of that side's histogram, as beside a pin's blurred edge, the search for a third group goes on ever closer to their median. A valley that's found that way counts only if a fifth of that side's readings beyond it lie within about three rows, so that a bump in the edge isn't a group.
 - The lowest and highest 0.01% of the readings are left out when a split is judged, but not out of the block. So a fossil that's a smaller share than that needs `--threshold`. `histogram` charts those readings separately, above and below the rest.
 - `histogram --under` exits with 2 if it leaves nothing to chart.
 - With `--threshold` or with smoothing, it's a sign of air if the readings below the threshold, as they were scanned, fall into groups of their own, and the advice names the lowest place where they part. With no `--air` that stops the command, even for two kinds of stone, or for two values that are one last digit apart. With a density after `--air` it's a warning, except for two such values. A PPM picture and a CSV map can't show that warning, so for them it's only on standard error.

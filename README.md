@@ -24,6 +24,11 @@ It also asks if the readings that aren't air have just two values, one last digi
 
 If something very dense, such as a metal pin, squeezes the stone and the bone into one row, `histogram --under DENSITY` charts only the readings that are less than that. It works with `--air`.
 
+Stone, bone and a pin are three groups, so the command asks for a threshold, even if the pin's edge is blurred. **A pin can still be taken for the only bone,** with no warning, if the fossil makes no clear peak of its own. So if the block has metal in it, check the threshold against `histogram --under`. That can happen when:
+- the bone is too faint to be split from the stone even without the pin
+- the fossil has under about 100 cells or 0.01% of the block, or fewer cells than the pin's blurred edge
+- the readings have almost no noise, and the edge has so few values that the stone's and the bone's pass for neighbors
+
 `-o` can replace an earlier SVG or PPM picture. It won't replace readings, even invented ones, or a CSV map, which looks just like them. Remove those yourself, or choose another name.
 
 Each command has `--help`. The exit code is 1 for no clear split or for signs of air, 2 for bad input or options, and 3 if the output can't be written.

@@ -91,10 +91,59 @@ fn find_split(sorted: [F64], step: F64) -> Split {
 
   // Each side gets a histogram of its own, since two groups there may have shared a few bins.
   middle = sorted.partition_point(reading => reading < threshold)
-  below = valley_thresholds(sorted[..middle], step)
-  above = valley_thresholds(sorted[middle..], step)
+  below = thresholds_within(sorted[..middle], step, sorted)
+  above = thresholds_within(sorted[middle..], step, sorted)
   if below.is_empty() and above.is_empty() { return :clear(threshold) }
   :several(below + [threshold] + above)
+}
+
+// Returns the places where one side of a split parts again. A pin's blurred edge can stretch the
+// side so far that stone and bone share a few bins, so this looks ever closer at its middle.
+fn thresholds_within(side: [F64], step: F64, all: [F64]) -> List<F64> {
+  var found = valley_thresholds(side, step), near = side
+  if not found.is_empty() or not is_squeezed(side) { return found }
+
+  // A blurred edge's readings lie far apart, so they can make `step` too coarse.
+  finest = gaps_in(all).min() else panic("squeezed readings differ")
+  while found.is_empty() and is_squeezed(near) {
+    // This is three of the next look's bins, unless an empty stretch makes those narrower.
+    width = 1.5 * histogram_of(without_outliers(near), finest).bin_width
+    near = nearer_half(near)
+    found = valley_thresholds(near, finest).filter(at => sets_a_group_apart(side, at, width))
+  }
+
+  found
+}
+
+// Whether the middle half of the readings spans less than an eighth of their histogram.
+fn is_squeezed(sorted: [F64]) -> Bool {
+  if sorted.is_empty() { return false }
+  (charted, quarter) = (without_outliers(sorted), sorted.size / 4)
+  range_of(sorted[quarter..sorted.size - quarter]) * 8 < range_of(charted)
+}
+
+fn range_of(sorted: [F64]) -> F64 { sorted[sorted.size - 1] - sorted[0] }
+
+// Keeps the readings that are at most half as far from the median as their histogram reaches.
+fn nearer_half(sorted: [F64]) -> [F64] {
+  (charted, middle) = (without_outliers(sorted), median(sorted))
+  reach = max(middle - charted[0], charted[charted.size - 1] - middle) / 2
+  from = sorted.partition_point(reading => middle - reading > reach)
+  to = sorted.partition_point(reading => reading - middle <= reach)
+  sorted[from..to]
+}
+
+// Up close, a blurred edge has bumps of its own, especially once it's smoothed. So a fifth of all
+// that's on the lesser side of the threshold has to lie within `width`.
+fn sets_a_group_apart(sorted: [F64], threshold: F64, width: F64) -> Bool {
+  at = sorted.partition_point(reading => reading < threshold)
+  lesser = if at * 2 < sorted.size { sorted[..at] } else { sorted[at..] }
+  fifth = lesser.size.ceil_div(5)
+  for from in 0..=lesser.size - fifth {
+    if range_of(lesser[from..from + fifth]) < width { return true }
+  }
+
+  false
 }
 
 fn without_outliers(sorted: [F64]) -> [F64] {
@@ -104,14 +153,19 @@ fn without_outliers(sorted: [F64]) -> [F64] {
 
 // Returns the usual distance from one value to the next, such as 1 for whole numbers.
 fn resolution(sorted: [F64]) -> F64 {
+  var gaps = gaps_in(sorted)
+  if gaps.is_empty() { return 1 }
+  parallel.sort_with(edit gaps, (a, b) => a < b)
+  median(gaps)
+}
+
+fn gaps_in(sorted: [F64]) -> List<F64> {
   var gaps = List<F64>()
   for i in 1..sorted.size {
     if sorted[i] > sorted[i - 1] { gaps.push(sorted[i] - sorted[i - 1]) }
   }
 
-  if gaps.is_empty() { return 1 }
-  parallel.sort_with(edit gaps, (a, b) => a < b)
-  median(gaps)
+  gaps
 }
 
 // Each bin is a whole number of steps wide. Otherwise some would hold more of the possible values

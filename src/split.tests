@@ -99,7 +99,7 @@ fn blurred_edge(count: Int, other: F64, seed: Int) -> List<F64> {
 
 test "stone and bone are never lumped together, whatever else is in the block" (seed: u16) {
   var rng = random.new(seed)
-  spread = sim.one_of([0.0, 2.0, 8.0])
+  spread = sim.one_of([2.0, 8.0])
   bone = Group { count: sim.one_of([500, 2000, 9000]), mean: sim.one_of([30.0, 170.0]), spread }
 
   // It's from 500 to 500,000 denser or lighter than the stone.
@@ -109,6 +109,26 @@ test "stone and bone are never lumped together, whatever else is in the block" (
   groups = draw([Group { ..stone, count: 6000, spread }, bone, other], seed)
   unit = sim.one_of([1.0, 100.0])
   expect analyze((groups + edge).map(reading => reading.round() / unit)).split is not :clear(_)
+}
+
+test "nor are they if the edge has no readings near them" {
+  pin = Group { count: 300, mean: 150_000, spread: 8 }
+  edge = List.filled_by(600, i => 2000 + 245 * F64(i))
+  readings = draw([stone, Group { count: 500, mean: 170, spread: 10 }, pin]) + edge
+  expect analyze(readings.map(reading => reading.round())).split is :several([low, _]) and low < 170
+}
+
+// They can be if the edge has so few values that 100 and 170 pass for neighbors, as README.md says.
+test "nor are they if the readings have no noise" {
+  (seed, pin) = (each(1..4), each(-2000.0, 600.0, 30_000.0))
+  groups = [
+    stone,
+    Group { ..stone, count: 500, mean: 170 },
+    Group { ..stone, count: 300, mean: pin },
+  ]
+  exact = groups.flat_map(group => List.filled(group.count, group.mean))
+  edge = blurred_edge(each(0, 150, 600), pin, seed).map(reading => reading.round())
+  expect analyze(exact + edge).split is not :clear(_)
 }
 
 test "a small group between two large ones isn't cut in half" {
