@@ -540,6 +540,39 @@ test "a lighter group that's just a third as dense is stone" with scenarios {
   })
 }
 
+fn hollow_sign(median: F64) -> Text {
+  "8 or more touching cells read under a third of {median}, which is the median below the threshold"
+}
+
+// The hollow is over the bone. Seven of its cells read under 40, and `eighth` may too.
+fn hollowed_block(eighth: Int) -> Text {
+  [
+    ("46 0 6 52", "58 12 18 64"),
+    ("70 24 30 76", "82 35 {eighth} 88"),
+    ("120 94 100 120", "120 106 112 120"),
+    ("120 120 120 120", "120 120 120 120"),
+    ("120 200 200 120", "120 200 200 120"),
+    ("120 200 200 120", "120 200 200 120"),
+  ]
+    .map(
+      ((back, front)) => "{"120 ".repeat(6)}\n120 {back} 120\n120 {front} 120\n{"120 ".repeat(6)}\n"
+    )
+    .join("\n")
+}
+
+test "a hollow with a blurred edge doesn't count as rock" with scenarios {
+  with_tool(() => {
+    map_top = "depth - -t 160 --face top --format csv"
+    expect run_command(map_top, input: hollowed_block(39))
+      == question_about_air(hollow_sign(120), 60)
+    for (air, eighth, rock) in [("", 40, 4), ("--air=none", 39, 4), ("--air=60", 39, 2)] {
+      mapped = run_command("{map_top} {air}", input: hollowed_block(eighth))
+      expect mapped.exit_code == 0
+        and mapped.stdout == "-,-,-,-,-,-\n" + "-,-,{rock},{rock},-,-\n".repeat(2) + "-,-,-,-,-,-\n"
+    }
+  })
+}
+
 test "with --air none, the lightest group is rock, and nothing is said about air" with scenarios {
   with_tool(() => {
     write_file("block", layers([-1000, -1000, 100, 100, 200, 100]))

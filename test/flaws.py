@@ -33,3 +33,9 @@ for lift, options in [(2000, []), (0, ["--air", "none"])]:
     pinned = practice_plus(lambda x, y, z: lift + 2000 * share(3.5 - math.hypot(x - 10 - z / 7, y - 80 + z / 13)))
     for radius in "012":
         expect_stop(fossil("survey", "-", "--smooth", radius, *options, block=pinned), "give a threshold")
+
+# A hollow over the skull, 6 cells deep, whose edge fades over 3.
+hollowed = practice_plus(lambda x, y, z: -100 * share((7.5 - math.dist((x, y, z), (84, 38, 0))) / 3))
+for options in [[], ["-t", "140"], ["--smooth", "1"]]:
+    expect_stop(fossil("survey", "-", *options, block=hollowed), "--air=50.")
+assert "top 6 cells" in " ".join(fossil("survey", "-", "--air=50", block=hollowed).stdout.split())
