@@ -4,7 +4,7 @@ import server/scenarios {
   CommandResult, check_concurrent, read_file, read_file_bytes, run_command, write_file,
 }
 import ./grid { Cell, Grid }
-import ./model { Piece, Side, Specimen, sides }
+import ./model { Piece, Side, Specimen, has_hollow, sides }
 import ./sheet_reader { Panel, Sheet, elements, number, read_sheet, words_in }
 
 fn with_tool(scene: fn()) { scenarios.run(main, autostart: false, scene) }
@@ -570,6 +570,51 @@ test "a hollow with a blurred edge doesn't count as rock" with scenarios {
       expect mapped.exit_code == 0
         and mapped.stdout == "-,-,-,-,-,-\n" + "-,-,{rock},{rock},-,-\n".repeat(2) + "-,-,-,-,-,-\n"
     }
+  })
+}
+
+// The model has whole numbers, so that 0.07 is exactly a third of 0.21.
+test "a block stops for a hollow just if a plain model finds one, as it was scanned"
+    with scenarios {
+  var rng = random.new(each(0..300))
+  (columns, rows, slices) = (rng.between(3, 6), rng.between(2, 5), rng.between(1, 4))
+  (lightest, densest) = (rng.between(-12, 3), rng.between(6, 40))
+  readings = List.filled_by(columns * rows * slices, _ => {
+    if rng.chance(0.1) { 90 } else { rng.between(lightest, densest) }
+  })
+
+  unit = ["", "e-1", "e-2"][rng.below(3)]
+  lines =
+    readings.chunks(columns).map(row => row.map(reading => "{reading}{unit} ").join("") + "\n")
+  options = ["", "--smooth 1", "--smallest 1", "--smallest 30", "--bone lighter"][rng.below(5)]
+  command = "{commands_that_survey[rng.below(4)]} block -t 90{unit} {options}"
+  lighter = readings.filter(reading => reading < 90)
+  median = model_median(lighter)
+  with_tool(() => {
+    write_file("block", lines.chunks(rows).map(slice => slice.join("")).join("\n"))
+    (answer, declared) = (run_command(command), run_command("{command} --air none"))
+    expect declared.exit_code == 0 and run_command("{command} --air=-99").exit_code == 0
+    if split.lowest_valley(lighter.map(reading => scaled(reading, unit))) is some(valley) {
+      expect answer == question_about_air(parting(valley), valley)
+    } else if has_hollow(readings, columns, rows, median) {
+      expect answer
+        == question_about_air(hollow_sign(scaled(median, unit)), scaled(median, unit) / 2)
+    } else {
+      expect answer == declared
+    }
+  })
+}
+
+fn scaled(digits: Int, unit: Str) -> F64 { "{digits}{unit}".to_float() else panic("it's a number") }
+
+test "a hollow stops a chosen threshold too, but the other stops come first" with scenarios {
+  with_tool(() => {
+    stone = "{"118 119 120 121 122 ".repeat(40)}{List.filled_by(60, i => "{2 * i} ").join("")}"
+    expect run_command("survey -", input: stone + "300 ".repeat(40))
+      == question_about_air(hollow_sign(119), 59.5)
+    expect run_command("survey -", input: stone + "900 ".repeat(40)).stderr
+      .contains("the lighter group is under a third")
+    expect run_command("survey -", input: stone).stderr.contains(ask_for_threshold)
   })
 }
 

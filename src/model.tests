@@ -47,16 +47,30 @@ pub fn Specimen.one_at_a_time(self) -> List<Specimen> {
   kept.map(piece => Specimen { ..self, mapped: piece.number })
 }
 
-// Each bone cell in turn merges all the groups that it touches.
-fn number_fragments(edit points: List<Point>) {
+// Each chosen cell in turn merges all the groups that it touches.
+fn groups_of(points: [Point], is_chosen: fn(Int) -> Bool) -> List<List<Int>> {
   var groups = List<List<Int>>()
   for i, point in points {
-    if point.reading != 9 { continue }
+    if not is_chosen(point.reading) { continue }
     touched = groups.filter(group => group.any(other => touch(point, points[other])))
     groups.retain(group => not touched.has(group))
     groups.push(touched.flat_map(group => copy group) + [i])
   }
 
+  groups
+}
+
+// Whether 8 or more touching cells each read under a third of a median that's above 0.
+pub fn has_hollow(readings: [Int], columns: Int, rows: Int, median: Int) -> Bool {
+  points = List.filled_by(readings.size, i => {
+    Point { x: i % columns, y: i / columns % rows, z: i / columns / rows, reading: readings[i] }
+  })
+
+  median > 0 and groups_of(points, reading => 3 * reading < median).any(group => group.size >= 8)
+}
+
+fn number_fragments(edit points: List<Point>) {
+  groups = groups_of(points, reading => reading == 9)
   for place, group in groups.sorted_by(group => (-group.size, group.sorted()[0])) {
     for i in group { points[i].fragment = place + 1 }
   }
