@@ -33,11 +33,12 @@
 - With `--threshold` or with smoothing, it's a sign of air if the readings below the threshold, as they were scanned, fall into groups of their own, and the advice names the lowest place where they part. With no `--air` that stops the command, even for two kinds of stone, or for two values that are one last digit apart. With a density after `--air` it's a warning, except for two such values. A PPM picture and a CSV map can't show that warning, so for them it's only on standard error.
 - For the rule about a third, the median of an even count is the lower of the two in the middle. Just a third, such as 0.7 beside 2.1, doesn't stop. A negative median on the lighter side always does.
 - If a smoothed scan shows both signs of air, the stop names the groups below the threshold, since the rule about a third wouldn't point to a crack.
+- A hollow's cells touch as bone's do, and `--smallest` doesn't change the 8. Its median is also the lower of the two in the middle, and a reading of just a third doesn't count. Every other stop for no clear split or for air comes first.
 - There's a warning whenever bone outnumbers stone, even with `--air none`.
 - With `--air none`, three groups still ask for a threshold, but that message leaves out its advice about air.
 - A reading that equals the threshold goes with the denser material.
 - Fragments are numbered from the largest, and ties go in the order written. Noise has the last numbers, so `--smallest` renumbers nothing.
-- `--smooth` takes 0, 1 or 2. Each reading that isn't declared air becomes the median of such readings within that many cells along each axis, whatever `--spacing` is. There are just fewer at the block's edge, and the median of an even count is the lower of the two in the middle. All but the check for groups below the threshold works on the smoothed readings.
+- `--smooth` takes 0, 1 or 2. Each reading that isn't declared air becomes the median of such readings within that many cells along each axis, whatever `--spacing` is. There are just fewer at the block's edge, and the median of an even count is the lower of the two in the middle. All but the checks for groups below the threshold and for a hollow work on the smoothed readings.
 - With `--margin`, a map stops at the first cell, even one of air, that's less than the margin from a kept fragment. Distance is the straight line between two cells' nearest points, even through air. Just the margin is far enough, as the numbers are written, so three cells of 0.3 make 0.9.
 - With a margin, `over` names the kept fragment that's nearest to that first cell, or the lower number in a tie. The margin itself is shown with all its digits.
 - With `--fragment`, a spot is shown if its line has a cell of that fragment, or one that's less than the margin from it, even behind another fragment. It has the same depth as on the map of the whole block. The ring's caption names the fragment that chipping there meets first, which may not be the chosen one.

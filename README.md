@@ -62,7 +62,7 @@ To practice, add noise of a third of the contrast to an invented block, which ha
 
 Smoothing shaves the bone, so use a margin with it. Without one, 32% of the spots over bone are too deep or blank here. With two cells, under 2% are. Smooth no more than you need, since `--smooth 2` takes that back up to 9%.
 
-**`--smooth 1` or `--smooth 2`** replaces each reading by the median of the 3 x 3 x 3 or 5 x 5 x 5 cells around it. Air that `--air` declares stays as it is, and counts in no median. Every command that reads a block takes it, and then works on the smoothed readings. Only the check for groups below the threshold looks at them as scanned, since smoothing can hide a crack.
+**`--smooth 1` or `--smooth 2`** replaces each reading by the median of the 3 x 3 x 3 or 5 x 5 x 5 cells around it. Air that `--air` declares stays as it is, and counts in no median. Every command that reads a block takes it, and then works on the smoothed readings. Only the checks for groups below the threshold and for a hollow look at them as scanned, since smoothing can hide a crack.
 
 **`--margin LENGTH`** has `survey` and `depth` show the safe depth, which is the rock over the first cell that's less than that far from a kept fragment, in any direction, even through air. So the marked area spreads sideways too, and a spot is blank only if you can chip right through. It's in millimeters with `--cell`, and otherwise in cells. Cells that touch are 0 apart, and just the margin is far enough. `over` names the fragment that's nearest to that first cell.
 
@@ -87,6 +87,7 @@ The first slice is the top of the block. Seen from above, its first row is at th
 Air that counts as rock makes the maps show too much. So without `--air`, signs of air stop the command, with nothing printed or saved, and it offers both `--air=DENSITY` and `--air=none`:
 - With `--threshold` or `--smooth`, it stops if the readings below the threshold, as scanned, fall into groups of their own.
 - Without `--threshold`, it stops if the median of the readings below the threshold that it chose is less than a third of the median of the rest, as for a barren boulder in air. That goes for either `--bone`. **Air that reads higher than that isn't noticed,** and the rock can then come out as one big fragment.
+- Failing those, it looks for a hollow, even one with a blurred edge. It takes the median of the readings below the threshold, as scanned. If that's above 0, it stops for 8 or more touching cells that each read under a third of it, and offers half of the median. **That misses** a hollow with fewer such cells, such as a thin crack that's all edge, and one whose air or filling reads a third of the median or more, as when every reading has 2,000 added. It also misses any hollow if the median is 0 or less, or if you give `--air`. With `--bone lighter`, that median is the bone's.
 
 The block is held in memory. One of 130 million cells takes about 3 GB, and under 10 seconds to survey or draw on four cores. With `--smooth 2 --margin 30`, that's 5 GB and 40 seconds, or about 15 seconds for 40 million cells, which slow/speed.sh holds to under a minute.
 
@@ -109,7 +110,7 @@ Only tested:
 - Sorting each reading into air, stone or bone by the threshold, `--air` and `--bone`. Smoothing tells air from rock in the same way.
 - Telling a picture from any other file, and from this run's own inputs.
 - Making the histogram, allowing for chance, the rules for gaps and for rounding, finding a third group, and placing the threshold.
-- Finding the signs of air, which are groups below a given threshold and the rule about a third, and the density that's offered for it. That `--air none` gives the same answers as a run that needs no `--air`.
+- Finding the signs of air, which are groups below a given threshold, the rule about a third and a hollow, and the density that's offered for it. That `--air none` gives the same answers as a run that needs no `--air`.
 - The warnings about air, on the sheets too, about more bone than stone, and about files out of order.
 - What `histogram --under` leaves out.
 - That a smoothed reading is the median of those around it. That smoothing is given your `--air`, and that the check for groups is given the readings as scanned.

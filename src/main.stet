@@ -7,6 +7,7 @@ import ./block { Block, Parser, Problem, is_shuffled, write_slices }
 import ./camera { Camera, Viewpoint }
 import ./depth { Face }
 import ./depth_sheet
+import ./hollows { median_around_hollow, smallest_hollow }
 import ./margin { Margin, Zone }
 import ./materials { Air, BoneDensity, Rule, air_limit }
 import ./outputs
@@ -211,11 +212,17 @@ fn choose_rule(scanned: Block, block: Block, scan: Scan) -> Rule {
     analyze_solid(block, scan.air).split is :clear(found) and identical(result.threshold, found)
   }
 
-  // A given threshold is used if --air was given too, or else if all that's below it is one group.
+  // A given threshold is used if --air was given too, or else if all that's below it is one group,
+  // with no hollow.
   claim if scan.threshold is some(given) {
     lighter = scanned.readings.filter(reading => reading < given)
-    succeeds == (scan.air is not none or split.lowest_valley(lighter) is none)
+    succeeds
+      == (scan.air is not none
+        or (split.lowest_valley(lighter) is none and median_around_hollow(scanned, given) is none))
   }
+
+  // With no --air, every threshold was checked for a hollow, in the readings as they were scanned.
+  claim if succeeds and scan.air is none { median_around_hollow(scanned, result.threshold) is none }
 
   // With neither option, the split that's used was also checked for air.
   claim if succeeds and scan.threshold is none and scan.air is none {
@@ -236,7 +243,23 @@ fn choose_rule(scanned: Block, block: Block, scan: Scan) -> Rule {
     }
   }
 
-  if scan.threshold is some(given) { return checked_rule(scanned, scan, given) }
+  rule = if scan.threshold is some(given) {
+    checked_rule(scanned, scan, given)
+  } else {
+    rule_from_histogram(scanned, block, scan)
+  }
+
+  if scan.air is none and median_around_hollow(scanned, rule.threshold) is some(median) {
+    fail air_stop(
+      "{smallest_hollow} or more touching cells read under a third of {median}, which is the median below the threshold",
+      median / 2,
+    )
+  }
+
+  rule
+}
+
+fn rule_from_histogram(scanned: Block, block: Block, scan: Scan) -> Rule {
   analysis = analyze_solid(block, scan.air)
   threshold = clear_threshold(analysis.split, scan.air)
   rule = checked_rule(scanned, scan, threshold)

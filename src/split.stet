@@ -55,9 +55,11 @@ pub fn analyze(take readings: List<F64>) -> Analysis {
 // Whether the median of the readings below a clear split is less than a third of that of the rest.
 pub fn Analysis.suggests_air(self, threshold: F64) -> Bool {
   middle = @sorted.partition_point(reading => reading < threshold)
-  (lighter, denser) = (median(@sorted[..middle]), median(@sorted[middle..]))
+  is_under_a_third(median(@sorted[..middle]), median(@sorted[middle..]))
+}
 
-  // The margin is for floating-point error, which would make 0.7 less than a third of 2.1.
+// The margin is for floating-point error, which would make 0.7 less than a third of 2.1.
+pub fn is_under_a_third(lighter: F64, denser: F64) -> Bool {
   denser - 3 * lighter > 2 * F64.epsilon() * denser.abs()
 }
 
