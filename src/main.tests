@@ -941,6 +941,18 @@ test "a sheet with a margin speaks only of safe depth" with scenarios {
   })
 }
 
+test "thin bone shows on a wide block's sheet" with scenarios {
+  stone = "{"100 ".repeat(1000)}\n".repeat(10)
+  bones = "{"{"100 ".repeat(25)}170 {"100 ".repeat(24)}".repeat(20)}\n".repeat(10)
+  with_tool(() => {
+    sheet = read_sheet(run_command("depth -", input: [stone, stone, bones].join("\n")).stdout)
+    expect sheet.legend[2].thickness == 2
+    for bone in 0..20 {
+      expect sheet.panels[0].color_at((F64(bone) * 50 + 25.5) * 0.44, 2) == sheet.legend[2].color
+    }
+  })
+}
+
 test "only survey and depth take a margin" with scenarios {
   with_tool(() => {
     command = each("histogram", "view", "labels")

@@ -19,6 +19,19 @@ pub data Panel {
   captions: List<Text>,
 }
 
+// The color of the pixel that a place on the map is in, at the sheet's own size, or none if it's
+// blank. A browser gives each pixel the color that's at its middle.
+pub fn Panel.color_at(self, x: F64, y: F64) -> Text? {
+  copy try @colors.get(
+    (cell_under(x, @corner.0, @cell_size.0), cell_under(y, @corner.1, @cell_size.1))
+  )
+}
+
+fn cell_under(place: F64, corner: F64, cell_size: F64) -> Int {
+  middle = (corner + place).floor() + 0.5 - corner
+  (middle / cell_size).floor().to_int() else panic("it's on the sheet")
+}
+
 // `notes` are the words above the panels, and `bare_color` is the last color that's shown there.
 pub data Sheet { legend: List<Swatch>, notes: List<Text>, bare_color: Text, panels: List<Panel> }
 
