@@ -1,3 +1,5 @@
+import random
+import sim
 import ./depth { Face }
 import ./scale { Millimeters }
 import ./sheet_reader { Sheet, read_sheet }
@@ -45,6 +47,40 @@ test "the legend starts at the thinnest rock, and its last color takes all that'
   expect drawn.legend.map(swatch => swatch.thickness) == List.filled_by(12, i => F64(5 + i))
   expect [0, 9, 10, 11].map(x => copy drawn.panels[0].colors[(x, 0)])
     == [0, 10, 11, 11].map(band => copy drawn.legend[band].color)
+}
+
+// Three maps with scattered depths. A spot may be many pixels long, or a tiny part of one.
+fn scattered_maps(seed: Int) -> (List<DepthMap>, Scale) {
+  var rng = random.new(seed)
+  (long, short) = (sim.one_of([5, 219, 300, 440, 441, 1000, 2500]), rng.between(1, 6))
+  (width, height) = if rng.chance(0.5) { (long, short) } else { (short, long) }
+  share = sim.one_of([0.02, 0.3, 1.0])
+  maps = [Face.top, :front, :left].map(face => {
+    covers = List.filled_by<Cover?>(width * height, _ => {
+      if rng.chance(share) { Cover { rock: rng.below(9), end: 0 } } else { none }
+    })
+
+    DepthMap { face, width, height, covers }
+  })
+
+  (maps, Scale { across: 1, down: sim.one_of([1e-6, 0.37, 1.0, 1.3, 90.0]), is_known: true })
+}
+
+test "no pixel shows more rock than the map has at a spot, or a blank over a depth" (seed: u16) {
+  (maps, scale) = scattered_maps(seed)
+  survey = survey_of("#")
+  drawn = read_sheet(draw(maps, Zone(survey, 0, scale), Footnote {}))
+  zoom = style_for(maps, scale).zoom
+  for i, map in maps {
+    cell = map.face.cell_size(scale)
+    for spot, shown in map.covers {
+      cover = shown else continue
+      (across, down) = (F64(spot % map.width) + 0.5, F64(spot / map.width) + 0.5)
+      color = drawn.panels[i].color_at(across * cell.across * zoom, down * cell.down * zoom)
+      expect drawn.legend.first_where(swatch => color == swatch.color) is some(swatch)
+        and swatch.thickness <= rounded_down(map.thickness(cover, scale))
+    }
+  }
 }
 
 test "every face gets a panel, even with no bone" {
