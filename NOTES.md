@@ -17,6 +17,7 @@
 11. Smoothing never turns air into rock, or rock into air.
 12. A margin changes no fragment or volume.
 13. Choosing a fragment changes no fragment's number or volume, and no total.
+14. No sheet shows more rock than the CSV map has at a spot, or shows a blank where it has a depth.
 
 ## Other rules
 - Bone is taken to be denser than the stone, unless `--bone lighter` says otherwise.
@@ -45,6 +46,7 @@
 - A `--fragment` that isn't a whole number of 1 or more is refused before the block is read, like any other bad option. Only the refusal of noise, or of no fragment, comes after a stop for no clear split or for air.
 - Thickness is measured straight in from a face, and doesn't count air. It says nothing about chipping at a slant.
 - A thickness is rounded down to six significant digits. A map's colors round down too, and the last one stands for that thickness or more.
+- Where a sheet's spots are under 2 pixels long, each pixel shows the thinnest rock among all the spots that it overlaps, and is blank only if none of them has a depth. With `--fragment`, the spots that are left out don't count. The ring is drawn over the colors.
 - A view has no perspective, and is zoomed to fit the block. Its bone is smoothed, which changes no volume or thickness. An SVG view lists the 20 largest fragments.
 - `view`, `depth` and `labels` print the threshold and the totals on standard error.
 - A row with commas is split only at them, so decimal commas are refused where spaces separate the readings. So are an empty file, a reading beyond ±1e100, and lines that end in CR alone.

@@ -29,6 +29,8 @@ Stone, bone and a pin are three groups, so the command asks for a threshold, eve
 - the fossil has under about 100 cells or 0.01% of the block, or fewer cells than the pin's blurred edge
 - the readings have almost no noise, and the edge has so few values that the stone's and the bone's pass for neighbors
 
+On a wide block's sheet, spots share pixels, and each pixel shows the thinnest rock among them. That holds at the sheet's own size or larger. Shrinking it can still hide thin bone, and the CSV map has every spot.
+
 `-o` can replace an earlier SVG or PPM picture. It won't replace readings, even invented ones, or a CSV map, which looks just like them. Remove those yourself, or choose another name.
 
 Each command has `--help`. The exit code is 1 for no clear split or for signs of air, 2 for bad input or options, and 3 if the output can't be written.
@@ -117,7 +119,7 @@ Only tested:
 - Handing your `--fragment`, your margin and a cell's sizes to the maps, and turning those lengths into whole numbers of one unit. Which fragment is named as the nearest, when there's a margin.
 - That a margin, or choosing a fragment, changes no fragment, volume or total. They're found before either is used, and can only be read after that.
 - That the largest fragment comes first.
-- Turning cells into millimeters, rounding down, and all that's printed or drawn. On small random blocks, with and without a margin, the survey, the labels and the CSV maps are compared with a plain model. So is the depth sheet, as read by its own legend and rulers, and so are the maps and the sheet of each fragment.
+- Turning cells into millimeters, rounding down, and all that's printed or drawn. On small random blocks, with and without a margin, the survey, the labels and the CSV maps are compared with a plain model. So is the depth sheet, as read by its own legend and rulers, and so are the maps and the sheet of each fragment. Sheets whose spots share pixels are read by the pixel, to see that none shows too much rock.
 - That the viewpoint never changes a volume. Volumes are worked out before the camera is made, and drawing can only read them.
 
 Checked as it runs: that a block has one reading for each cell, and any index or arithmetic that isn't proved.

@@ -19,11 +19,15 @@ const longest_side = 440.0
 const longest_legend = 792.0   // This leaves out the words after its last number.
 const narrowest_panel = 290.0  // This leaves room for the caption.
 
+// In pixels. A browser can drop a spot that's much smaller, even one of a whole pixel.
+const smallest_spot = 2.0
+
 data Style {
   scale: Scale,
   zoom: F64,           // pixels for each unit of length
   band: F64,           // the thickness that one color spans
   skipped_bands: F64,  // how many whole bands of rock cover all the bone
+  has_small_spots: Bool,
 }
 
 // `color` follows the legend's last number, and `room` is how many pixels it needs.
@@ -84,11 +88,23 @@ fn style_for(maps: [DepthMap], scale: Scale) -> Style {
 
   zoom = longest_side * (if maps.size == 1 { 2.0 } else { 1.0 }) / longest
   finest = min(scale.across, scale.down)
+  has_small_spots = maps.any(map => {
+    cell = map.face.cell_size(scale)
+    min(cell.across, cell.down) * zoom < smallest_spot
+  })
+
+  bare = Style { scale, zoom, band: finest, skipped_bands: 0, has_small_spots }
   thicknesses.sort_by(thickness => thickness)
-  thinnest = thicknesses.first() else return Style { scale, zoom, band: finest, skipped_bands: 0 }
+  thinnest = thicknesses.first() else return bare
   span = thicknesses[thicknesses.size * 4 / 5] - thinnest
   band = svg.round_step(max(span / F64(band_colors.size - 1), finest))
-  Style { scale, zoom, band, skipped_bands: (thinnest / band).floor() }
+  Style { ..bare, band, skipped_bands: (thinnest / band).floor() }
+}
+
+// Small spots are drawn by the pixel, so the sheet's pixels have to line up with the screen's. A
+// browser also stretches a sheet whose size isn't whole.
+fn Style.aligned(self, pixels: F64) -> F64 {
+  if @has_small_spots { pixels.ceil() } else { pixels }
 }
 
 // Rounds down, so that a color never promises more rock than there is.
@@ -120,8 +136,8 @@ pub fn draw(maps: [DepthMap], zone: Zone, footnote: Footnote) -> Text {
 
   bottom = heading_height + F64(min(maps.size, 2)) * row_height
   parts.push(svg.footnote(border, bottom - 20, footnote))
-  width = max(left, longest_legend + wording.room)
-  svg.document(width, bottom + svg.footnote_height(footnote), wording.title, parts)
+  width = style.aligned(max(left, longest_legend + wording.room))
+  svg.document(width, style.aligned(bottom + svg.footnote_height(footnote)), wording.title, parts)
 }
 
 fn legend(maps: [DepthMap], style: Style, wording: Wording) -> Html {
@@ -145,10 +161,33 @@ fn legend(maps: [DepthMap], style: Style, wording: Wording) -> Html {
   Html.join(parts)
 }
 
+// How a map is drawn along one of its edges. Each tile shows the spots from the first of its pair
+// up to the second. `size` is a tile's, and `length` is that of them all, in pixels.
+data Tiling { size: F64, length: F64, tiles: List<(Int, Int)> }
+
+// A tile is a spot, or else a pixel, which stands for every spot that it overlaps.
+fn Tiling.new(spots: Int, spot_length: F64, zoom: F64) -> Tiling {
+  (size, length) = (spot_length * zoom, F64(spots) * spot_length * zoom)
+  if size >= smallest_spot {
+    return Tiling { size, length, tiles: List.filled_by(spots, spot => (spot, spot + 1)) }
+  }
+
+  // The allowance is for floating-point error, which could add a pixel that has no spot.
+  pixels = (length * (1 - 1e-14)).ceil().to_int() else panic("a map fits on its sheet")
+  tiles = List.filled_by(pixels, pixel => {
+    (from, to) = ((F64(pixel) / size).floor(), (F64(pixel + 1) / size).ceil())
+    (from.to_int_clamped(0, spots), to.to_int_clamped(0, spots))
+  })
+
+  Tiling { size: 1, length: F64(pixels), tiles }
+}
+
 fn panel(map: DepthMap, zone: Zone, style: Style, left: F64, top: F64) -> Html {
   (width, height) = real_size(map, style.scale)
   cell = map.face.cell_size(style.scale)
   (cell_width, cell_height) = (cell.across * style.zoom, cell.down * style.zoom)
+  (columns, rows) =
+    (Tiling(map.width, cell.across, style.zoom), Tiling(map.height, cell.down, style.zoom))
   var parts: List<Html> = [
     label(0, -10, "{map.face.name.upper_ascii()}", size: 15),
     label(
@@ -158,12 +197,12 @@ fn panel(map: DepthMap, zone: Zone, style: Style, left: F64, top: F64) -> Html {
       size: 12,
       color: faint_ink,
     ),
-    svg.rectangle(0, 0, width * style.zoom, height * style.zoom, no_bone_color),
+    svg.rectangle(0, 0, columns.length, rows.length, no_bone_color),
     """
-      <g transform="scale({cell_width} {cell_height})" shape-rendering="crispEdges">{bands(map, style)}</g>
+      <g transform="scale({columns.size} {rows.size})" shape-rendering="crispEdges">{bands(map, style, columns, rows)}</g>
 
       """,
-    rulers(width, height, style),
+    rulers(width, height, rows.length, style),
   ]
 
   if map.thinnest() is some(spot) {
@@ -177,20 +216,26 @@ fn panel(map: DepthMap, zone: Zone, style: Style, left: F64, top: F64) -> Html {
     thickness = style.scale.length_text(rounded_down(map.thickness(spot.cover, style.scale)))
     fragment = zone.nearest_fragment(spot.cover.end)
     caption = "{wording_for(zone).ring}: {thickness}, over fragment {fragment}"
-    parts.push(label(0, height * style.zoom + 40, caption))
+    parts.push(label(0, rows.length + 40, caption))
   }
 
   """
-    <g id="{map.face.name}" transform="translate({px(left)} {px(top)})">{Html.join(parts)}</g>
+    <g id="{map.face.name}" transform="translate({px(style.aligned(left))} {px(style.aligned(top))})">{Html.join(parts)}</g>
 
     """
 }
 
-// Makes one path for each color, of the runs of cells that have it.
-fn bands(map: DepthMap, style: Style) -> Html {
+// Makes one path for each color, of the runs of tiles that have it. A tile has the color of the
+// thinnest rock among its spots.
+fn bands(map: DepthMap, style: Style, columns: Tiling, rows: Tiling) -> Html {
   var paths = List.filled<Text>(band_colors.size, "")
   spots = map.covers.map(spot => spot.map(cover => style.band_of(map, cover)))
-  for y, row in spots.chunks(map.width).list() {
+  for y, (top, bottom) in rows.tiles {
+    lines = spots[top * map.width..bottom * map.width].chunks(map.width).list()
+    row = columns.tiles.map(((left, right)) => {
+      lines.filter_map(line => line[left..right].filter_map(band => band).min()).min()
+    })
+
     var x = 0
     for run in row.chunks_by(band => band) {
       if run[0] is some(band) { paths[band].add("M{x} {y}h{run.size}v1h-{run.size}z") }
@@ -208,10 +253,9 @@ fn bands(map: DepthMap, style: Style) -> Html {
   Html.join(parts)
 }
 
-// Marks distances from the map's left and upper edges.
-fn rulers(width: F64, height: F64, style: Style) -> Html {
+// Marks distances from the map's left and upper edges. `bottom` is its lower edge, in pixels.
+fn rulers(width: F64, height: F64, bottom: F64, style: Style) -> Html {
   step = svg.round_step(45 / style.zoom)
-  bottom = height * style.zoom
   var parts = List<Html>(), mark = 0
   while F64(mark) * step <= max(width, height) {
     distance = F64(mark) * step

@@ -2,7 +2,7 @@ import random
 import sim
 import ./depth { Face }
 import ./scale { Millimeters }
-import ./sheet_reader { Sheet, read_sheet }
+import ./sheet_reader { Sheet, elements, number, read_sheet }
 import ./sketches { survey_of }
 
 fn sheet(sketch: Str, faces: [Face], scale: Scale = Scale {}) -> Text {
@@ -80,6 +80,30 @@ test "no pixel shows more rock than the map has at a spot, or a blank over a dep
       expect drawn.legend.first_where(swatch => color == swatch.color) is some(swatch)
         and swatch.thickness <= rounded_down(map.thickness(cover, scale))
     }
+  }
+}
+
+test "a pixel shows the thinnest of just the spots that it overlaps" {
+  // Each pixel has two and a half spots.
+  rocks: List<Int?> = [2, 1, none, none, none, none, none, 3, 0, 4, none, none, none, none, none]
+  covers = List.filled_by(2200, spot => rocks[spot % 15].map(rock => Cover { rock, end: 0 }))
+  survey = survey_of("#")
+  map = DepthMap { face: :top, width: 2200, height: 1, covers }
+  drawn = read_sheet(draw([map], Zone(survey, 0, Scale {}), Footnote {}))
+  shown = List.filled_by(6, x => {
+    color = drawn.panels[0].color_at(F64(x), 0)
+    drawn.legend.first_where(swatch => color == swatch.color)?.thickness
+  })
+
+  expect shown == [1.0, none, 3.0, 0.0, none, none] and drawn.panels[0].size == (880, 1)
+}
+
+test "a sheet with small spots is laid out in whole pixels" {
+  text = sheet("#".repeat(each(300, 440, 1001)), Face.all, Scale { down: 1.3 })
+  page = elements(text, "svg")[0]
+  corners = read_sheet(text).panels.map(panel => panel.corner)
+  for (x, y) in corners + [(number(page, "width"), number(page, "height"))] {
+    expect x == x.floor() and y == y.floor()
   }
 }
 
