@@ -98,6 +98,20 @@ test "damage in the last line leaves nothing printed or saved, by any command" w
   })
 }
 
+test "a spreadsheet's error mark doesn't drop readings" with scenarios {
+  with_tool(() => {
+    slice = "#N/A,170,170\n100,100,100\n100,100,170\n"
+    expect run_command("survey - -t 135 --smallest 1", input: "{slice}\n{slice}")
+      == refusal(2, "standard input, line 1: \"#N/A\" isn't a density reading")
+    expect run_command("labels - -t 135", input: "100\t170\t#DIV/0!\n100\t100\t#DIV/0!\n")
+      == refusal(2, "standard input, line 1: \"#DIV/0!\" isn't a density reading")
+
+    remarks =
+      "#slice 1\n100 100 100 # was #N/A\n100 100 100 #Note\n# N/A\n100 170 100\n100 100 170\n"
+    expect run_command("labels - -t 135", input: remarks).stdout == "0 0 0\n0 0 0\n\n0 1 0\n0 0 1\n"
+  })
+}
+
 const ask_for_threshold = "Look at `fossil histogram`, and give a threshold with --threshold"
 
 test "with no clear split, it asks for a threshold and then uses it" with scenarios {
