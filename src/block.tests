@@ -34,6 +34,25 @@ test "anything but a finite number is refused" {
   expect parse("1 {word}") fails Problem.not_a_reading(word)
 }
 
+const spreadsheet_errors: List<Text> = [
+  "#N/A", "#DIV/0!", "#VALUE!", "#REF!", "#NAME?", "#NUM!", "#NULL!",
+]
+
+// Marks that are in the same place in every slice leave the rest even, so nothing else notices.
+test "a block with an error mark for any of its readings is refused" {
+  (mark, marked_cells) = (each(spreadsheet_errors), each(1..16))
+  (separator, ending) = (each(" ", "\t", ",", " , "), each("", "\r", " # remark", "#remark"))
+  cells = List.filled_by<Text>(4, i => if (marked_cells >> i) % 2 == 1 { mark } else { "7" })
+  slice = cells.chunks(2).map(row => "{row.join(separator)}{ending}\n").join("")
+  expect parse("{slice}\n{slice}") fails Problem.not_a_reading(mark)
+}
+
+test "any other # starts a comment, which may hold an error mark" {
+  mark = each(spreadsheet_errors)
+  comment = each("# {mark}", "#{mark}", "#was {mark}", "{mark}ny", mark.lower_ascii(), "#NUMBER 2")
+  expect parse("1 2 {comment}\n{comment}\n3,4{comment}") == parse("1 2\n\n3 4")
+}
+
 expect parse("2,65 2,70") fails Problem.not_a_reading("65 2")
 expect parse("1,,2") fails Problem.missing_reading
 expect parse("1,2,") fails Problem.missing_reading
