@@ -50,6 +50,7 @@
 - A view has no perspective, and is zoomed to fit the block. Its bone is smoothed, which changes no volume or thickness. An SVG view lists the 20 largest fragments.
 - `view`, `depth` and `labels` print the threshold and the totals on standard error.
 - A row with commas is split only at them, so decimal commas are refused where spaces separate the readings. So are an empty file, a reading beyond ±1e100, and lines that end in CR alone.
+- A spreadsheet's error mark counts only in capitals, and not if a letter follows it, so `#n/a` and `#N/Apply` start comments.
 - `--out` replaces only an empty file, or an SVG or PPM picture. Any other file may hold readings, so it's refused with exit code 2. That includes an invented block, and a CSV map, which looks just like a slice with `-` for its lost readings.
 - Files are stacked in the order given. There's a warning if their numbers go neither up nor down. All the numbers in a name count, from the left, and a name that has none is passed over.
 

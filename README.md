@@ -74,7 +74,7 @@ Their limits:
 - The limits about air still stand, below and in NOTES.md. Air that's neither declared nor noticed is smoothed as if it were rock.
 
 ## Your own readings
-Write each row on a line, with spaces or commas between the numbers, and leave a blank line between slices. A `#` starts a comment. A line with only a comment, such as `# slice 2`, ends a slice just as a blank line does. **So a remark on its own line between two rows cuts the slice in two.** Put it after a row's readings, where it ends nothing. Slices can also be in separate files, named in order, and `-` reads standard input.
+Write each row on a line, with spaces or commas between the numbers, and leave a blank line between slices. A `#` starts a comment. A line with only a comment, such as `# slice 2`, ends a slice just as a blank line does. **So a remark on its own line between two rows cuts the slice in two.** Put it after a row's readings, where it ends nothing. A spreadsheet's `#N/A`, `#DIV/0!`, `#VALUE!`, `#REF!`, `#NAME?`, `#NUM!` or `#NULL!` starts no comment, and is refused as an unreadable reading. Any other mark, such as `#SPILL!`, is still a comment. Slices can also be in separate files, named in order, and `-` reads standard input.
 
 The first slice is the top of the block. Seen from above, its first row is at the back and its first column on the left.
 

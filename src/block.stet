@@ -1,7 +1,8 @@
 // A block of density readings, and the text that it's read from.
 //
 // Each line is a row of readings, with either spaces or commas between them. A # starts a
-// comment. A line with no readings, or the end of a file, ends a slice.
+// comment, unless it starts a spreadsheet's error mark. A line with no readings, or the end of a
+// file, ends a slice.
 import ./grid { Extent, Grid }
 
 // No unit of density comes near this limit, which keeps sums and differences finite.
@@ -69,7 +70,17 @@ pub fn Parser.add_line(edit self, line: [u8]) {
   if line.trim().has('\r') { fail Problem.carriage_return }
 
   (content, _) = line.cut('#')
+  if error_mark_at(line[content.size..]) is some(mark) { fail Problem.not_a_reading(mark) }
   if content.trim().is_empty() { @end_slice() } else { @add_row(content) }
+}
+
+// A spreadsheet writes one of these in place of a reading that it couldn't work out.
+const error_marks: List<Text> = ["#N/A", "#DIV/0!", "#VALUE!", "#REF!", "#NAME?", "#NUM!", "#NULL!"]
+
+// Returns the mark that the text starts with, unless that's just the start of a longer word.
+fn error_mark_at(text: [u8]) -> Text? {
+  mark = try error_marks.first_where(mark => text.starts_with(mark))
+  if text.get(mark.size) is some(next) and next.is_letter() { none } else { mark }
 }
 
 fn Parser.add_row(edit self, row: [u8]) {
