@@ -136,6 +136,17 @@ test "plain stone isn't split by its rounding" with scenarios {
   })
 }
 
+test "nor is it if it has three neighboring values with decimals" with scenarios {
+  (low, middle, high) = each(("264", "265", "266"), ("2.64", "2.65", "2.66"))
+  stone = "{low} ".repeat(20) + "{middle} ".repeat(60) + "{high} ".repeat(20)
+  with_tool(() => {
+    expect run_command("survey -", input: stone) == refusal(
+      1,
+      "the densities show no clear split between bone and stone. {ask_for_threshold}.",
+    )
+  })
+}
+
 test "a mask of 0 and 1 needs a threshold, even with air around it" with scenarios {
   (air, options) = each(("", ""), ("", "--air none"), ("-1000.5 -999 ", "--air=-999"))
   with_tool(() => {

@@ -1,6 +1,6 @@
 #!/usr/bin/env python3
 # Gives full-sized blocks the flaws that real scans have.
-import math, os, subprocess
+import math, os, random, subprocess
 
 
 def fossil(*arguments, block=None):
@@ -39,3 +39,9 @@ hollowed = practice_plus(lambda x, y, z: -100 * share((7.5 - math.dist((x, y, z)
 for options in [[], ["-t", "140"], ["--smooth", "1"]]:
     expect_stop(fossil("survey", "-", *options, block=hollowed), "--air=50.")
 assert "top 6 cells" in " ".join(fossil("survey", "-", "--air=50", block=hollowed).stdout.split())
+
+# Barren stone, which smoothing leaves with just three values.
+random.seed(1)
+rows = [" ".join("%.2f" % random.gauss(2.65, 0.02) for x in range(100)) + "\n" for row in range(10_000)]
+barren = "\n".join("".join(rows[at:at + 100]) for at in range(0, 10_000, 100))
+expect_stop(fossil("survey", "-", "--smooth", "2", block=barren), "give a threshold")
