@@ -207,6 +207,34 @@ test "a gap is clear if it covers over half of the range" {
   expect analyze([0, 25, 75, 100]).split == :one_group
 }
 
+// Up to 15 digits, which is all that a reading is sure to keep.
+type Digits = Int where -999_999_999_000_000 <= it <= 999_999_999_000_000
+
+test "a gap covers over half of the range just if it does as written, wherever the point is" (
+  start: Digits,
+  before: u8,
+  after: u8,
+) {
+  // The gap is within one last digit of half.
+  gap = Int(before) + Int(after) + 2 + each(-1, 0, 1)
+  digits = [0, 1 + Int(before), 1 + Int(before) + gap, 2 + Int(before) + gap + Int(after)]
+  widest = List.filled_by(3, i => digits[i + 1] - digits[i]).sorted()[2]
+  places = each(0, 1, 2, 5, 15, 60)
+  readings = digits.map(offset => decimal(start + offset, places))
+  expect (analyze(readings).split is :clear(_)) == (2 * widest > digits[3])
+}
+
+test "so is a third group set apart just by gaps that are wider than the groups, as written" (
+  start: Digits,
+  width: u8,
+) {
+  (gap, places) = (Int(width) + 2 + each(0, 1), each(0, 1, 2, 5))
+  groups = [(0, 4), (Int(width) + 2, 4), (Int(width) + 2 + gap, 8), (9001, 8)]
+  readings =
+    groups.flat_map(((offset, count)) => List.filled(count, decimal(start + offset, places)))
+  expect (gaps_around_middle_group(readings) is not none) == (gap > Int(width) + 2)
+}
+
 test "a gap is clear only with a hundredth of the readings on each side" {
   (common, rare) = each((1.0, 9.0), (9.0, 1.0))
   expect analyze(List.filled(99, common) + [rare]).split == :clear(5)
