@@ -18,6 +18,7 @@
 12. A margin changes no fragment or volume.
 13. Choosing a fragment changes no fragment's number or volume, and no total.
 14. No sheet shows more rock than the CSV map has at a spot, or shows a blank where it has a depth.
+15. Moving the decimal point in every reading never changes whether a gap covers over half of their range.
 
 ## Other rules
 - Bone is taken to be denser than the stone, unless `--bone lighter` says otherwise.
@@ -56,7 +57,7 @@
 
 ### Limits
 - Smoothing can erase thin bone, which no margin then protects, and can split a tiny barren block by chance. It takes air for rock if that air is neither declared nor noticed.
-- `--margin`, `--cell` and `--spacing` are exact to 15 significant digits. Any more may be rounded as they're read.
+- Gaps between readings, `--margin`, `--cell` and `--spacing` are exact to 15 significant digits. Any more may be rounded as they're read.
 - A third group can be missed if it has under 8 cells, or under 0.01% of them, or up to some 60 cells that no wide gap sets apart. If it lies between two large groups, the threshold can go through it.
 - Among four or more groups that are too small or too exact to make peaks, only the two widest gaps are found. The advice about air names the lower of those.
 - A `--threshold` that's given between the air and the stone leaves only one group below it, so that air isn't noticed.

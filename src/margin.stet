@@ -6,6 +6,7 @@ part margin_proofs
 
 import big { Integer }
 import parallel
+import ./decimals
 import ./grid { Cell, Grid, place_of }
 import ./line { gap, squared_gap }
 import ./scale { Scale }
@@ -35,14 +36,8 @@ pub spec fn Squares.is_within_margin(self, a: Cell, b: Cell) -> Bool {
 }
 
 fn Squares.new(margin: Margin, scale: Scale) -> Squares {
-  lengths = [F64(margin), scale.across, scale.down].map(
-    length => length.decimal_digits() else panic("a length is finite")
-  )
-  unit = min(lengths[0].1, min(lengths[1].1, lengths[2].1))
-  squares = lengths.map(((digits, exponent)) => {
-    Integer.from_int(10).pow(exponent - unit).mul_int(digits).pow(2)
-  })
-
+  squares =
+    decimals.in_one_unit([F64(margin), scale.across, scale.down]).map(length => length.pow(2))
   Squares { margin: squares[0], across: squares[1], down: squares[2] }
 }
 

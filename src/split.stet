@@ -3,6 +3,7 @@
 // Bone may be well under a hundredth of a block. A method that balances two groups, such as Otsu's,
 // then cuts the stone in half, so this looks for a deep valley between two peaks.
 import parallel
+import ./decimals
 
 const max_bins = 64
 const max_outlier_bins = 8
@@ -289,14 +290,22 @@ fn smoothed(counts: [Int]) -> List<Int> {
 // over half of their range, with at least a hundredth of them on each side.
 fn gap_threshold(sorted: [F64]) -> F64? {
   fewest = sorted.size.ceil_div(100)
-  range = sorted[sorted.size - 1] - sorted[0]
+  range = range_of(sorted)
   for i in fewest..=sorted.size - fewest {
-    if (sorted[i] - sorted[i - 1]) * 2 > range {
-      return round_number_between(sorted[i - 1], sorted[i])
+    // The rough test is quick, and leaves at most a few gaps for the exact one.
+    (low, high) = (sorted[i - 1], sorted[i])
+    if (high - low) * 4 > range and is_wider(low, high, sorted, times: 2) {
+      return round_number_between(low, high)
     }
   }
 
   none
+}
+
+// Whether so many `times` a gap is more than the range of some readings, as they're all written.
+fn is_wider(low: F64, high: F64, sorted: [F64], times: Int = 1) -> Bool {
+  whole = decimals.in_one_unit([low, high, sorted[0], sorted[sorted.size - 1]])
+  whole[1].sub(whole[0]).mul_int(times).compare(whole[3].sub(whole[2])) > 0
 }
 
 // Readings with no noise may have just two values. Those fill neighboring bins, with no valley.
@@ -333,7 +342,7 @@ fn widest_gap(sorted: [F64], apart_from: Int = 0) -> Int? {
 // Returns the middle of the gap between two groups, if it's wider than either of them.
 fn gap_between(lighter: [F64], denser: [F64], all: [F64]) -> F64? {
   (low, high) = (lighter[lighter.size - 1], denser[0])
-  if high - low <= max(low - lighter[0], denser[denser.size - 1] - high) { return none }
+  if not is_wider(low, high, lighter) or not is_wider(low, high, denser) { return none }
   if are_consecutive(low, high, all) { return none }
   round_number_between(low, high)
 }
