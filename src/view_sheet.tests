@@ -19,6 +19,12 @@ test "a hidden fragment is listed, but has no number on the picture" {
   expect sheet("# . # #", turn: 90).count("<circle") == 4
 }
 
+test "so has one that only peeps through a hole in another" {
+  wall = "..... ..... #####"
+  drawn = sheet("{wall} | {wall} | ..#.. ..... ##.## | {wall} | {wall}")
+  expect drawn.count(">1</text>") == 2 and drawn.count(">2</text>") == 1
+}
+
 // Seen from the front, this block's 8 columns fill nine tenths of the picture's 64 pixels.
 const wide_block = "#....### | ........"
 const cell_pixels = 7.2

@@ -1,6 +1,6 @@
 #!/usr/bin/env python3
 # Gives full-sized blocks the flaws that real scans have.
-import math, os, random, subprocess
+import math, os, random, re, subprocess
 
 
 def fossil(*arguments, block=None):
@@ -45,3 +45,8 @@ random.seed(1)
 rows = [" ".join("%.2f" % random.gauss(2.65, 0.02) for x in range(100)) + "\n" for row in range(10_000)]
 barren = "\n".join("".join(rows[at:at + 100]) for at in range(0, 10_000, 100))
 expect_stop(fossil("survey", "-", "--smooth", "2", block=barren), "give a threshold")
+
+# From here the skull hides nearly all of fragment 6, so that's numbered only in the list.
+badges = re.findall(r"<circle cx='([\d.]+)'[^>]*><text[^>]*>(\d+)<", fossil("view", "-", block=practice).stdout)
+assert [number for x, number in badges if float(x) < 960] == list("123457"), badges
+assert [number for x, number in badges if float(x) > 960] == list("1234567"), badges
