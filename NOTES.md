@@ -48,7 +48,7 @@
 - Thickness is measured straight in from a face, and doesn't count air. It says nothing about chipping at a slant.
 - A thickness is rounded down to six significant digits. A map's colors round down too, and the last one stands for that thickness or more.
 - Where a sheet's spots are under 2 pixels long, each pixel shows the thinnest rock among all the spots that it overlaps, and is blank only if none of them has a depth. With `--fragment`, the spots that are left out don't count. The ring is drawn over the colors.
-- A view has no perspective, and is zoomed to fit the block. Its bone is smoothed, which changes no volume or thickness. An SVG view lists the 20 largest fragments.
+- A view has no perspective, and is zoomed to fit the block. Its bone is smoothed, which changes no volume or thickness. An SVG view lists the 20 largest fragments. A badge is left out of the picture, but not the list, if its circle would cover more pixels of all the other fragments together than of its own.
 - `view`, `depth` and `labels` print the threshold and the totals on standard error.
 - A row with commas is split only at them, so decimal commas are refused where spaces separate the readings. So are an empty file, a reading beyond ±1e100, and lines that end in CR alone.
 - A spreadsheet's error mark counts only in capitals, and not if a letter follows it, so `#n/a` and `#N/Apply` start comments.

@@ -12,6 +12,7 @@ import ./svg { Footnote, faint_ink, ink, label, px }
 const most_listed = 20
 const list_width = 440.0
 const row_height = 26.0
+const badge_radius = 9
 const light_ink = "#e6d9c3"
 
 pub fn draw(view: View, seen_by: Camera, survey: Survey, scale: Scale, footnote: Footnote) -> Text {
@@ -27,7 +28,11 @@ pub fn draw(view: View, seen_by: Camera, survey: Survey, scale: Scale, footnote:
   fragments = survey.kept_fragments()
   var y = 82.0
   for fragment in fragments.first_items(most_listed) {
-    if visible_middle(view, fragment) is some(at) { parts.push(badge(fragment, at)) }
+    if visible_middle(view, fragment) is some(at)
+        and not covers_more_of_others(view, fragment, at) {
+      parts.push(badge(fragment, at))
+    }
+
     parts.push(badge(fragment, vec2(left + 10, y - 5)))
     parts.push(label(left + 30, y, scale.volume_text(fragment.size), size: 14))
     y += row_height
@@ -52,7 +57,26 @@ pub fn draw(view: View, seen_by: Camera, survey: Survey, scale: Scale, footnote:
 fn badge(fragment: Fragment, at: Pixel) -> Html {
   color = "#{render.color_of(fragment.number).hex(6)}"
   number = label(at.x, at.y + 4, "{fragment.number}", size: 11, anchor: :middle)
-  "<circle cx='{px(at.x)}' cy='{px(at.y)}' r='9' fill='{color}' stroke='{ink}'/>{number}"
+  "<circle cx='{px(at.x)}' cy='{px(at.y)}' r='{badge_radius}' fill='{color}' stroke='{ink}'/>{number}"
+}
+
+// A badge there would seem to name another bone. It covers the pixels whose middles are within it.
+fn covers_more_of_others(view: View, fragment: Fragment, at: Pixel) -> Bool {
+  (width, height) = (view.picture.width, view.picture.height)
+  (column, row) = (at.x.to_int_clamped(), at.y.to_int_clamped())
+  var own = 0, others = 0
+  for y in max(row - badge_radius, 0)..min(row + badge_radius, height) {
+    for x in max(column - badge_radius, 0)..min(column + badge_radius, width) {
+      shown = view.fragments[y * width + x]
+      if shown == 0 or (vec2(F64(x) + 0.5, F64(y) + 0.5) - at).length() > F64(badge_radius) {
+        continue
+      }
+
+      if shown == fragment.number { own += 1 } else { others += 1 }
+    }
+  }
+
+  others > own
 }
 
 // Of the pixels that show a fragment, returns the one nearest to their middle.
