@@ -1,7 +1,7 @@
 # Notes
 
 ## Open questions
-- What should `depth --fragment` show where another kept fragment, or its margin, lies in the way? The ticket asks how deep to chip for the chosen one, but chipping that deep would break rules 5 and 10. So such a spot shows the depth to what's in the way. Should it have a mark of its own too?
+- Should the rule for a hollow apply with `--bone lighter`? The readings below the threshold are then the bone's, so bone that reads near 0 can pass for a hollow. A practice block with a `--contrast` of about -85 to -100 now stops for air even with `--threshold`, though practice blocks are to keep their answers. The rule is applied as the ticket words it, and `--air none` gives the old answer.
 
 ## Rules that must always hold
 1. Every bone cell belongs to exactly one numbered fragment, and no other cell belongs to any. Bone cells that touch are in the same fragment, and bone that isn't joined is in different ones.
@@ -43,7 +43,7 @@
 - `--smooth` takes 0, 1 or 2. Each reading that isn't declared air becomes the median of such readings within that many cells along each axis, whatever `--spacing` is. There are just fewer at the block's edge, and the median of an even count is the lower of the two in the middle. All but the checks for groups below the threshold and for a hollow work on the smoothed readings.
 - With `--margin`, a map stops at the first cell, even one of air, that's less than the margin from a kept fragment. Distance is the straight line between two cells' nearest points, even through air. Just the margin is far enough, as the numbers are written, so three cells of 0.3 make 0.9.
 - With a margin, `over` names the kept fragment that's nearest to that first cell, or the lower number in a tie. The margin itself is shown with all its digits.
-- With `--fragment`, a spot is shown if its line has a cell of that fragment, or one that's less than the margin from it, even behind another fragment. It has the same depth as on the map of the whole block. The ring's caption names the fragment that chipping there meets first, which may not be the chosen one.
+- With `--fragment`, a spot is shown if its line has a cell of that fragment, or one that's less than the margin from it, even behind another fragment. It has the same depth as on the map of the whole block, with no mark of its own if another fragment is in the way. The ring's caption names the fragment that chipping there meets first, which may not be the chosen one.
 - A `--fragment` that isn't a whole number of 1 or more is refused before the block is read, like any other bad option. Only the refusal of noise, or of no fragment, comes after a stop for no clear split or for air.
 - Thickness is measured straight in from a face, and doesn't count air. It says nothing about chipping at a slant.
 - A thickness is rounded down to six significant digits. A map's colors round down too, and the last one stands for that thickness or more.
@@ -58,7 +58,7 @@
 ### Limits
 - Smoothing can erase thin bone, which no margin then protects, and can split a tiny barren block by chance. It takes air for rock if that air is neither declared nor noticed.
 - Gaps between readings, `--margin`, `--cell` and `--spacing` are exact to 15 significant digits. Any more may be rounded as they're read.
-- A third group can be missed if it has under 8 cells, or under 0.01% of them, or up to some 60 cells that no wide gap sets apart. If it lies between two large groups, the threshold can go through it.
+- A third group can be missed if it has under 8 cells, or under 0.01% of them, or up to some 60 cells that no wide gap sets apart. If it lies between two large groups, the threshold can go through it. README.md says when a pin can hide the fossil.
 - Among four or more groups that are too small or too exact to make peaks, only the two widest gaps are found. The advice about air names the lower of those.
 - A `--threshold` that's given between the air and the stone leaves only one group below it, so that air isn't noticed.
 - With `--bone lighter`, the blurred skin between air and stone is taken for bone: a shell round the block, with no rock over it. Raising `--air` to just below the bone's density removes most of it.

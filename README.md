@@ -45,7 +45,7 @@ Each command has `--help`. The exit code is 1 for no clear split or for signs of
 
 Each map still spans its whole face, and the totals are still those of the whole block. The colors, rings and captions go by the spots over that fragment. With `--margin`, those are the spots whose lines have a cell that's too near to it.
 
-- **Where another kept fragment is in the way, the depth stops there,** or at its margin, so that you never chip through one bone to reach another. On jaw.svg, the ring on the bottom is 22 mm over the jaw itself. The one on top says `36 mm, over fragment 1`, since the skull comes first. So dig from below.
+- **Where another kept fragment is in the way, the depth stops there,** or at its margin, so that you never chip through one bone to reach another. On jaw.svg, the ring on the bottom is 22 mm over the jaw itself. The one on top says `36 mm, over fragment 1`, since the skull comes first. So dig from below. Such a spot has no mark of its own, and only the ring's caption says which bone is met.
 - **A spot that's left out isn't safe to chip through,** since other bone may lie under it. It's `x` in a CSV map, and `not over fragment 2` on a sheet.
 
 The number of noise, or of no fragment, is refused with exit code 2, and the message says how many fragments were kept.
@@ -69,8 +69,8 @@ Smoothing shaves the bone, so use a margin with it. Without one, 32% of the spot
 **`--margin LENGTH`** has `survey` and `depth` show the safe depth, which is the rock over the first cell that's less than that far from a kept fragment, in any direction, even through air. So the marked area spreads sideways too, and a spot is blank only if you can chip right through. It's in millimeters with `--cell`, and otherwise in cells. Cells that touch are 0 apart, and just the margin is far enough. `over` names the fragment that's nearest to that first cell.
 
 Their limits:
-- **Smoothing can erase thin bone, which no margin then protects.** Nor does noise get a margin.
-- Smoothing can split a tiny barren block by chance.
+- **Smoothing can erase thin bone, which no margin then protects.** It shaves the rest, so a few spots that a sheet calls safe are too deep. Nor does noise get a margin.
+- Smoothing can split a tiny barren block by chance. It can split a large one whose readings go in steps of more than one last digit, such as 1600 and 1616, or are whole numbers divided by 255.
 - The limits about air still stand, below and in NOTES.md. Air that's neither declared nor noticed is smoothed as if it were rock.
 
 ## Your own readings
@@ -93,8 +93,17 @@ Air that counts as rock makes the maps show too much. So without `--air`, signs 
 
 The block is held in memory. One of 130 million cells takes about 3 GB, and under 10 seconds to survey or draw on four cores. With `--smooth 2 --margin 30`, that's 5 GB and 40 seconds, or about 15 seconds for 40 million cells, which slow/speed.sh holds to under a minute.
 
+## Other limits
+None of these gets a warning:
+- **An `--air` that's too low can turn a boulder into a fossil.** With stone near 100 in air near 5, `--air 0` keeps the whole boulder as one fragment.
+- **A small hollow counts as rock,** even with a sharp edge, if the rule above misses it and it's under 0.01% of the block.
+- **A slice that's given twice, or left out,** changes the depths by a slice.
+- **A few dense specks can hide a faint fossil.** The threshold then sets the specks apart, and no fragment is kept.
+
+The warnings about files out of order, and about more bone than stone, are only on standard error, and not on a sheet.
+
 ## What's proved, and what's tested
-The proofs about fragments and depth start once each reading has been sorted into air, stone or bone, and stop at counts of cells, before anything is printed or drawn. **They can't tell whether that sorting fits the real block.** Air that's taken for stone, or bone that's missed, makes a map show too much rock. REVIEWS.md has cases where air goes unnoticed, and where plain stone is split.
+The proofs about fragments and depth start once each reading has been sorted into air, stone or bone, and stop at counts of cells, before anything is printed or drawn. **They can't tell whether that sorting fits the real block.** Air that's taken for stone, or bone that's missed, makes a map show too much rock. The limits above include cases where air goes unnoticed, and where plain stone is split.
 
 Proved, for every block:
 - **Fragments.** Every bone cell has exactly one fragment number, and no other cell has one. Two bone cells have the same number if they're joined by touching bone, and only then. No number is skipped.
@@ -111,14 +120,14 @@ Only tested:
 - Reading the slices, whatever parts them, and stacking the files in order.
 - Sorting each reading into air, stone or bone by the threshold, `--air` and `--bone`. Smoothing tells air from rock in the same way.
 - Telling a picture from any other file, and from this run's own inputs.
-- Making the histogram, allowing for chance, the rules for gaps and for rounding, finding a third group, and placing the threshold.
+- Making the histogram, allowing for chance, the rules for gaps and for rounding, finding a third group, even beside a pin, and placing the threshold.
 - Finding the signs of air, which are groups below a given threshold, the rule about a third and a hollow, and the density that's offered for it. That `--air none` gives the same answers as a run that needs no `--air`.
 - The warnings about air, on the sheets too, about more bone than stone, and about files out of order.
 - What `histogram --under` leaves out.
 - That a smoothed reading is the median of those around it. That smoothing is given your `--air`, and that the check for groups is given the readings as scanned.
 - Handing your `--fragment`, your margin and a cell's sizes to the maps, and turning those lengths into whole numbers of one unit. Which fragment is named as the nearest, when there's a margin.
 - That a margin, or choosing a fragment, changes no fragment, volume or total. They're found before either is used, and can only be read after that.
-- That the largest fragment comes first.
+- That the largest fragment comes first, and which badges a view leaves out.
 - Turning cells into millimeters, rounding down, and all that's printed or drawn. On small random blocks, with and without a margin, the survey, the labels and the CSV maps are compared with a plain model. So is the depth sheet, as read by its own legend and rulers, and so are the maps and the sheet of each fragment. Sheets whose spots share pixels are read by the pixel, to see that none shows too much rock.
 - That the viewpoint never changes a volume. Volumes are worked out before the camera is made, and drawing can only read them.
 

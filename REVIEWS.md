@@ -1,4 +1,5 @@
 # Reviews
+These describe the program as it was at each commit. The blurred pin, both hollows, the three values with decimals, the wide sheet and the error marks have since been fixed. README.md gives the rest as limits.
 
 ## 2027-01-07, at 3536b51
 
