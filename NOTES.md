@@ -1,8 +1,5 @@
 # Notes
 
-## Open questions
-- Should the rule for a hollow apply with `--bone lighter`? The readings below the threshold are then the bone's, so bone that reads near 0 can pass for a hollow. A practice block with a `--contrast` of about -85 to -100 now stops for air even with `--threshold`, though practice blocks are to keep their answers. The rule is applied as the ticket words it, and `--air none` gives the old answer.
-
 ## Rules that must always hold
 1. Every bone cell belongs to exactly one numbered fragment, and no other cell belongs to any. Bone cells that touch are in the same fragment, and bone that isn't joined is in different ones.
 2. No bone goes missing. The fragments that are kept and those dropped as noise add up to all the bone cells.

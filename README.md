@@ -89,7 +89,7 @@ The first slice is the top of the block. Seen from above, its first row is at th
 Air that counts as rock makes the maps show too much. So without `--air`, signs of air stop the command, with nothing printed or saved, and it offers both `--air=DENSITY` and `--air=none`:
 - With `--threshold` or `--smooth`, it stops if the readings below the threshold, as scanned, fall into groups of their own.
 - Without `--threshold`, it stops if the median of the readings below the threshold that it chose is less than a third of the median of the rest, as for a barren boulder in air. That goes for either `--bone`. **Air that reads higher than that isn't noticed,** and the rock can then come out as one big fragment.
-- Failing those, it looks for a hollow, even one with a blurred edge. It takes the median of the readings below the threshold, as scanned. If that's above 0, it stops for 8 or more touching cells that each read under a third of it, and offers half of the median. **That misses** a hollow with fewer such cells, such as a thin crack that's all edge, and one whose air or filling reads a third of the median or more, as when every reading has 2,000 added. It also misses any hollow if the median is 0 or less, or if you give `--air`. With `--bone lighter`, that median is the bone's.
+- Failing those, it looks for a hollow, even one with a blurred edge. It takes the median of the readings below the threshold, as scanned. If that's above 0, it stops for 8 or more touching cells that each read under a third of it, and offers half of the median. **That misses** a hollow with fewer such cells, such as a thin crack that's all edge, and one whose air or filling reads a third of the median or more, as when every reading has 2,000 added. It also misses any hollow if the median is 0 or less, or if you give `--air`. With `--bone lighter`, that median is the bone's, so bone that reads near 0 looks like air and stops the command. `--air none` answers that.
 
 The block is held in memory. One of 130 million cells takes about 3 GB, and under 10 seconds to survey or draw on four cores. With `--smooth 2 --margin 30`, that's 5 GB and 40 seconds, or about 15 seconds for 40 million cells, which slow/speed.sh holds to under a minute.
 
