@@ -47,7 +47,7 @@ test "a block with an error mark for any of its readings is refused" {
   expect parse("{slice}\n{slice}") fails Problem.not_a_reading(mark)
 }
 
-test "any other # starts a comment, which may hold an error mark" {
+test "a # that starts no error mark starts a comment, which may hold one" {
   mark = each(spreadsheet_errors)
   comment = each("# {mark}", "#{mark}", "#was {mark}", "{mark}ny", mark.lower_ascii(), "#NUMBER 2")
   expect parse("1 2 {comment}\n{comment}\n3,4{comment}") == parse("1 2\n\n3 4")

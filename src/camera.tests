@@ -34,7 +34,7 @@ test "the whole block is in the picture, and a point's ray passes through it" (
   expect camera.ray_through(vec2(1.0, 150.0)) is none
 }
 
-test "slices that are further apart look it" {
+test "slices that are further apart are drawn further apart" {
   camera = camera_at(0, 0, spacing: 2)
   step = camera.project(vec3(1.0, 0.0, 1.0)) - camera.project(vec3(0.0, 0.0, 0.0))
   expect step.y.is_near(2 * step.x, 1e-9) and step.x > 0

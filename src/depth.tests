@@ -86,7 +86,7 @@ test "the way to one fragment stops at another, but not at noise" {
   expect fragment_csv(sketch, 2, :bottom) == "x,0,x,x,x"
 }
 
-test "it stops at another's margin too, even if that fragment is off to the side" {
+test "the way to one fragment stops at another's margin, even if that one is off to the side" {
   sketch = "...... | ...... | ....#. | ...... | ...... | ...... | ###..."
   expect fragment_csv(sketch, 1, :top, margin: 1) == "5,5,5,1,x,x"
 }

@@ -131,7 +131,7 @@ test "a sheet of one fragment names it, and goes by the spots that are shown" {
   expect drawn.panels[0].captions[2] == "Thinnest at the ring: 3 cells, over fragment 2"
 }
 
-test "with a margin, it doesn't call the spots that are left out safe" {
+test "with a margin, a sheet of one fragment doesn't call the spots that are left out safe" {
   expect top_sheet("##...#", 2, margin: 1.5).notes == [
     "Safe depth for fragment 2, with a margin of 1.5 cells from every fragment",
     "cells or more of safe depth",
@@ -139,7 +139,7 @@ test "with a margin, it doesn't call the spots that are left out safe" {
   ]
 }
 
-test "its caption names the fragment that's in the way at the ring" {
+test "on a sheet of one fragment, the caption names the one that's in the way at the ring" {
   expect top_sheet(".. | ## | .. | #.", 2).panels[0].captions[2]
     == "Thinnest at the ring: 1 cell, over fragment 1"
 }

@@ -114,7 +114,7 @@ test "a spreadsheet's error mark doesn't drop readings" with scenarios {
 
 const ask_for_threshold = "Look at `fossil histogram`, and give a threshold with --threshold"
 
-test "with no clear split, it asks for a threshold and then uses it" with scenarios {
+test "with no clear split, a survey asks for a threshold and then uses it" with scenarios {
   with_tool(() => {
     write_file("ramp", "1 2 3 4 5")
     expect run_command("survey ramp") == refusal(
@@ -136,7 +136,7 @@ test "plain stone isn't split by its rounding" with scenarios {
   })
 }
 
-test "nor is it if it has three neighboring values with decimals" with scenarios {
+test "plain stone isn't split if it has three neighboring values with decimals" with scenarios {
   (low, middle, high) = each(("264", "265", "266"), ("2.64", "2.65", "2.66"))
   stone = "{low} ".repeat(20) + "{middle} ".repeat(60) + "{high} ".repeat(20)
   with_tool(() => {
@@ -471,7 +471,8 @@ test "with three groups below the threshold, the stop names the lowest place whe
   })
 }
 
-test "so does the warning, among the groups that --air leaves" with scenarios {
+test "the warning about air names the lowest place where the groups that --air leaves part"
+    with scenarios {
   (air, valley) = each((-2000, -300), (-300, 950))
   with_tool(() => {
     warned = run_command("labels - -t 1850 --air={air}", input: layers(jacketed_layers))
@@ -817,7 +818,8 @@ test "a crack that smoothing would hide stops every command, whoever chose the t
   })
 }
 
-test "with an --air that's too low, that crack gets a warning, on the sheet too" with scenarios {
+test "with an --air that's too low, a crack that smoothing hides gets a warning, on the sheet too"
+    with scenarios {
   with_tool(() => {
     drawn =
       run_command("depth - --smooth 1 --air=-2000 {each("", "-t 1850")}", input: cracked_block)
@@ -1128,7 +1130,8 @@ test "noise, or a number that no fragment has, is refused with the count that wa
   })
 }
 
-test "a stop for air, or for no clear split, comes before that" with scenarios {
+test "a stop for air, or for no clear split, comes before the refusal of a --fragment"
+    with scenarios {
   with_tool(() => {
     options = "--smallest 2 --face top --format csv --fragment 9"
     expect run_command("depth - -t 135 {options}", input: worn_block)
@@ -1417,7 +1420,7 @@ test "files that a shell has put out of order get a warning" with scenarios {
   })
 }
 
-test "so do files that have another number after the slice's" with scenarios {
+test "files out of order get a warning even if another number follows the slice's" with scenarios {
   with_tool(() => {
     for slice in [1, 2, 10] { write_file("s{slice}_16bit", "1 1 9") }
     expect run_command("survey s1_16bit s10_16bit s2_16bit --air none").stderr
@@ -1586,7 +1589,7 @@ test "a depth sheet, read by its own legend and rulers, agrees with a plain mode
   })
 }
 
-test "so do the sheets and the CSV maps of each fragment" with scenarios {
+test "the sheets and the CSV maps of each fragment agree with a plain model" with scenarios {
   seed = each(0..40)
   block = Specimen(seed, has_margin: each(false, true))
   with_tool(() => {

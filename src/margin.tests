@@ -28,7 +28,7 @@ test "exactly the margin is far enough, as the numbers are written" {
   expect marks(sketch, 0.900000000000001, scale) == "xxxxx."
 }
 
-test "so it is at a slant" {
+test "exactly the margin is far enough at a slant, as the numbers are written" {
   // The last cell is 3 columns of 0.1 and 2 slices of 0.2 from the bone.
   sketch = "#....|.....|.....|....."
   scale = Scale { across: 0.1, down: 0.2, is_known: true }

@@ -42,7 +42,7 @@ pub fn Rule.material_of(self, reading: F64) -> Material {
   if is_bone { :bone } else { :stone }
 }
 
-test "readings on and beside each limit" {
+test "a reading on the air's limit is air, and one on the threshold is the denser material" {
   readings = [0.0, 0.1, 4.9, 5.0]
   denser = Rule { threshold: 5, air: 0.0 }
   lighter = Rule { ..denser, bone: :lighter }

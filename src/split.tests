@@ -111,15 +111,15 @@ test "stone and bone are never lumped together, whatever else is in the block" (
   expect analyze((groups + edge).map(reading => reading.round() / unit)).split is not :clear(_)
 }
 
-test "nor are they if the edge has no readings near them" {
+test "stone and bone aren't lumped together if a pin's edge has no readings near them" {
   pin = Group { count: 300, mean: 150_000, spread: 8 }
   edge = List.filled_by(600, i => 2000 + 245 * F64(i))
   readings = draw([stone, Group { count: 500, mean: 170, spread: 10 }, pin]) + edge
   expect analyze(readings.map(reading => reading.round())).split is :several([low, _]) and low < 170
 }
 
-// They can be if the edge has so few values that 100 and 170 pass for neighbors, as README.md says.
-test "nor are they if the readings have no noise" {
+// An edge with so few values that 100 and 170 pass for neighbors does lump them, as README.md says.
+test "stone and bone aren't lumped together beside a pin if the readings have no noise" {
   (seed, pin) = (each(1..4), each(-2000.0, 600.0, 30_000.0))
   groups = [
     stone,
@@ -224,7 +224,7 @@ test "a gap covers over half of the range just if it does as written, wherever t
   expect (analyze(readings).split is :clear(_)) == (2 * widest > digits[3])
 }
 
-test "so is a third group set apart just by gaps that are wider than the groups, as written" (
+test "a third group is set apart just by gaps that are wider than the groups, as written" (
   start: Digits,
   width: u8,
 ) {

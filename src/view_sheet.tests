@@ -20,7 +20,7 @@ test "a hidden fragment is listed, but has no number on the picture" {
   expect sheet("# . # #", turn: 90).count("<circle") == 4
 }
 
-test "so has one that only peeps through a hole in another" {
+test "a fragment that only peeps through a hole in another is listed, but has no badge" {
   wall = "..... ..... #####"
   drawn = sheet("{wall} | {wall} | ..#.. ..... ##.## | {wall} | {wall}")
   expect drawn.count(">1</text>") == 2 and drawn.count(">2</text>") == 1
