@@ -6,6 +6,7 @@ import server/scenarios {
 import ./grid { Cell, Grid }
 import ./model { Piece, Side, Specimen, has_hollow, sides }
 import ./sheet_reader { Panel, Sheet, elements, number, read_sheet, words_in }
+import ./sketches { readings_of, text_of }
 
 fn with_tool(scene: fn()) { scenarios.run(main, autostart: false, scene) }
 
@@ -114,13 +115,13 @@ test "a spreadsheet's error mark doesn't drop readings" with scenarios {
 
 const ask_for_threshold = "Look at `fossil histogram`, and give a threshold with --threshold"
 
+const no_clear_split =
+  refusal(1, "the densities show no clear split between bone and stone. {ask_for_threshold}.")
+
 test "with no clear split, a survey asks for a threshold and then uses it" with scenarios {
   with_tool(() => {
     write_file("ramp", "1 2 3 4 5")
-    expect run_command("survey ramp") == refusal(
-      1,
-      "the densities show no clear split between bone and stone. {ask_for_threshold}.",
-    )
+    expect run_command("survey ramp") == no_clear_split
     expect run_command("histogram ramp").stdout.lines().size == 6
     expect run_command("survey ramp -t 4").stdout.contains("Bone: density 4 or more (as given)\n")
     expect run_command("survey ramp -t {each("nan", "inf", "x")}").exit_code == 2
@@ -129,10 +130,8 @@ test "with no clear split, a survey asks for a threshold and then uses it" with 
 
 test "plain stone isn't split by its rounding" with scenarios {
   with_tool(() => {
-    expect run_command("survey - --smallest 1", input: "100 101 100 101 101 100\n") == refusal(
-      1,
-      "the densities show no clear split between bone and stone. {ask_for_threshold}.",
-    )
+    expect run_command("survey - --smallest 1", input: "100 101 100 101 101 100\n")
+      == no_clear_split
   })
 }
 
@@ -140,10 +139,7 @@ test "plain stone isn't split if it has three neighboring values with decimals" 
   (low, middle, high) = each(("264", "265", "266"), ("2.64", "2.65", "2.66"))
   stone = "{low} ".repeat(20) + "{middle} ".repeat(60) + "{high} ".repeat(20)
   with_tool(() => {
-    expect run_command("survey -", input: stone) == refusal(
-      1,
-      "the densities show no clear split between bone and stone. {ask_for_threshold}.",
-    )
+    expect run_command("survey -", input: stone) == no_clear_split
   })
 }
 
@@ -310,9 +306,7 @@ fn pinned_block(stone: Int) -> Text {
     (F64(stone) + bone + 2000 * (2.7 - from_pin).clamp(0, 1) + 5 * rng.normal()).round()
   })
 
-  var text = List<u8>()
-  write_slices(grid, readings, piece => text.extend(piece))
-  text.utf8_lossy()
+  text_of(Block { grid, readings })
 }
 
 test "a pin with a blurred edge isn't taken for the fossil" with scenarios {
@@ -492,10 +486,7 @@ test "a barren boulder isn't reported as a fossil" with scenarios {
   with_tool(() => {
     write_file("block", layers([-1000, -1000, -1000, 1500]))
     expect run_command("survey block") == question_about_air(light_group_sign(250), 250)
-    expect run_command("survey block --air=250") == refusal(
-      1,
-      "the densities show no clear split between bone and stone. {ask_for_threshold}.",
-    )
+    expect run_command("survey block --air=250") == no_clear_split
   })
 }
 
@@ -868,14 +859,8 @@ test "--smooth takes only 0, 1 or 2, and 0 changes nothing" with scenarios {
   })
 }
 
-// Each word is a row, with # for bone, . for stone and _ for air. A | ends a slice.
-fn drawn_block(sketch: Str) -> Text {
-  slices = sketch.split('|').map(slice => slice.words().map(row => "{row}\n").join(""))
-  slices.join("\n").replace("#", "170 ").replace(".", "100 ").replace("_", "0 ")
-}
-
 test "with a margin, a survey gives the safe depth" with scenarios {
-  block = drawn_block("""
+  block = readings_of("""
     .....#....... ............. ............. .............
     ............. ............. ............. ............. |
     ............. ............. ............. .............
@@ -926,7 +911,7 @@ test "a margin spreads the marked area sideways, but not from noise" with scenar
   row = "......... "
   (stone, speck) = (row.repeat(7), "........# {row.repeat(6)}")
   bone = "{row.repeat(3)} ...#..... {row.repeat(3)}"
-  block = drawn_block([stone, speck, stone, stone, stone, bone, bone].join("|"))
+  block = readings_of([stone, speck, stone, stone, stone, bone, bone].join("|"))
   with_tool(() => {
     options = "-t 135 --smallest 2 --margin 2.5 --face top --format csv"
     mapped = run_command("depth - {options}", input: block)
@@ -946,7 +931,7 @@ test "a margin spreads the marked area sideways, but not from noise" with scenar
 }
 
 test "a map stops at air that's too near, and just the margin is far enough" with scenarios {
-  block = drawn_block("___________|" + "......_____|".repeat(5) + "...#.......|...#.......")
+  block = readings_of("___________|" + "......_____|".repeat(5) + "...#.......|...#.......")
   with_tool(() => {
     options = "-t 135 --air 0 --smallest 2 --cell 0.3 --spacing 0.5 --margin 0.9"
     mapped = run_command("depth - {options} --face top --format csv", input: block)
@@ -1019,7 +1004,7 @@ test "a margin of 0 changes nothing" with scenarios {
   })
 }
 
-const two_fragments = drawn_block("""
+const two_fragments = readings_of("""
   ........ ........ ........ |
   .#...... ........ ........ |
   ##...... .#...... ........ |
@@ -1049,7 +1034,7 @@ test "a map of one fragment has an x at every other spot" with scenarios {
 }
 
 // Two fragments, under some air and a speck.
-const worn_block = drawn_block("""
+const worn_block = readings_of("""
   __..... _...._. | _...#.. ....... | ....... ....... |
   ....##. .....#. | ##..... ....... | ##..... #......
   """)
@@ -1062,7 +1047,7 @@ test "over one fragment, air isn't counted and noise is rock" with scenarios {
   })
 }
 
-const far_apart = drawn_block(
+const far_apart = readings_of(
   "............ ............ |".repeat(3) + ".#.......... ............ | .#.......#.. .#.........."
 )
 
@@ -1077,7 +1062,7 @@ test "with a margin, a map of one fragment has the spots that come too near it" 
 
 test "a map of one fragment never has me chip through another, or into its margin" with scenarios {
   with_tool(() => {
-    write_file("block", drawn_block("..... | ..... | ###.. | ..... | ..... | ..... | ..##."))
+    write_file("block", readings_of("..... | ..... | ###.. | ..... | ..... | ..... | ..##."))
     command = "depth block -t 135 --smallest 1 --face top --format csv --fragment 2"
     expect run_command(command).stdout == "x,x,2,6,x\n"
     expect run_command("{command} --margin 1").stdout == "x,1,1,1,5\n"
@@ -1098,7 +1083,7 @@ test "choosing a fragment adds a line under a sheet, and changes no total" with 
 test "a fragment is chosen by its number in the smoothed block" with scenarios {
   with_tool(() => {
     // Smoothing erases the speck, and joins the two halves into what's then the larger fragment.
-    write_file("block", drawn_block("####....#....###.###..."))
+    write_file("block", readings_of("####....#....###.###..."))
     command = "depth block -t 135 --smallest 1 --face top --format csv --smooth 1"
     expect run_command("{command} --fragment 1").stdout == "x,".repeat(13) + "0,0,0,0,0,0,0,x,x,x\n"
     expect run_command("{command} --fragment 3") == not_kept("3", "2 fragments were")
@@ -1136,10 +1121,7 @@ test "a stop for air, or for no clear split, comes before the refusal of a --fra
     options = "--smallest 2 --face top --format csv --fragment 9"
     expect run_command("depth - -t 135 {options}", input: worn_block)
       == question_about_air("the densities below the threshold part at 50", 50)
-    expect run_command("depth - {options}", input: "1 2 3 4 5") == refusal(
-      1,
-      "the densities show no clear split between bone and stone. {ask_for_threshold}.",
-    )
+    expect run_command("depth - {options}", input: "1 2 3 4 5") == no_clear_split
   })
 }
 

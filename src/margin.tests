@@ -1,6 +1,6 @@
 import random
 import ./block { Block }
-import ./sketches { sketch_rule, survey_of }
+import ./sketches { bone_reading, sketch_rule, stone_reading, survey_of }
 
 // Draws each cell that's too near as an x, in the order written.
 fn drawn(is_too_near: [Bool]) -> Text {
@@ -63,11 +63,16 @@ test "a focus has just the cells that are too near one fragment, and the zone ke
 test "a cell is too near just if some kept cell is less than the margin from it" {
   var rng = random.new(each(0..200))
   grid = Grid { columns: rng.between(1, 10), rows: rng.between(1, 10), slices: rng.between(1, 10) }
-  readings = List.filled_by(grid.cell_count(), _ => if rng.chance(0.02) { 9.0 } else { 1.0 })
+  readings = List.filled_by(grid.cell_count(), _ => if rng.chance(0.02) {
+    bone_reading
+  } else {
+    stone_reading
+  })
+
   survey = Survey(Block { grid, readings }, sketch_rule, 1)
   (across, down, margin) = (rng.between(1, 4), rng.between(1, 7), rng.between(1, 16))
   cells = List.filled_by(readings.size, index => grid.cell_at(index))
-  bone = cells.filter(cell => readings[grid.index_of(cell)] == 9)
+  bone = cells.filter(cell => readings[grid.index_of(cell)] == bone_reading)
   expected = cells.map(a => bone.any(b => {
     sides = [(a.x - b.x, across), (a.y - b.y, across), (a.z - b.z, down)]
     sides.sum(((offset, size)) => ((offset.abs() - offset.sign().abs()) * size).pow(2))
