@@ -1,4 +1,4 @@
-// These tests run the real main on a simulated machine.
+// What the tests in scenes/ share. Those run the real main on a simulated machine.
 import random
 import server/scenarios {
   CommandResult, check_concurrent, read_file, read_file_bytes, run_command, write_file,
@@ -8,115 +8,47 @@ import ./model { Piece, Side, Specimen, has_hollow, sides }
 import ./sheet_reader { Panel, Sheet, elements, number, read_sheet, words_in }
 import ./sketches { readings_of, text_of }
 
-fn with_tool(scene: fn()) { scenarios.run(main, autostart: false, scene) }
+pub fn with_tool(scene: fn()) { scenarios.run(main, autostart: false, scene) }
 
-fn refusal(exit_code: u8, message: Str) -> CommandResult {
+pub fn refusal(exit_code: u8, message: Str) -> CommandResult {
   CommandResult { exit_code, stderr: "fossil: {message}\n" }
 }
 
-test "slices can come in several files, or on standard input" with scenarios {
-  with_tool(() => {
-    write_file("a", "1,1,1\r\n1,9,1\r\n")
-    write_file("b", "1 1 1\n1 9 1\n\n1 1 1\n1 1 1")
-    expect run_command("survey a b --air none").stdout.starts_with("Block: 3 x 2 x 3 cells")
-    expect run_command("survey - --air none", input: "1 9\n").stdout
-      .starts_with("Block: 2 x 1 x 1 cells")
-  })
-}
+pub const ask_for_threshold = "Look at `fossil histogram`, and give a threshold with --threshold"
 
-test "slices that are headed by comments don't run together" with scenarios {
-  stone = "100 100 100 100\n"
-  bone = "{stone}100 200 200 100 # rescanned\n100 200 200 100\n{stone}"
-  with_tool(() => {
-    write_file(
-      "block.txt",
-      "# slice 1\n{stone.repeat(4)}# slice 2\n{bone}# slice 3\n{bone}# slice 4\n{stone.repeat(4)}",
-    )
-
-    expect run_command("survey block.txt") == CommandResult {
-      stdout: """
-        Block: 4 x 4 x 4 cells (columns x rows x slices)
-        Bone: density 150 or more (chosen from the histogram)
-        Kept: 1 fragment, 8 cells
-        Dropped as noise (under 8 cells each): 0 fragments, 0 cells
-        All bone: 8 cells
-
-        fragment   volume  columns  rows  slices
-               1  8 cells  2-3      2-3   2-3
-
-        face    thinnest rock  over        at
-        top            1 cell  fragment 1  1.5 cells from the left, 1.5 cells from the back
-        bottom         1 cell  fragment 1  1.5 cells from the left, 1.5 cells from the front
-        front          1 cell  fragment 1  1.5 cells from the left, 1.5 cells from the top
-        back           1 cell  fragment 1  1.5 cells from the right, 1.5 cells from the top
-        left           1 cell  fragment 1  1.5 cells from the back, 1.5 cells from the top
-        right          1 cell  fragment 1  1.5 cells from the front, 1.5 cells from the top
-
-        """,
-    }
-  })
-}
-
-test "the first file is the top of the block" with scenarios {
-  with_tool(() => {
-    write_file("bone", "1 9")
-    write_file("stone", "1 1")
-    map_top = "--face top --format csv --smallest 1 --air none"
-    expect run_command("depth bone stone stone {map_top}").stdout == "-,0\n"
-    expect run_command("depth stone - bone {map_top}", input: "1 1").stdout == "-,2\n"
-  })
-}
-
-test "a damaged file is refused, with the place of the damage" with scenarios {
-  with_tool(() => {
-    write_file("good", "1 2\n3 4\n")
-    write_file("short", "1 2\n")
-    write_file("empty", "")
-    expect run_command("survey -", input: "1 2\n3 x\n")
-      == refusal(2, "standard input, line 2: \"x\" isn't a density reading")
-    expect run_command("survey good short good") == refusal(
-      2,
-      "short, line 1: slice 2 has 1 row, but the first has 2. "
-        + "A slice ends at a blank line, a line with only a comment, or the end of a file.",
-    )
-    expect run_command("survey good empty good") == refusal(2, "empty: there are no readings")
-    expect run_command("survey lost") == refusal(2, "\"lost\": no such file or folder")
-  })
-}
-
-test "damage in the last line leaves nothing printed or saved, by any command" with scenarios {
-  with_tool(() => {
-    (last_line, message) = each(
-      ("1,,9", "a reading is missing beside a comma"),
-      ("1", "this row has 1 reading, but the first has 3"),
-      ("1 1 1\r9 9 9", "lines have to end in LF or CR LF, and not in CR alone"),
-    )
-
-    write_file("block", "1 1 9\n{last_line}")
-    command = each("histogram", "survey", "labels", "view -o out.svg", "depth -o out.svg")
-    expect run_command("{command} block") == refusal(2, "block, line 2: {message}")
-    expect read_file("out.svg") is none
-  })
-}
-
-test "a spreadsheet's error mark doesn't drop readings" with scenarios {
-  with_tool(() => {
-    slice = "#N/A,170,170\n100,100,100\n100,100,170\n"
-    expect run_command("survey - -t 135 --smallest 1", input: "{slice}\n{slice}")
-      == refusal(2, "standard input, line 1: \"#N/A\" isn't a density reading")
-    expect run_command("labels - -t 135", input: "100\t170\t#DIV/0!\n100\t100\t#DIV/0!\n")
-      == refusal(2, "standard input, line 1: \"#DIV/0!\" isn't a density reading")
-
-    remarks =
-      "#slice 1\n100 100 100 # was #N/A\n100 100 100 #Note\n# N/A\n100 170 100\n100 100 170\n"
-    expect run_command("labels - -t 135", input: remarks).stdout == "0 0 0\n0 0 0\n\n0 1 0\n0 0 1\n"
-  })
-}
-
-const ask_for_threshold = "Look at `fossil histogram`, and give a threshold with --threshold"
-
-const no_clear_split =
+pub const no_clear_split =
   refusal(1, "the densities show no clear split between bone and stone. {ask_for_threshold}.")
+
+// `sign` is what suggests air, and `density` is offered for it.
+pub fn question_about_air(sign: Str, density: F64) -> CommandResult {
+  refusal(
+    1,
+    "{sign}. If the lightest group is air, leave it out with --air={density}. "
+      + "If the scan has no air, say so with --air=none.",
+  )
+}
+
+pub const commands_that_survey: List<Text> = ["survey", "depth", "labels", "view --width 16"]
+
+// A block whose slices, from the top, each have one density in all their 4 x 2 cells.
+pub fn layers(densities: [Int]) -> Text {
+  densities.map(density => "{density} {density} {density} {density}\n".repeat(2)).join("\n")
+}
+
+// One fragment of 3 cells, and two specks.
+pub const small_block = """
+  1 1 1 1 1 1
+  1 1 1 1 1 9
+  1 1 1 1 1 1
+
+  1 1 1 1 1 1
+  1 9 9 1 1 1
+  1 1 1 1 1 1
+
+  1 1 1 1 1 1
+  1 1 1 1 1 1
+  1 1 8 1 1 9
+  """
 
 test "with no clear split, a survey asks for a threshold and then uses it" with scenarios {
   with_tool(() => {
@@ -384,13 +316,6 @@ test "no command takes air for rock or bone without naming --air" with scenarios
   })
 }
 
-// A block whose slices, from the top, each have one density in all their 4 x 2 cells.
-fn layers(densities: [Int]) -> Text {
-  densities.map(density => "{density} {density} {density} {density}\n".repeat(2)).join("\n")
-}
-
-const commands_that_survey: List<Text> = ["survey", "depth", "labels", "view --width 16"]
-
 test "every sheet shows the whole warning about air just when standard error does" with scenarios {
   (air, is_too_low) = each(("-2000", true), ("-1000", true), ("-450", false), ("none", false))
   command = each("depth", "depth --face top", "view --width 16", "view --width 400")
@@ -406,15 +331,6 @@ test "every sheet shows the whole warning about air just when standard error doe
     height = number(elements(drawn.stdout, "svg")[0], "height")
     expect texts.all(text => number(text, "y") < height)
   })
-}
-
-// `sign` is what suggests air, and `density` is offered for it.
-fn question_about_air(sign: Str, density: F64) -> CommandResult {
-  refusal(
-    1,
-    "{sign}. If the lightest group is air, leave it out with --air={density}. "
-      + "If the scan has no air, say so with --air=none.",
-  )
 }
 
 test "with a threshold but no --air, signs of air stop the map" with scenarios {
@@ -1145,21 +1061,6 @@ test "only depth takes a fragment" with scenarios {
   })
 }
 
-// One fragment of 3 cells, and two specks.
-const small_block = """
-  1 1 1 1 1 1
-  1 1 1 1 1 9
-  1 1 1 1 1 1
-
-  1 1 1 1 1 1
-  1 9 9 1 1 1
-  1 1 1 1 1 1
-
-  1 1 1 1 1 1
-  1 1 1 1 1 1
-  1 1 8 1 1 9
-  """
-
 test "a survey lists the fragments, and counts the noise" with scenarios {
   with_tool(() => {
     expect run_command("survey - --air none --smallest 2", input: small_block) == CommandResult {
@@ -1219,16 +1120,6 @@ test "bone can be lighter than the stone, and a block that's mostly bone gets a 
   })
 }
 
-test "an invented block can be printed or saved, and then surveyed" with scenarios {
-  with_tool(() => {
-    printed = run_command("invent --columns 32").stdout
-    expect run_command("invent --columns 32 -o block") == CommandResult {}
-    expect read_file("block") == printed
-    expect run_command("survey block").stdout.starts_with("Block: 32 x 18 x 20 cells")
-    expect run_command("invent -o lost/block --columns 32").exit_code == 3
-  })
-}
-
 test "a face's thicknesses come as CSV" with scenarios {
   with_tool(() => {
     expect run_command(
@@ -1256,76 +1147,6 @@ test "a thickness is rounded down, wherever it's shown" with scenarios {
     expect run_command("depth {options} --face left --format csv").stdout == "0.123456\n"
     expect run_command("depth {options} --face left").stdout.contains("ring: 0.123456 mm")
     expect run_command("survey {options}").stdout.contains("0.123456 mm  fragment 1")
-  })
-}
-
-test "the readings are never overwritten" with scenarios {
-  with_tool(() => {
-    write_file("a.csv", small_block)
-    write_file("b.csv", small_block)
-    command = each("depth --face top", "depth --format svg", "view --format ppm --width 16")
-    expect run_command("{command} a.csv b.csv --air none -o {each("a.csv", "./b.csv")}")
-      == refusal(2, "--out would overwrite the readings")
-    expect read_file("a.csv") == small_block and read_file("b.csv") == small_block
-  })
-}
-
-// Every way to save a file. Those that read a block take it from the file "block".
-const saving_commands: List<Text> = [
-  "invent --columns 32",
-  "view block --air none --width 16 --format svg",
-  "view block --air none --width 16 --format ppm",
-  "depth block --air none --format svg",
-  "depth block --air none --format csv --face top",
-]
-
-test "a scan that the command wasn't given is kept too, even a damaged one" with scenarios {
-  with_tool(() => {
-    scan = each(small_block, "1,1\n1,9\n", "-,0\n1,-\n", "# Block 7\n1 x\n")
-    write_file("block", small_block)
-    write_file("scan", scan)
-    expect run_command("{each(saving_commands)} -o scan")
-      == refusal(2, "scan may hold readings. Remove it first, or give --out another name")
-    expect read_file("scan") == scan
-  })
-}
-
-test "a slice with a dash for a lost reading is kept, though it looks like a map" with scenarios {
-  with_tool(() => {
-    write_file("slice1.csv", "1,-\n2,9\n")
-    write_file("slice2.csv", "1,1\n1,9\n")
-    expect run_command("depth --air none --face top -o slice1.csv slice2.csv").exit_code == 2
-    expect read_file("slice1.csv") == "1,-\n2,9\n"
-  })
-}
-
-test "a picture can be drawn again under the same name" with scenarios {
-  with_tool(() => {
-    write_file("block", small_block)
-    command = each(saving_commands[1..4])
-    expect run_command("{command} -o drawn").exit_code == 0
-    expect run_command("{command} --smallest 1 -o drawn").exit_code == 0
-    expect run_command("{command} --smallest 1 -o fresh").exit_code == 0
-    expect read_file_bytes("drawn") == read_file_bytes("fresh")
-  })
-}
-
-test "a block that's saved while a map is being made is kept" with scenarios {
-  with_tool(() => {
-    write_file("block", small_block)
-    check_concurrent("depth block --air none --format svg -o same", "invent --columns 32 -o same")
-  })
-}
-
-test "a map's format goes by its file's name" with scenarios {
-  with_tool(() => {
-    write_file("block", small_block)
-    expect run_command("depth block --air none").stdout.starts_with("<svg ")
-    expect run_command("depth block --air none -o MAP.SVG").stdout == ""
-    expect read_file("MAP.SVG") == run_command("depth block --air none").stdout
-    expect run_command("depth block -o map.csv") == refusal(2, "a CSV map needs --face")
-    expect run_command("depth block -o map.png")
-      == refusal(2, "--out has to end in .svg or .csv, unless you give --format")
   })
 }
 
@@ -1390,23 +1211,6 @@ test "every bone cell has a label, and noise has the last numbers" with scenario
       0 0 1 0 0 3
 
       """
-  })
-}
-
-test "files that a shell has put out of order get a warning" with scenarios {
-  with_tool(() => {
-    for name in ["s1", "s2", "s10"] { write_file(name, "1 1 9") }
-    expect run_command("survey s1 s10 s2 --air none").stderr
-      .contains("their numbers are out of order")
-    expect run_command("survey s1 s2 s10 --air none").stderr == ""
-  })
-}
-
-test "files out of order get a warning even if another number follows the slice's" with scenarios {
-  with_tool(() => {
-    for slice in [1, 2, 10] { write_file("s{slice}_16bit", "1 1 9") }
-    expect run_command("survey s1_16bit s10_16bit s2_16bit --air none").stderr
-      .contains("out of order")
   })
 }
 
