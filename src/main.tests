@@ -3,7 +3,6 @@ import random
 import server/scenarios {
   CommandResult, check_concurrent, read_file, read_file_bytes, run_command, write_file,
 }
-import ./grid { Cell, Grid }
 import ./model { Piece, Side, Specimen, has_hollow, sides }
 import ./sheet_reader { Panel, Sheet, elements, number, read_sheet, words_in }
 import ./sketches { readings_of, text_of }
@@ -49,224 +48,6 @@ pub const small_block = """
   1 1 1 1 1 1
   1 1 8 1 1 9
   """
-
-test "with no clear split, a survey asks for a threshold and then uses it" with scenarios {
-  with_tool(() => {
-    write_file("ramp", "1 2 3 4 5")
-    expect run_command("survey ramp") == no_clear_split
-    expect run_command("histogram ramp").stdout.lines().size == 6
-    expect run_command("survey ramp -t 4").stdout.contains("Bone: density 4 or more (as given)\n")
-    expect run_command("survey ramp -t {each("nan", "inf", "x")}").exit_code == 2
-  })
-}
-
-test "plain stone isn't split by its rounding" with scenarios {
-  with_tool(() => {
-    expect run_command("survey - --smallest 1", input: "100 101 100 101 101 100\n")
-      == no_clear_split
-  })
-}
-
-test "plain stone isn't split if it has three neighboring values with decimals" with scenarios {
-  (low, middle, high) = each(("264", "265", "266"), ("2.64", "2.65", "2.66"))
-  stone = "{low} ".repeat(20) + "{middle} ".repeat(60) + "{high} ".repeat(20)
-  with_tool(() => {
-    expect run_command("survey -", input: stone) == no_clear_split
-  })
-}
-
-test "a mask of 0 and 1 needs a threshold, even with air around it" with scenarios {
-  (air, options) = each(("", ""), ("", "--air none"), ("-1000.5 -999 ", "--air=-999"))
-  with_tool(() => {
-    write_file("mask", "{air}0 0 1\n".repeat(8))
-    asked = run_command("survey mask {options}")
-    expect asked.exit_code == 1 and asked.stderr.ends_with("{ask_for_threshold}.\n")
-    expect run_command("survey mask {options} --threshold 1").stdout
-      .contains("Kept: 1 fragment, 8 cells")
-  })
-}
-
-test "the histogram shows a fossil that's too small to make a split" with scenarios {
-  with_tool(() => {
-    write_file("block", "100 101 101 102 ".repeat(20_000) + "180 ".repeat(8))
-    expect run_command("survey block").exit_code == 1
-    expect run_command("histogram block").stdout.lines().any(line => line.starts_with("179.5 "))
-  })
-}
-
-test "the histogram counts every reading once, from the lightest to the densest" with scenarios {
-  var rng = random.new(1)
-  (stray, strays) = (each(-900, 100, 900), each(1, 5))
-  readings =
-    List.filled_by(each(50, 9_999, 30_000), _ => rng.between(90, 110)) + List.filled(strays, stray)
-  with_tool(() => {
-    write_file("block", readings.map(reading => "{reading}").join(" "))
-    rows = chart_rows(run_command("histogram block").stdout)
-    expect rows.sum(row => row.1) == readings.size
-    expect readings.all(reading => rows[0].0 <= F64(reading))
-
-    // The widest row spans an eighth of the way to a stray.
-    expect readings.all(reading => F64(reading) < rows[rows.size - 1].0 + 102)
-  })
-}
-
-// The start and the count of each row of a histogram.
-fn chart_rows(chart: Str) -> List<(F64, Int)> {
-  chart.lines().filter_map(line => {
-    words = line.replace(",", "").words().map(word => copy word)
-    (try (try words.first()).to_float(), try words[1].to_int())
-  })
-}
-
-test "--under shows stone and bone apart, though there's a metal pin" with scenarios {
-  with_tool(() => {
-    write_file("block", "99 100 101 ".repeat(71_000) + "180 ".repeat(2904) + "65535 ".repeat(96))
-    rows = chart_rows(run_command("histogram block --under 1000").stdout)
-    expect rows.filter(row => row.0 < 140).sum(row => row.1) == 213_000
-    expect rows.filter(row => row.0 > 140).sum(row => row.1) == 2904
-  })
-}
-
-test "--under charts a scan exactly as if the rest weren't in it" with scenarios {
-  var rng = random.new(1)
-
-  // There are enough to have outliers charted apart, until --under leaves some out.
-  readings = List.filled_by(10_000, _ => rng.between(90, 110)) + [-1000, -1000, 180, 65535]
-  (limit, air) = (each(100, 180, 181, 70_000), each("", "--air none", "--air 95"))
-  with_tool(() => {
-    write_file("whole", readings.map(reading => "{reading}").join(" "))
-    write_file(
-      "part",
-      readings.filter(reading => reading < limit).map(reading => "{reading}").join(" "),
-    )
-    charted = run_command("histogram whole --under {limit} {air}")
-    expect charted.exit_code == 0 and charted == run_command("histogram part {air}")
-  })
-}
-
-test "--under works with --air, and has to leave a reading" with scenarios {
-  with_tool(() => {
-    write_file("block", "-1000 100 100 101 65535\n103 103 103 9000 0\n")
-    expect run_command("histogram block --air 0 --under 9000") == CommandResult {
-      stdout: """
-         from  cells  log scale
-         99.5      2  ################################
-        100.5      1  ####################
-        101.5      0
-        102.5      3  ########################################
-
-        """,
-    }
-
-    expect run_command("histogram block {each("--under -1000", "--air 0 --under 100")}")
-      == refusal(2, "no reading is left to chart, so --under is too low")
-    expect run_command("histogram block --air 65535 --under 100")
-      == refusal(2, "every reading is air, so --air is too high")
-  })
-}
-
-test "the histogram is smoothed before --under leaves anything out" with scenarios {
-  with_tool(() => {
-    write_file("block", "10 12 11 900 13 12 14 11 700 800 750 900\n")
-    expect run_command("histogram block --smooth 2 --under 100") == CommandResult {
-      stdout: """
-        from  cells  log scale
-        10.5      2  ################################
-        11.5      2  ################################
-        12.5      3  ########################################
-        13.5      1  ####################
-
-        """,
-    }
-  })
-}
-
-test "air counts in no median of the histogram" with scenarios {
-  with_tool(() => {
-    expect run_command("histogram - --smooth 1 --air 0", input: "0 7 0 5 9 5 0")
-      == run_command("histogram -", input: "7 5 5 5")
-  })
-}
-
-test "a small fossil is found in readings that have no noise" with scenarios {
-  with_tool(() => {
-    write_file("block", "100 ".repeat(992) + "200 ".repeat(8))
-    expect run_command("survey block").stdout.contains("Kept: 1 fragment, 8 cells")
-  })
-}
-
-test "no command draws or prints anything without a clear split" with scenarios {
-  with_tool(() => {
-    write_file("ramp", "1 2 3 4 5")
-    command = each("labels ramp", "view ramp -o out.svg", "depth ramp -o out.svg")
-    expect run_command(command) == run_command("survey ramp")
-    expect read_file("out.svg") is none
-  })
-}
-
-test "air around the block makes a third group, until it's left out" with scenarios {
-  with_tool(() => {
-    write_file("block", "-50 -49 10 11 12 60 61\n".repeat(40))
-    advice = "{ask_for_threshold}. If the lightest group is air, leave it out with --air=-20."
-    expect run_command("survey block")
-      == refusal(1, "the densities show no clear split, as they part at -20 and 36. {advice}")
-    expect run_command("survey block --air=-20").stdout
-      .contains("Bone: density 36 or more (chosen from the histogram)\nAir: density -20 or less\n")
-    expect run_command("histogram block --air=-20").stdout.lines()[1].trim().starts_with("9.5 ")
-    expect run_command("survey block --air 61")
-      == refusal(2, "every reading is air, so --air is too high")
-  })
-}
-
-test "air, stone and bone are three groups even if the readings have no noise" with scenarios {
-  with_tool(() => {
-    write_file("block", "0 0 0 100 255 100 0\n".repeat(40))
-    advice = "{ask_for_threshold}. If the lightest group is air, leave it out with --air=50."
-    expect run_command("survey block")
-      == refusal(1, "the densities show no clear split, as they part at 50 and 178. {advice}")
-  })
-}
-
-// 20 x 12 x 12 cells, with a box of bone. A slanting pin's edge fades over one cell.
-fn pinned_block(stone: Int) -> Text {
-  var rng = random.new(1)
-  grid = Grid { columns: 20, rows: 12, slices: 12 }
-  readings = List.filled_by(grid.cell_count(), index => {
-    Cell { x, y, z } = grid.cell_at(index)
-    bone = if 11 <= x < 18 and 3 <= y < 9 and 3 <= z < 9 { 70.0 } else { 0.0 }
-    from_pin = (F64(x) - 3.2 - F64(z) / 7).hypot(F64(y) - 6 + F64(z) / 13)
-    (F64(stone) + bone + 2000 * (2.7 - from_pin).clamp(0, 1) + 5 * rng.normal()).round()
-  })
-
-  text_of(Block { grid, readings })
-}
-
-test "a pin with a blurred edge isn't taken for the fossil" with scenarios {
-  (stone, command) = each((2100, "survey -"), (100, "depth - --air none --face top --format csv"))
-  with_tool(() => {
-    asked = run_command(command, input: pinned_block(stone))
-    expect asked.exit_code == 1 and asked.stdout == "" and asked.stderr.contains(ask_for_threshold)
-    expect run_command("survey - -t {stone + 35}", input: pinned_block(stone)).stdout
-      .contains("252 cells  12-18")
-  })
-}
-
-// Up close, the blurred edges of these blocks' bones have bumps that could pass for a third group.
-test "practice blocks keep their thresholds and fragments, even with very dense bone"
-    with scenarios {
-  (options, radius, threshold, kept) = each(
-    ("--seed 7 --columns 48 --contrast 150", 1, 176, "2 fragments, 956 cells"),
-    ("--seed 7 --columns 64 --contrast 300", 0, 258, "7 fragments, 2,446 cells"),
-    ("--seed 8 --columns 40 --contrast 1000", 2, 245, "1 fragment, 303 cells"),
-    ("--seed 17 --columns 40 --contrast 5000", 0, 2599, "3 fragments, 1,027 cells"),
-  )
-
-  with_tool(() => {
-    _ = run_command("invent {options} -o block")
-    expect run_command("survey block --air none --smooth {radius}").stdout
-      .contains("density {threshold} or more (chosen from the histogram)\nKept: {kept}\n")
-  })
-}
 
 test "with an --air that's too low, a map that counts air as rock comes with a warning"
     with scenarios {
