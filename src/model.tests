@@ -197,3 +197,8 @@ pub fn Specimen.thinnest(self, side: Side) -> Burial? {
   burials = @map(side).flat_map(row => row.filter_map(spot => spot))
   burials.sorted_by(burial => burial.rock).first()
 }
+
+// Of an even count, it's the lower of the two in the middle.
+pub fn model_median(values: [Int]) -> Int {
+  values.filter(value => values.count(other => other <= value) * 2 >= values.size).sorted()[0]
+}
