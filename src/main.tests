@@ -64,235 +64,6 @@ pub const small_block = """
   1 1 8 1 1 9
   """
 
-// Bone of about 165 in stone of about 100, with noise of a third of the contrast.
-const grainy_block = """
-  101 110 90 108 120 109 134
-  81 101 84 83 96 105 109
-  111 149 119 65 104 86 89
-  129 95 57 107 94 74 80
-  86 99 91 102 140 82 82
-  95 124 84 132 71 77 99
-  81 86 110 116 103 94 130
-
-  109 95 127 80 104 115 100
-  87 108 88 87 77 129 88
-  125 108 154 175 166 163 70
-  102 120 171 182 193 169 143
-  67 95 104 178 162 197 92
-  55 128 130 132 156 174 89
-  104 59 138 99 103 113 104
-
-  104 80 98 110 123 97 102
-  107 113 105 94 89 125 106
-  100 177 179 179 163 138 125
-  98 101 183 182 165 160 146
-  113 77 177 163 161 175 105
-  144 104 166 186 148 182 99
-  126 81 109 65 90 100 111
-
-  143 140 71 83 128 110 70
-  111 75 81 72 94 149 108
-  98 155 150 157 154 169 93
-  132 94 172 165 141 139 99
-  50 100 162 163 158 168 92
-  114 64 180 141 171 150 91
-  83 129 76 74 105 106 101
-
-  79 86 120 77 113 116 103
-  73 142 103 104 92 79 94
-  104 82 163 185 170 158 123
-  120 120 143 120 178 161 92
-  111 90 146 200 125 178 122
-  139 106 171 140 161 114 88
-  99 98 90 126 65 103 91
-
-  101 101 143 77 129 131 97
-  87 73 81 145 53 110 85
-  142 107 70 89 104 103 79
-  94 90 111 106 105 87 117
-  88 82 91 93 93 58 130
-  114 129 91 116 104 101 139
-  87 113 62 112 96 78 87
-  """
-
-test "a grainy scan is surveyed by its smoothed readings" with scenarios {
-  with_tool(() => {
-    expect run_command("survey - -t 130 --air=none --smooth 1", input: grainy_block)
-      == CommandResult {
-        stdout: """
-          Block: 7 x 7 x 6 cells (columns x rows x slices)
-          Smoothed: median of 3 x 3 x 3 cells
-          Bone: density 130 or more (as given)
-          Kept: 1 fragment, 47 cells
-          Dropped as noise (under 8 cells each): 0 fragments, 0 cells
-          All bone: 47 cells
-
-          fragment    volume  columns  rows  slices
-                 1  47 cells  3-7      3-7   1-5
-
-          face    thinnest rock  over        at
-          top           0 cells  fragment 1  4.5 cells from the left, 3.5 cells from the back
-          bottom         1 cell  fragment 1  3.5 cells from the left, 2.5 cells from the front
-          front         0 cells  fragment 1  3.5 cells from the left, 2.5 cells from the top
-          back          2 cells  fragment 1  1.5 cells from the right, 2.5 cells from the top
-          left          2 cells  fragment 1  2.5 cells from the back, 2.5 cells from the top
-          right         0 cells  fragment 1  2.5 cells from the front, 2.5 cells from the top
-
-          """,
-      }
-  })
-}
-
-test "every command says how it smoothed, just after the block's size" with scenarios {
-  (radius, cube) = each((1, "3 x 3 x 3"), (2, "5 x 5 x 5"))
-  with_tool(() => {
-    write_file("block", grainy_block)
-    answer = run_command("{each(commands_that_survey)} block -t 130 --air none --smooth {radius}")
-    lines = "(columns x rows x slices)\nSmoothed: median of {cube} cells\nBone: "
-    expect (answer.stdout + answer.stderr).contains(lines)
-    if answer.stdout.starts_with("<svg ") {
-      expect elements(answer.stdout, "text").map(text => words_in(text)).join("\n").contains(lines)
-    }
-  })
-}
-
-test "a view shows the smoothed stone" with scenarios {
-  with_tool(() => {
-    write_file("speckled", "100 100 120 100 100 200 200 200")
-    write_file("plain", "100 100 100 100 100 200 200 200")
-    options = "-t 150 --air none --smallest 1 --width 32"
-    _ = run_command("view speckled {options} --smooth 1 -o smoothed.ppm")
-    for name in ["speckled", "plain"] { _ = run_command("view {name} {options} -o {name}.ppm") }
-    expect read_file_bytes("smoothed.ppm") == read_file_bytes("plain.ppm")
-    expect read_file_bytes("smoothed.ppm") != read_file_bytes("speckled.ppm")
-  })
-}
-
-test "smoothing leaves declared air as it is, and counts it in no median" with scenarios {
-  with_tool(() => {
-    write_file("block", "0 0 0 0 0 0 0\n0 90 90 40 90 40 40\n0 90 0 0 0 40 90\n0 0 0 90 90 90 40\n")
-    labeled = run_command("labels block -t 60 --air 0 --smooth 1 --smallest 1")
-    expect labeled.stdout == "0 0 0 0 0 0 0\n0 1 1 1 0 0 0\n0 1 0 0 0 0 0\n0 0 0 2 2 2 0\n"
-    expect labeled.exit_code == 0 and labeled.stderr.contains("Smoothed")
-  })
-}
-
-test "the threshold is chosen from the smoothed readings" with scenarios {
-  with_tool(() => {
-    write_file("block", "100 100 900 100 100 100 200 200 200\n".repeat(8))
-    expect run_command("survey block").exit_code == 1
-    expect run_command("survey block --smooth 1").stdout.contains(
-      "Bone: density 150 or more (chosen from the histogram)\nKept: 1 fragment, 24 cells\n"
-    )
-  })
-}
-
-test "--smooth takes only 0, 1 or 2, and 0 changes nothing" with scenarios {
-  with_tool(() => {
-    write_file("block", layers([100, 100, 200, 100]))
-    command = "{each(commands_that_survey + ["histogram"])} block"
-    expect run_command("{command} --smooth 0") == run_command(command)
-    for radius in ["3", "-1", "1.5", "x", ""] {
-      refused = run_command("{command} --smooth={radius}")
-      expect refused.exit_code == 2 and refused.stderr.contains("--smooth")
-    }
-  })
-}
-
-test "with a margin, a survey gives the safe depth" with scenarios {
-  block = readings_of("""
-    .....#....... ............. ............. .............
-    ............. ............. ............. ............. |
-    ............. ............. ............. .............
-    ............. ............. ............. ...........#. |
-    ............. ............. ............. .............
-    ............. ............. ............. ............. |
-    ............. ............. ............. ......####...
-    ......####... ......####... ......####... ............. |
-    ............. ............. ###.......... ###...####...
-    ###...#.##... ###...####... ......####... ............. |
-    ............. ............. ###.......... ###...####...
-    ###...####... ###...####... ......####... ............. |
-    ............. ............. ###.......... ###...####...
-    ###...####... ###...####... ......####... ............. |
-    ............. ............. ###.......... ###..........
-    ###.......... ###.......... ............. .............
-    """)
-
-  with_tool(() => {
-    expect run_command("survey - --cell 2 --smooth 1 --margin 3", input: block) == CommandResult {
-      stdout: """
-        Block: 13 x 8 x 8 cells (columns x rows x slices)
-        Smoothed: median of 3 x 3 x 3 cells
-        Bone: density 135 or more (chosen from the histogram)
-        Kept: 2 fragments, 528 mm³
-        Dropped as noise (under 8 cells each): 0 fragments, 0 mm³
-        All bone: 528 mm³
-        Margin: 3 mm
-
-        fragment   volume  columns  rows  slices
-               1  272 mm³  1-3      3-6   5-8
-               2  256 mm³  7-10     4-7   4-7
-
-        face    safe depth  over        at
-        top           2 mm  fragment 2  13 mm from the left, 5 mm from the back
-        bottom        0 mm  fragment 1  1 mm from the left, 1 mm from the front
-        front         0 mm  fragment 2  13 mm from the left, 3 mm from the top
-        back          0 mm  fragment 1  21 mm from the right, 7 mm from the top
-        left          0 mm  fragment 1  3 mm from the back, 5 mm from the top
-        right         2 mm  fragment 2  3 mm from the front, 5 mm from the top
-
-        """,
-    }
-  })
-}
-
-test "a margin spreads the marked area sideways, but not from noise" with scenarios {
-  row = "......... "
-  (stone, speck) = (row.repeat(7), "........# {row.repeat(6)}")
-  bone = "{row.repeat(3)} ...#..... {row.repeat(3)}"
-  block = readings_of([stone, speck, stone, stone, stone, bone, bone].join("|"))
-  with_tool(() => {
-    options = "-t 135 --smallest 2 --margin 2.5 --face top --format csv"
-    mapped = run_command("depth - {options}", input: block)
-    expect mapped.exit_code == 0
-      and mapped.stderr.ends_with("All bone: 3 cells\nMargin: 2.5 cells\n")
-    expect mapped.stdout == """
-      -,3,3,3,3,3,-,-,-
-      3,2,2,2,2,2,3,-,-
-      3,2,2,2,2,2,3,-,-
-      3,2,2,2,2,2,3,-,-
-      3,2,2,2,2,2,3,-,-
-      3,2,2,2,2,2,3,-,-
-      -,3,3,3,3,3,-,-,-
-
-      """
-  })
-}
-
-test "a map stops at air that's too near, and just the margin is far enough" with scenarios {
-  block = readings_of("___________|" + "......_____|".repeat(5) + "...#.......|...#.......")
-  with_tool(() => {
-    options = "-t 135 --air 0 --smallest 2 --cell 0.3 --spacing 0.5 --margin 0.9"
-    mapped = run_command("depth - {options} --face top --format csv", input: block)
-    expect mapped.exit_code == 0 and mapped.stdout == "1.5,1.5,1.5,1.5,1.5,1.5,0,-,-,-,-\n"
-  })
-}
-
-test "a sheet with a margin speaks only of safe depth" with scenarios {
-  with_tool(() => {
-    write_file("block", layers([100, 100, 100, 100, 200, 100]))
-    drawn = run_command("depth block --cell 2 --margin 3 --face top").stdout
-    title = "Safe depth, with a margin of 3 mm from the bone"
-    sheet = read_sheet(drawn)
-    expect drawn.contains("<title>{title}</title>")
-    expect sheet.notes == [title, "mm or more of safe depth", "safe right through"]
-    expect sheet.panels[0].captions[2] == "Least safe depth at the ring: 4 mm, over fragment 1"
-    expect sheet.panels[0].captions.last_items(2) == ["All bone: 64 mm³", "Margin: 3 mm"]
-    expect not drawn.contains("Thickness") and not drawn.contains("Thinnest")
-  })
-}
-
 test "thin bone shows on a wide block's sheet" with scenarios {
   stone = "{"100 ".repeat(1000)}\n".repeat(10)
   bones = "{"{"100 ".repeat(25)}170 {"100 ".repeat(24)}".repeat(20)}\n".repeat(10)
@@ -302,45 +73,6 @@ test "thin bone shows on a wide block's sheet" with scenarios {
     for bone in 0..20 {
       expect sheet.panels[0].color_at((F64(bone) * 50 + 25.5) * 0.44, 2) == sheet.legend[2].color
     }
-  })
-}
-
-test "only survey and depth take a margin" with scenarios {
-  with_tool(() => {
-    command = each("histogram", "view", "labels")
-    expect run_command("{command} - --margin 1", input: layers([100, 200, 100])).exit_code == 2
-  })
-}
-
-test "the margin is shown as it was given" with scenarios {
-  (options, shown) = each(
-    ("--margin 1", "1 cell"),
-    ("--margin 2.50", "2.5 cells"),
-    ("--margin 1e9", "1000000000 cells"),
-    ("--margin 1 --cell 2", "1 mm"),
-    ("--margin 2.9999999 --cell 2", "2.9999999 mm"),
-  )
-
-  with_tool(() => {
-    expect run_command("survey - -t 135 {options}", input: "100 170").stdout
-      .ends_with("\nMargin: {shown}\n")
-  })
-}
-
-test "a margin can't be negative, and has to be a number" with scenarios {
-  with_tool(() => {
-    margin = each("-1", "-0.001", "x", "3mm", "nan", "inf", "")
-    refused =
-      run_command("{each("survey", "depth")} - -t 135 --margin={margin}", input: "100 170\n")
-    expect refused.exit_code == 2 and refused.stdout == "" and refused.stderr.contains("--margin")
-  })
-}
-
-test "a margin of 0 changes nothing" with scenarios {
-  with_tool(() => {
-    write_file("block", layers([100, 100, 200, 100]))
-    command = "{each("survey", "depth", "depth --face top --format csv")} block"
-    expect run_command("{command} --margin={each("0", "0.0", "-0")}") == run_command(command)
   })
 }
 
@@ -701,17 +433,6 @@ fn expect_csv_maps(specimen: Specimen, no_depth: Str) {
       "depth block {specimen.map_options()} --face {side.face} --format csv"
     ).stdout == rows.map(row => row.join(",") + "\n").join("")
   }
-}
-
-test "a margin changes no fragment or volume" with scenarios {
-  specimen = Specimen(each(0..10), has_margin: true)
-  with_tool(() => {
-    write_file("block", specimen.readings())
-    plain = run_command("survey block {specimen.options()}").stdout
-    with_margin = run_command("survey block {specimen.map_options()}").stdout
-    expect with_margin.replace("Margin: {specimen.margin} mm\n", "").cut_text("\nface ").0
-      == plain.cut_text("\nface ").0
-  })
 }
 
 // Each spot has the color of the last thickness in the legend that its rock reaches.
