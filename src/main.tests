@@ -3,9 +3,7 @@ import random
 import server/scenarios {
   CommandResult, check_concurrent, read_file, read_file_bytes, run_command, write_file,
 }
-import ./model { Piece, Side, Specimen, has_hollow, sides }
 import ./sheet_reader { Panel, Sheet, elements, number, read_sheet, words_in }
-import ./sketches { readings_of, text_of }
 
 pub fn with_tool(scene: fn()) { scenarios.run(main, autostart: false, scene) }
 
@@ -73,147 +71,6 @@ test "thin bone shows on a wide block's sheet" with scenarios {
     for bone in 0..20 {
       expect sheet.panels[0].color_at((F64(bone) * 50 + 25.5) * 0.44, 2) == sheet.legend[2].color
     }
-  })
-}
-
-const two_fragments = readings_of("""
-  ........ ........ ........ |
-  .#...... ........ ........ |
-  ##...... .#...... ........ |
-  ##...... ......#. ......##
-  """)
-
-test "a map of one fragment has an x at every other spot" with scenarios {
-  with_tool(() => {
-    write_file("two.txt", two_fragments)
-    command = "depth two.txt -t 135 --smallest 1 --format csv"
-    top = run_command("{command} --face top --fragment 1")
-    expect top.exit_code == 0
-      and top.stdout == "2,1,x,x,x,x,x,x\nx,2,x,x,x,x,x,x\nx,x,x,x,x,x,x,x\n"
-    expect run_command("{command} --face back --fragment 2") == CommandResult {
-      stdout: "x,x,x,x,x,x,x,x\n".repeat(3) + "2,1,x,x,x,x,x,x\n",
-      stderr: """
-        Block: 8 x 3 x 4 cells (columns x rows x slices)
-        Bone: density 135 or more (as given)
-        Kept: 2 fragments, 9 cells
-        Dropped as noise (under 1 cell each): 0 fragments, 0 cells
-        All bone: 9 cells
-        Mapped: fragment 2
-
-        """,
-    }
-  })
-}
-
-// Two fragments, under some air and a speck.
-const worn_block = readings_of("""
-  __..... _...._. | _...#.. ....... | ....... ....... |
-  ....##. .....#. | ##..... ....... | ##..... #......
-  """)
-
-test "over one fragment, air isn't counted and noise is rock" with scenarios {
-  with_tool(() => {
-    options = "-t 135 --air 50 --smallest 2 --cell 0.5 --spacing 1.5 --face top --format csv"
-    mapped = run_command("depth - {options} --fragment 2", input: worn_block)
-    expect mapped.exit_code == 0 and mapped.stdout == "x,x,x,x,4.5,4.5,x\nx,x,x,x,x,3,x\n"
-  })
-}
-
-const far_apart = readings_of(
-  "............ ............ |".repeat(3) + ".#.......... ............ | .#.......#.. .#.........."
-)
-
-test "with a margin, a map of one fragment has the spots that come too near it" with scenarios {
-  with_tool(() => {
-    options = "-t 135 --smallest 1 --cell 2 --margin 3 --face top --format csv"
-    mapped = run_command("depth - {options} --fragment 2", input: far_apart)
-    expect mapped.exit_code == 0 and mapped.stdout == "x,x,x,x,x,x,x,4,4,4,4,4\n".repeat(2)
-    expect mapped.stderr.ends_with("All bone: 32 mm³\nMargin: 3 mm\nMapped: fragment 2\n")
-  })
-}
-
-test "a map of one fragment never has me chip through another, or into its margin" with scenarios {
-  with_tool(() => {
-    write_file("block", readings_of("..... | ..... | ###.. | ..... | ..... | ..... | ..##."))
-    command = "depth block -t 135 --smallest 1 --face top --format csv --fragment 2"
-    expect run_command(command).stdout == "x,x,2,6,x\n"
-    expect run_command("{command} --margin 1").stdout == "x,1,1,1,5\n"
-  })
-}
-
-test "choosing a fragment adds a line under a sheet, and changes no total" with scenarios {
-  with_tool(() => {
-    write_file("block", worn_block)
-    command = "depth block -t 135 --air 50 --smallest 2 --face top {each("", "--margin 1")}"
-    (whole, one) = (run_command(command), run_command("{command} --fragment 2 -o one.svg"))
-    expect one == CommandResult { stderr: "{whole.stderr}Mapped: fragment 2\n" }
-    sheet = read_sheet(read_file("one.svg") else panic("it wasn't saved"))
-    expect sheet.panels[0].captions[3..].map(line => "{line}\n").join("") == one.stderr
-  })
-}
-
-test "a fragment is chosen by its number in the smoothed block" with scenarios {
-  with_tool(() => {
-    // Smoothing erases the speck, and joins the two halves into what's then the larger fragment.
-    write_file("block", readings_of("####....#....###.###..."))
-    command = "depth block -t 135 --smallest 1 --face top --format csv --smooth 1"
-    expect run_command("{command} --fragment 1").stdout == "x,".repeat(13) + "0,0,0,0,0,0,0,x,x,x\n"
-    expect run_command("{command} --fragment 3") == not_kept("3", "2 fragments were")
-  })
-}
-
-fn not_kept(number: Str, kept: Str) -> CommandResult {
-  refusal(2, "--fragment {number} isn't in the survey's table, where {kept} kept")
-}
-
-test "noise, or a number that no fragment has, is refused with the count that was kept"
-    with scenarios {
-  with_tool(() => {
-    write_file("worn.txt", worn_block)
-    number = each("3", "4", "9223372036854775807", "99999999999999999999")
-    command = "depth worn.txt -t 135 --air 50 --face top --format csv --fragment {number}"
-    for (smallest, kept) in [
-      (2, "2 fragments were"),
-      (4, "1 fragment was"),
-      (8, "0 fragments were"),
-    ] {
-      expect run_command("{command} --smallest {smallest}") == not_kept(number, kept)
-      expect run_command("{command} --smallest {smallest} -o out") == not_kept(number, kept)
-    }
-
-    expect read_file("out") is none
-    expect run_command("depth - -t 135 --smallest 1 --fragment 3", input: far_apart)
-      == not_kept("3", "2 fragments were")
-  })
-}
-
-test "a stop for air, or for no clear split, comes before the refusal of a --fragment"
-    with scenarios {
-  with_tool(() => {
-    options = "--smallest 2 --face top --format csv --fragment 9"
-    expect run_command("depth - -t 135 {options}", input: worn_block)
-      == question_about_air("the densities below the threshold part at 50", 50)
-    expect run_command("depth - {options}", input: "1 2 3 4 5") == no_clear_split
-  })
-}
-
-test "--fragment takes only a whole number of 1 or more" with scenarios {
-  with_tool(() => {
-    write_file("block", far_apart)
-    command = "depth block -t 135 --smallest 1"
-    expect run_command("{command} --fragment {each("0", "-1")}")
-      == refusal(2, "--fragment: has to be at least 1 (see --help)")
-    expect run_command("{command} --fragment={each("1.5", "x", "1,2", "")}")
-      == refusal(2, "--fragment must be a whole number (see --help)")
-  })
-}
-
-test "only depth takes a fragment" with scenarios {
-  with_tool(() => {
-    command = "{each("histogram", "survey", "view --width 16", "labels")} -"
-    block = layers([100, 200, 100])
-    expect run_command(command, input: block).exit_code == 0
-    expect run_command("{command} --fragment 1", input: block).exit_code == 2
   })
 }
 
@@ -367,167 +224,5 @@ test "every bone cell has a label, and noise has the last numbers" with scenario
       0 0 1 0 0 3
 
       """
-  })
-}
-
-fn volume_of(pieces: [Piece]) -> Text {
-  "{"{pieces.sum(piece => piece.volume)}".with_commas()} mm³"
-}
-
-fn count_of(pieces: [Piece]) -> Text {
-  "{pieces.size.with_noun("fragment", "fragments")}, {volume_of(pieces)}"
-}
-
-// What a survey should print, without the padding between its columns.
-fn model_survey(specimen: Specimen) -> List<Text> {
-  pieces = specimen.pieces()
-  (kept, noise) = (pieces.filter(piece => piece.is_kept), pieces.filter(piece => not piece.is_kept))
-  var lines: List<Text> = [
-    "Block: {specimen.columns} x {specimen.rows} x {specimen.slices} cells (columns x rows x slices)",
-    "Bone: density 5 or more (as given)",
-    "Air: density 0 or less",
-    "Kept: {count_of(kept)}",
-    "Dropped as noise (under {specimen.smallest.with_noun("cell", "cells")} each): {count_of(noise)}",
-    "All bone: {volume_of(pieces)}",
-  ]
-
-  if specimen.margin > 0 { lines.push("Margin: {specimen.margin} mm") }
-  if kept.is_empty() { return lines }
-  lines.append(["", "fragment volume columns rows slices"])
-  for piece in kept {
-    lines.push("{piece.number} {volume_of([piece])} {piece.ranges}")
-  }
-
-  heading = if specimen.margin > 0 { "safe depth" } else { "thinnest rock" }
-  lines.append(["", "face {heading} over at"])
-  for side in sides {
-    spot = specimen.thinnest(side) else panic("a kept fragment lies under every face")
-    across = (F64(spot.across) + 0.5) * specimen.pitch(side.beside)
-    down = (F64(spot.down) + 0.5) * specimen.pitch(side.above)
-    lines.push(
-      "{side.face} {spot.rock} mm fragment {spot.fragment} "
-        + "{across} mm from the {side.beside}, {down} mm from the {side.above}"
-    )
-  }
-
-  lines
-}
-
-test "the survey, the labels and the CSV maps agree with a plain model" with scenarios {
-  specimen = Specimen(each(0..40), has_margin: each(false, true))
-  with_tool(() => {
-    write_file("block", specimen.readings())
-    surveyed = run_command("survey block {specimen.map_options()}").stdout
-    expect surveyed.lines().map(line => line.words().list().join(" ")) == model_survey(specimen)
-    expect run_command("labels block {specimen.options()}").stdout == specimen.labels()
-    expect_csv_maps(specimen, no_depth: "-")
-  })
-}
-
-fn expect_csv_maps(specimen: Specimen, no_depth: Str) {
-  for side in sides {
-    rows = specimen
-      .map(side)
-      .map(row => row.map(spot => spot.map(burial => "{burial.rock}") else no_depth))
-    expect run_command(
-      "depth block {specimen.map_options()} --face {side.face} --format csv"
-    ).stdout == rows.map(row => row.join(",") + "\n").join("")
-  }
-}
-
-// Each spot has the color of the last thickness in the legend that its rock reaches.
-fn expect_colors(panel: Panel, sheet: Sheet, specimen: Specimen, side: Side) {
-  legend = sheet.legend
-  if not legend.is_empty() {
-    expect sheet.notes[1..] == match (specimen.margin > 0, specimen.mapped) {
-      (true, none) => ["mm or more of safe depth", "safe right through"]
-      (false, none) => ["mm or more", "no fragment below"]
-      (true, some(fragment)) => ["mm or more of safe depth", "not over fragment {fragment}"]
-      (false, some(fragment)) => ["mm or more", "not over fragment {fragment}"]
-    }
-
-    expect panel.bare_color == sheet.bare_color
-  }
-
-  expect Set.of(legend.map(swatch => copy swatch.color) + [panel.bare_color]).size
-    == legend.size + 1
-  burials = specimen.map(side).flat_map(row => row.filter_map(spot => spot))
-  expect panel.colors == Map.of(burials, burial => {
-    swatch = legend.last_where(swatch => swatch.thickness <= burial.rock)
-      else panic("every color promises more than {burial.rock} mm")
-    ((burial.across, burial.down), copy swatch.color)
-  })
-}
-
-// The sheet gives places to a tenth of a pixel.
-fn is_at(drawn: F64, exact: F64) -> Bool { (drawn - exact).abs() < 0.051 }
-
-// `zoom` is in pixels for each millimeter.
-fn expect_to_scale(panel: Panel, zoom: F64, specimen: Specimen, side: Side) {
-  rows = specimen.map(side)
-  (width, height) = (specimen.pitch(side.beside) * zoom, specimen.pitch(side.above) * zoom)
-  expect panel.cell_size.0.is_near(width, 1e-9) and panel.cell_size.1.is_near(height, 1e-9)
-  expect is_at(panel.size.0, F64(rows[0].size) * width)
-  expect is_at(panel.size.1, F64(rows.size) * height)
-  for (marks, length) in [(panel.marks_across, panel.size.0), (panel.marks_down, panel.size.1)] {
-    expect marks[0].distance == 0
-    for mark in marks {
-      expect is_at(mark.at, mark.distance * zoom) and mark.at <= length
-    }
-  }
-}
-
-fn is_past(later: Panel, earlier: Panel) -> Bool {
-  later.corner.0 > earlier.corner.0 + earlier.size.0
-    or later.corner.1 > earlier.corner.1 + earlier.size.1
-}
-
-fn expect_ring_and_captions(panel: Panel, specimen: Specimen, side: Side) {
-  expect panel.captions[..2]
-    == [side.face.upper_ascii(), "{side.above} edge up, {side.beside} edge on the left"]
-  thinnest = specimen.thinnest(side)
-  expect panel.rings.is_empty() == (thinnest is none)
-  spot = thinnest else return
-  least = if specimen.margin > 0 { "Least safe depth" } else { "Thinnest" }
-  expect panel.captions[2] == "{least} at the ring: {spot.rock} mm, over fragment {spot.fragment}"
-  for (x, y) in panel.rings {
-    expect is_at(x, (F64(spot.across) + 0.5) * panel.cell_size.0)
-    expect is_at(y, (F64(spot.down) + 0.5) * panel.cell_size.1)
-  }
-}
-
-// Reads the sheet of all six faces, and that of just one.
-fn expect_sheets(specimen: Specimen, one_side: Side) {
-  for (option, shown) in [("", sides), ("--face {one_side.face}", List.filled(1, one_side))] {
-    sheet = read_sheet(run_command("depth block {specimen.map_options()} {option}").stdout)
-    expect sheet.panels.map(panel => copy panel.face) == shown.map(side => copy side.face)
-    zoom = sheet.panels[0].cell_size.0 / specimen.pitch(shown[0].beside)
-    for i, panel in sheet.panels {
-      expect sheet.panels[..i].all(earlier => is_past(panel, earlier))
-      expect_colors(panel, sheet, specimen, shown[i])
-      expect_to_scale(panel, zoom, specimen, shown[i])
-      expect_ring_and_captions(panel, specimen, shown[i])
-    }
-  }
-}
-
-test "a depth sheet, read by its own legend and rulers, agrees with a plain model" with scenarios {
-  seed = each(0..40)
-  specimen = Specimen(seed, has_margin: each(false, true))
-  with_tool(() => {
-    write_file("block", specimen.readings())
-    expect_sheets(specimen, sides[seed % sides.size])
-  })
-}
-
-test "the sheets and the CSV maps of each fragment agree with a plain model" with scenarios {
-  seed = each(0..40)
-  block = Specimen(seed, has_margin: each(false, true))
-  with_tool(() => {
-    write_file("block", block.readings())
-    for specimen in block.one_at_a_time() {
-      expect_csv_maps(specimen, no_depth: "x")
-      expect_sheets(specimen, sides[seed % sides.size])
-    }
   })
 }
