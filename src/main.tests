@@ -1,8 +1,6 @@
 // What the tests in scenes/ share. Those run the real main on a simulated machine.
 import random
-import server/scenarios {
-  CommandResult, check_concurrent, read_file, read_file_bytes, run_command, write_file,
-}
+import server/scenarios { CommandResult }
 
 pub fn with_tool(scene: fn()) { scenarios.run(main, autostart: false, scene) }
 

@@ -67,6 +67,16 @@ test "with an --air that's too low, a map that counts air as rock comes with a w
   })
 }
 
+test "air that reads above --air counts as rock, and the warning offers a density for it"
+    with scenarios {
+  with_tool(() => {
+    block = layers([-1000, -1000, 100, 100, 200, 100])
+    mapped = run_command("depth - -t 150 --air=-2000 --face top --format csv", input: block)
+    expect mapped.exit_code == 0 and mapped.stdout == "4,4,4,4\n4,4,4,4\n"
+    expect mapped.stderr.contains("--air=-450")
+  })
+}
+
 test "the warning about air names the lowest place where the groups that --air leaves part"
     with scenarios {
   (air, valley) = each((-2000, -300), (-300, 950))

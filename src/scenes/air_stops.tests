@@ -205,6 +205,16 @@ test "a hollow with a blurred edge doesn't count as rock" with scenarios {
   })
 }
 
+test "lighter bone that reads near 0 passes for a hollow, until --air none answers" with scenarios {
+  (stone, bone) = ("100 ".repeat(29), List.filled_by(29, i => "{2 * i} ").join(""))
+  block = "{stone}\n{bone}\n{stone}\n\n".repeat(2)
+  with_tool(() => {
+    command = "labels - -t 70 --bone lighter"
+    expect run_command(command, input: block) == question_about_air(hollow_sign(28), 14)
+    expect run_command("{command} --air none", input: block).exit_code == 0
+  })
+}
+
 fn scaled(digits: Int, unit: Str) -> F64 { "{digits}{unit}".to_float() else panic("it's a number") }
 
 // The model has whole numbers, so that 0.07 is exactly a third of 0.21.

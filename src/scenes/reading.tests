@@ -1,6 +1,7 @@
 // Reading a block from its files.
 import server/scenarios { CommandResult, read_file, run_command, write_file }
 import ../main { refusal, with_tool }
+import ../sketches { readings_of }
 
 test "slices can come in several files, or on standard input" with scenarios {
   with_tool(() => {
@@ -69,6 +70,44 @@ test "files out of order get a warning even if another number follows the slice'
     for slice in [1, 2, 10] { write_file("s{slice}_16bit", "1 1 9") }
     expect run_command("survey s1_16bit s10_16bit s2_16bit --air none").stderr
       .contains("out of order")
+  })
+}
+
+fn write_numbered_slices() {
+  for (name, sketch) in [
+    ("s1.csv", "#.... ..... ....."),
+    ("s2.csv", "..... ..... ..##."),
+    ("s10.csv", "..... .#... ....."),
+  ] {
+    write_file(name, readings_of(sketch).replace(" ", ","))
+  }
+}
+
+test "files are stacked as they're given, whatever their numbers" with scenarios {
+  with_tool(() => {
+    write_numbered_slices()
+    shuffled = run_command("labels s1.csv s10.csv s2.csv -t 135 --smallest 4")
+    expect shuffled.exit_code == 0 and shuffled.stderr.contains("out of order")
+    expect shuffled.stdout
+      == [
+        "1 0 0 0 0\n0 0 0 0 0\n0 0 0 0 0\n",
+        "0 0 0 0 0\n0 1 0 0 0\n0 0 0 0 0\n",
+        "0 0 0 0 0\n0 0 0 0 0\n0 0 1 1 0\n",
+      ].join("\n")
+
+    options = "-t 135 --smallest 1 --cell 0.1234567 --face right --format csv"
+    mapped = run_command("depth s1.csv s2.csv s10.csv {options}")
+    expect mapped.exit_code == 0 and mapped.stdout == "-,-,0.493826\n0.123456,-,-\n-,0.37037,-\n"
+  })
+}
+
+test "a slice that's named as the output, and not as an input, is kept" with scenarios {
+  with_tool(() => {
+    write_numbered_slices()
+    slice = read_file("s2.csv")
+    expect run_command("depth s1.csv s10.csv -t 135 --face top -o s2.csv")
+      == refusal(2, "s2.csv may hold readings. Remove it first, or give --out another name")
+    expect read_file("s2.csv") == slice
   })
 }
 

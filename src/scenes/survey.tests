@@ -1,6 +1,7 @@
 // The survey and labels commands.
 import server/scenarios { CommandResult, run_command, write_file }
 import ../main { small_block, with_tool }
+import ../sketches { readings_of }
 
 test "a survey lists the fragments, and counts the noise" with scenarios {
   with_tool(() => {
@@ -77,5 +78,41 @@ test "every bone cell has a label, and noise has the last numbers" with scenario
       0 0 1 0 0 3
 
       """
+  })
+}
+
+test "a survey of lighter bone gives its lengths by --cell and --spacing" with scenarios {
+  sketch = """
+    ...... ...... ...... ...... |
+    ...... .##... .##... ...... |
+    ...... .##... .###.. ...... |
+    ...... ...... ...... ...... |
+    .....# ...... ...... ......
+    """
+
+  block = readings_of(sketch).replace("170", "60")
+  with_tool(() => {
+    options = "--bone lighter --cell 2 --spacing 0.5"
+    expect run_command("survey - {options}", input: block) == CommandResult {
+      stdout: """
+        Block: 6 x 4 x 5 cells (columns x rows x slices)
+        Bone: density less than 80 (chosen from the histogram)
+        Kept: 1 fragment, 18 mm³
+        Dropped as noise (under 8 cells each): 1 fragment, 2 mm³
+        All bone: 20 mm³
+
+        fragment  volume  columns  rows  slices
+               1  18 mm³  2-4      2-3   2-3
+
+        face    thinnest rock  over        at
+        top            0.5 mm  fragment 1  3 mm from the left, 3 mm from the back
+        bottom           1 mm  fragment 1  3 mm from the left, 3 mm from the front
+        front            2 mm  fragment 1  3 mm from the left, 0.75 mm from the top
+        back             2 mm  fragment 1  7 mm from the right, 0.75 mm from the top
+        left             2 mm  fragment 1  3 mm from the back, 0.75 mm from the top
+        right            4 mm  fragment 1  3 mm from the front, 1.25 mm from the top
+
+        """,
+    }
   })
 }

@@ -2,6 +2,7 @@
 import server/scenarios { read_file_bytes, run_command, write_file }
 import ../depth { Face }
 import ../main { small_block, with_tool }
+import ../sketches { readings_of }
 
 test "a view can be a PPM picture, which changes with the viewpoint" with scenarios {
   with_tool(() => {
@@ -45,5 +46,16 @@ test "changing the viewpoint never changes a volume" (turn: i16, tilt: i16) with
     expect volumes.map(line => line.cut('>').1)
       == ["36 mm³</text>", "12 mm³</text>", "12 mm³</text>"]
     expect viewed.stderr.contains("All bone: 60 mm³\n")
+  })
+}
+
+test "a view that's saved prints only its summary, on standard error" with scenarios {
+  block = readings_of("...... ...... ...... | .###.. .###.. ...... | .###.. .###.. .....#")
+  with_tool(() => {
+    options = "-t 135 --cell 2 --turn 200 --tilt=-30 --width 32 -o v.ppm"
+    viewed = run_command("view - {options}", input: block)
+    expect viewed.exit_code == 0 and viewed.stdout == ""
+    expect viewed.stderr.contains("Kept: 1 fragment, 96 mm³\n")
+    expect read_file_bytes("v.ppm") is some(picture) and picture.starts_with("P6\n32 24\n255\n")
   })
 }
