@@ -1,13 +1,9 @@
 #!/usr/bin/env python3
 # Gives full-sized blocks the flaws that real scans have.
-import math, os, random, re, subprocess
+import math, random
+from tool import fossil, run
 
-
-def fossil(*arguments, block=None):
-    return subprocess.run([os.environ["PROGRAM"], *arguments], input=block, capture_output=True, text=True)
-
-
-practice = fossil("invent", "--seed", "3").stdout
+practice = fossil("invent", "--seed", "3")
 
 
 def practice_plus(extra):
@@ -32,21 +28,16 @@ def expect_stop(answer, advice):
 for lift, options in [(2000, []), (0, ["--air", "none"])]:
     pinned = practice_plus(lambda x, y, z: lift + 2000 * share(3.5 - math.hypot(x - 10 - z / 7, y - 80 + z / 13)))
     for radius in "012":
-        expect_stop(fossil("survey", "-", "--smooth", radius, *options, block=pinned), "give a threshold")
+        expect_stop(run("survey", "-", "--smooth", radius, *options, block=pinned), "give a threshold")
 
 # A hollow over the skull, 6 cells deep, whose edge fades over 3.
 hollowed = practice_plus(lambda x, y, z: -100 * share((7.5 - math.dist((x, y, z), (84, 38, 0))) / 3))
 for options in [[], ["-t", "140"], ["--smooth", "1"]]:
-    expect_stop(fossil("survey", "-", *options, block=hollowed), "--air=50.")
-assert "top 6 cells" in " ".join(fossil("survey", "-", "--air=50", block=hollowed).stdout.split())
+    expect_stop(run("survey", "-", *options, block=hollowed), "--air=50.")
+assert "top 6 cells" in " ".join(fossil("survey", "-", "--air=50", block=hollowed).split())
 
 # Barren stone, which smoothing leaves with just three values.
 random.seed(1)
 rows = [" ".join("%.2f" % random.gauss(2.65, 0.02) for x in range(100)) + "\n" for row in range(10_000)]
 barren = "\n".join("".join(rows[at:at + 100]) for at in range(0, 10_000, 100))
-expect_stop(fossil("survey", "-", "--smooth", "2", block=barren), "give a threshold")
-
-# From here the skull hides nearly all of fragment 6, so that's numbered only in the list.
-badges = re.findall(r"<circle cx='([\d.]+)'[^>]*><text[^>]*>(\d+)<", fossil("view", "-", block=practice).stdout)
-assert [number for x, number in badges if float(x) < 960] == list("123457"), badges
-assert [number for x, number in badges if float(x) > 960] == list("1234567"), badges
+expect_stop(run("survey", "-", "--smooth", "2", block=barren), "give a threshold")

@@ -1,10 +1,7 @@
 #!/usr/bin/env python3
 # Follows the grainy scan in README.md, and compares its maps with those of the clean block.
-import os, random, subprocess
-
-
-def fossil(*arguments):
-    return subprocess.run([os.environ["PROGRAM"], *arguments], check=True, capture_output=True, text=True).stdout
+import random
+from tool import fossil
 
 
 def spots(block, *options):

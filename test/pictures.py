@@ -1,13 +1,10 @@
 #!/usr/bin/env python3
-# Reads the built program's pictures with Python's own XML and zlib decoders.
-import base64, os, struct, subprocess, zlib
+# Reads the built program's pictures with Python's own decoders.
+import base64, re, struct, zlib
 from xml.etree import ElementTree
+from tool import fossil
 
 SVG = "{http://www.w3.org/2000/svg}"
-
-
-def fossil(*arguments):
-    return subprocess.run([os.environ["PROGRAM"], *arguments], check=True, capture_output=True).stdout
 
 
 def png_pixels(png):
@@ -28,8 +25,14 @@ fossil("invent", "-o", "block.txt")
 # The picture in the SVG is the same as the PPM.
 view = ElementTree.fromstring(fossil("view", "block.txt"))
 png = base64.b64decode(view.find(SVG + "image").get("href").removeprefix("data:image/png;base64,"))
-assert fossil("view", "block.txt", "--format", "ppm") == b"P6\n960 720\n255\n" + png_pixels(png)
+assert fossil("view", "block.txt", "--format", "ppm", text=False) == b"P6\n960 720\n255\n" + png_pixels(png)
 
 sheet = ElementTree.fromstring(fossil("depth", "block.txt"))
 faces = [panel.get("id") for panel in sheet.findall(SVG + "g")]
 assert faces == ["top", "bottom", "front", "back", "left", "right"], faces
+
+# From here the skull hides nearly all of fragment 6, so that's numbered only in the list.
+practice = fossil("invent", "--seed", "3")
+badges = re.findall(r"<circle cx='([\d.]+)'[^>]*><text[^>]*>(\d+)<", fossil("view", "-", block=practice))
+assert [number for x, number in badges if float(x) < 960] == list("123457"), badges
+assert [number for x, number in badges if float(x) > 960] == list("1234567"), badges
