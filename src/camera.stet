@@ -3,7 +3,7 @@
 // Points are in cells: the cell at x, y, z spans from there to x + 1, y + 1, z + 1. Cells needn't
 // be cubes, so angles and lengths are worked out in real units.
 import vectors { vec2, vec3 }
-import ./grid { Cell, Grid }
+import ./grid { Grid }
 import ./scale { Scale }
 
 pub type Vector = vectors.Vec3<F64>
@@ -42,10 +42,6 @@ pub fn Camera.new(grid: Grid, scale: Scale, viewpoint: Viewpoint, width: Width) 
   height = width * 3 / 4
   zoom = fill * min(F64(width) / size.dot(right.abs()), F64(height) / size.dot(down.abs()))
   Camera { width, height, zoom, corner, cell_size, right, down, forward: right.cross(down) }
-}
-
-pub fn center_of(cell: Cell) -> Vector {
-  vec3(F64(cell.x) + 0.5, F64(cell.y) + 0.5, F64(cell.z) + 0.5)
 }
 
 fn Camera.middle(self) -> Pixel { vec2(F64(@width), F64(@height)).scale(0.5) }

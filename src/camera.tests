@@ -1,3 +1,9 @@
+import ./grid { Cell }
+
+pub fn center_of(cell: Cell) -> Vector {
+  vec3(F64(cell.x) + 0.5, F64(cell.y) + 0.5, F64(cell.z) + 0.5)
+}
+
 const small_grid = Grid { columns: 6, rows: 4, slices: 3 }
 
 fn camera_at(turn: F64, tilt: F64, spacing: F64 = 1) -> Camera {
