@@ -1,7 +1,7 @@
 // Notices a hollow by where its cells lie. If its edge is blurred, the histogram doesn't show it.
 import parallel
-import sorted
 import ./block { Block }
+import ./medians
 import ./split { is_under_a_third }
 
 pub const smallest_hollow = 8
@@ -12,22 +12,15 @@ pub fn median_around_hollow(block: Block, threshold: F64) -> F64? {
   // The median is below the threshold, so most scans needn't have it worked out.
   if not block.readings.any(reading => reading * 3 < threshold) { return none }
 
-  median = try median_below(block.readings, threshold)
+  lighter = parallel.filter(block.readings, reading => reading < threshold)
+  if lighter.is_empty() { return none }
+  median = medians.of_many(lighter)
   if median <= 0 { return none }
   for index, reading in block.readings {
     if is_under_a_third(reading, median) and is_in_hollow(block, index, median) { return median }
   }
 
   none
-}
-
-// Of an even count, this is the lower of the two in the middle.
-fn median_below(readings: [F64], threshold: F64) -> F64? {
-  var lighter = parallel.filter(readings, reading => reading < threshold)
-  if lighter.is_empty() { return none }
-  middle = (lighter.size - 1) / 2
-  sorted.select_nth(edit lighter, middle, (a, b) => a < b)
-  lighter[middle]
 }
 
 // Spreads out from a light cell, but only until it has found enough of them.

@@ -3,6 +3,7 @@ import parallel
 import ./block { Block }
 import ./grid { Cell }
 import ./materials { is_air }
+import ./medians
 
 // How many cells a median reaches along each axis.
 pub type Radius = Int where 0 <= it <= 2, "has to be 0, 1 or 2"
@@ -33,7 +34,7 @@ fn smoothed_at(block: Block, index: Int, radius: Radius, air: F64?) -> F64 {
   }
 
   if is_air(block.readings[index], air) { return block.readings[index] }
-  median(solid_around(block, block.grid.cell_at(index), radius, air))
+  medians.of_few(solid_around(block, block.grid.cell_at(index), radius, air))
 }
 
 fn solid_around(block: Block, center: Cell, radius: Radius, air: F64?) -> List<F64> {
@@ -52,29 +53,4 @@ fn solid_around(block: Block, center: Cell, radius: Radius, air: F64?) -> List<F
 
   found.retain(reading => not is_air(reading, air))
   found
-}
-
-// Of an even count, this is the lower of the two in the middle.
-fn median(take readings: List<F64>) -> F64 {
-  claim any reading in old readings { identical(reading, result) }
-
-  // Each round keeps the side of a guess that has the median, which is `rank` from its lightest.
-  var rank = (readings.size - 1) / 2
-  loop {
-    invariant every kept in readings {
-      any reading in old readings { identical(reading, kept) }
-    }
-
-    guess = readings[readings.size / 2]
-    lighter = readings.count(reading => reading < guess)
-    no_denser = readings.count(reading => reading <= guess)
-    if rank < lighter {
-      readings.retain(reading => reading < guess)
-    } else if rank >= no_denser {
-      rank -= no_denser
-      readings.retain(reading => reading > guess)
-    } else {
-      return guess
-    }
-  }
 }

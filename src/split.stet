@@ -4,6 +4,7 @@
 // then cuts the stone in half, so this looks for a deep valley between two peaks.
 import parallel
 import ./decimals
+import ./medians
 
 const max_bins = 64
 const max_outlier_bins = 8
@@ -56,16 +57,13 @@ pub fn analyze(take readings: List<F64>) -> Analysis {
 // Whether the median of the readings below a clear split is less than a third of that of the rest.
 pub fn Analysis.suggests_air(self, threshold: F64) -> Bool {
   middle = @sorted.partition_point(reading => reading < threshold)
-  is_under_a_third(median(@sorted[..middle]), median(@sorted[middle..]))
+  is_under_a_third(medians.of_sorted(@sorted[..middle]), medians.of_sorted(@sorted[middle..]))
 }
 
 // The margin is for floating-point error, which would make 0.7 less than a third of 2.1.
 pub fn is_under_a_third(lighter: F64, denser: F64) -> Bool {
   denser - 3 * lighter > 2 * F64.epsilon() * denser.abs()
 }
-
-// Of an even count, this is the lower of the two in the middle.
-fn median(sorted: [F64]) -> F64 { sorted[(sorted.size - 1) / 2] }
 
 // Returns the lowest place where the readings part. Here, two values that are one last digit apart
 // do part, since 0 and 1 may stand for air and stone.
@@ -129,7 +127,7 @@ fn range_of(sorted: [F64]) -> F64 { sorted[sorted.size - 1] - sorted[0] }
 
 // Keeps the readings that are at most half as far from the median as their histogram reaches.
 fn nearer_half(sorted: [F64]) -> [F64] {
-  (charted, middle) = (without_outliers(sorted), median(sorted))
+  (charted, middle) = (without_outliers(sorted), medians.of_sorted(sorted))
   reach = max(middle - charted[0], charted[charted.size - 1] - middle) / 2
   from = sorted.partition_point(reading => middle - reading > reach)
   to = sorted.partition_point(reading => reading - middle <= reach)
@@ -159,7 +157,7 @@ fn resolution(sorted: [F64]) -> F64 {
   var gaps = gaps_in(sorted)
   if gaps.is_empty() { return 1 }
   parallel.sort_with(edit gaps, (a, b) => a < b)
-  median(gaps)
+  medians.of_sorted(gaps)
 }
 
 fn gaps_in(sorted: [F64]) -> List<F64> {
