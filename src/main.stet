@@ -5,6 +5,7 @@ import io
 import system
 import ./block { Block, Parser, Problem, is_shuffled, write_slices }
 import ./camera { Camera, Viewpoint }
+import ./decimals
 import ./depth { Face }
 import ./depth_sheet
 import ./hollows { median_around_hollow, smallest_hollow }
@@ -318,7 +319,7 @@ fn valley_below_threshold(scanned: Block, scan: Scan, rule: Rule) -> F64? {
   )
 
   // Values such as 0 and 1 may stand for air and stone, but not if the air is already left out.
-  if rule.air is not none and split.differ_only_by_rounding(lighter) { return none }
+  if rule.air is not none and decimals.differ_only_by_rounding(lighter) { return none }
   split.lowest_valley(lighter)
 }
 

@@ -6,7 +6,8 @@ import ./margin { Margin, Zone }
 import ./materials { Rule }
 import ./scale { Scale, rounded_down }
 import ./smoothing { Radius }
-import ./split { Analysis, Histogram }
+import ./split { Analysis }
+import ./split/histograms { Histogram }
 import ./survey { Count, Survey }
 
 const longest_bar = 40

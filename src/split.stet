@@ -3,18 +3,15 @@
 // Bone may be well under a hundredth of a block. A method that balances two groups, such as Otsu's,
 // then cuts the stone in half, so this looks for a deep valley between two peaks.
 import parallel
-import ./decimals
+import ./decimals { are_consecutive, round_number_between }
 import ./medians
+import ./split/histograms { Histogram, histogram_of }
+import ./split/spread {
+  outlier_count, range_of, resolution, steps_between_values, without_outliers,
+}
+import ./split/valleys
 
-const max_bins = 64
 const max_outlier_bins = 8
-
-// This share of the readings at each end is left out of a histogram, so that a few wild ones can't
-// squeeze all the others into one bin.
-const outlier_share = 10_000
-
-// How many standard deviations of counting noise a peak has to rise above its valley.
-const min_significance = 4.0
 
 // This many readings that lie apart from the rest are a group, as they could be a fragment of the
 // size that's kept by default.
@@ -25,8 +22,6 @@ pub type Split =
   | one_group
   | several(thresholds: List<F64>)  // The readings fall into three or more groups.
 
-pub data Histogram { start: F64, bin_width: F64, counts: List<Int> }
-
 // `lightest` and `densest` count the readings that `histogram` leaves out, if there are any.
 pub data Analysis {
   histogram: Histogram,
@@ -36,14 +31,12 @@ pub data Analysis {
   sorted: List<F64>,
 }
 
-pub fn Histogram.edge(self, bin: Int) -> F64 { @start + F64(bin) * @bin_width }
-
 pub fn analyze(take readings: List<F64>) -> Analysis {
   require not readings.is_empty()
 
   parallel.sort_with(edit readings, (a, b) => a < b)
   step = resolution(readings)
-  outliers = readings.size / outlier_share
+  outliers = outlier_count(readings)
   is_rounding = are_consecutive(readings[0], readings[readings.size - 1], readings)
   Analysis {
     histogram: histogram_of(without_outliers(readings), step),
@@ -73,7 +66,7 @@ pub fn lowest_valley(take readings: List<F64>) -> F64? {
   match find_split(readings, resolution(readings)) {
     :one_group => none
     :clear(threshold) => threshold
-    :several(valleys) => valleys[0]
+    :several(thresholds) => thresholds[0]
   }
 }
 
@@ -82,7 +75,7 @@ fn outlier_histogram(sorted: [F64], step: F64) -> Histogram? {
 }
 
 fn find_split(sorted: [F64], step: F64) -> Split {
-  found = valley_thresholds(sorted, step)
+  found = valleys.find(sorted, step)
   if found.size > 1 { return :several(found) }
   if gaps_around_middle_group(without_outliers(sorted)) is some(gaps) { return :several(gaps) }
   threshold = found.first()
@@ -101,16 +94,16 @@ fn find_split(sorted: [F64], step: F64) -> Split {
 // Returns the places where one side of a split parts again. A pin's blurred edge can stretch the
 // side so far that stone and bone share a few bins, so this looks ever closer at its middle.
 fn thresholds_within(side: [F64], step: F64, all: [F64]) -> List<F64> {
-  var found = valley_thresholds(side, step), near = side
+  var found = valleys.find(side, step), near = side
   if not found.is_empty() or not is_squeezed(side) { return found }
 
   // A blurred edge's readings lie far apart, so they can make `step` too coarse.
-  finest = gaps_in(all).min() else panic("squeezed readings differ")
+  finest = steps_between_values(all).min() else panic("squeezed readings differ")
   while found.is_empty() and is_squeezed(near) {
     // This is three of the next look's bins, unless an empty stretch makes those narrower.
     width = 1.5 * histogram_of(without_outliers(near), finest).bin_width
     near = nearer_half(near)
-    found = valley_thresholds(near, finest).filter(at => sets_a_group_apart(side, at, width))
+    found = valleys.find(near, finest).filter(at => sets_a_group_apart(side, at, width))
   }
 
   found
@@ -122,8 +115,6 @@ fn is_squeezed(sorted: [F64]) -> Bool {
   (charted, quarter) = (without_outliers(sorted), sorted.size / 4)
   range_of(sorted[quarter..sorted.size - quarter]) * 8 < range_of(charted)
 }
-
-fn range_of(sorted: [F64]) -> F64 { sorted[sorted.size - 1] - sorted[0] }
 
 // Keeps the readings that are at most half as far from the median as their histogram reaches.
 fn nearer_half(sorted: [F64]) -> [F64] {
@@ -145,143 +136,6 @@ fn sets_a_group_apart(sorted: [F64], threshold: F64, width: F64) -> Bool {
   }
 
   false
-}
-
-fn without_outliers(sorted: [F64]) -> [F64] {
-  outliers = sorted.size / outlier_share
-  sorted[outliers..sorted.size - outliers]
-}
-
-// Returns the usual distance from one value to the next, such as 1 for whole numbers.
-fn resolution(sorted: [F64]) -> F64 {
-  var gaps = gaps_in(sorted)
-  if gaps.is_empty() { return 1 }
-  parallel.sort_with(edit gaps, (a, b) => a < b)
-  medians.of_sorted(gaps)
-}
-
-fn gaps_in(sorted: [F64]) -> List<F64> {
-  var gaps = List<F64>()
-  for i in 1..sorted.size {
-    if sorted[i] > sorted[i - 1] { gaps.push(sorted[i] - sorted[i - 1]) }
-  }
-
-  gaps
-}
-
-// Each bin is a whole number of steps wide. Otherwise some would hold more of the possible values
-// than others, or none, and that would look like a valley.
-fn histogram_of(sorted: [F64], step: F64, most_bins: Int = max_bins) -> Histogram {
-  (low, high) = (sorted[0], sorted[sorted.size - 1])
-  span = high - low + step
-  narrowest = span / F64(most_bins)
-
-  // A step that's far too fine to matter is ignored, as dividing by it could overflow.
-  bin_width = if narrowest > step * 1e9 {
-    narrowest
-  } else {
-    max((narrowest / step).ceil(), 1) * step
-  }
-
-  var histogram = Histogram { start: low - step / 2, bin_width, counts: [] }
-  var counted = 0
-  while counted < sorted.size {
-    edge = histogram.edge(histogram.counts.size + 1)
-    is_last = histogram.counts.size + 1 == most_bins
-    count = sorted[counted..].partition_point(reading => is_last or reading < edge)
-    histogram.counts.push(count)
-    counted += count
-  }
-
-  histogram
-}
-
-// Returns the density in the middle of each clear valley, from the lightest.
-fn valley_thresholds(sorted: [F64], step: F64) -> List<F64> {
-  if sorted.is_empty() { return [] }
-  histogram = histogram_of(without_outliers(sorted), step)
-  thresholds_in(histogram, smoothed(histogram.counts), first_bin: 0)
-}
-
-// `heights` are those of the bins from `first_bin` on.
-fn thresholds_in(histogram: Histogram, heights: [Int], first_bin: Int) -> List<F64> {
-  if middle_peak(heights) is some(peak) {
-    return thresholds_in(histogram, heights[..peak + 1], first_bin)
-      + thresholds_in(histogram, heights[peak..], first_bin + peak)
-  }
-
-  (from, to) = valley_floor(heights) else return []
-  [round_number_between(histogram.edge(first_bin + from), histogram.edge(first_bin + to))]
-}
-
-// Returns the tallest bin that has a clear valley on each side of it. Beside large groups, a small
-// one would otherwise pass for a bump in the floor of one wide valley.
-fn middle_peak(heights: [Int]) -> Int? {
-  List
-    .filled_by(heights.size, bin => bin)
-    .filter(
-      bin => valley_floor(heights[..bin + 1]) is not none
-        and valley_floor(heights[bin..]) is not none
-    )
-    .max_by(bin => heights[bin])
-}
-
-// Returns the first bin of the clearest valley's floor and the one after its last, if any is clear.
-fn valley_floor(heights: [Int]) -> (Int, Int)? {
-  var valleys = List<Valley>()
-  for bin in 0..heights.size {
-    if clear_valley_at(heights, bin) is some(found) { valleys.push(found) }
-  }
-
-  valley = try valleys.max_by(valley => valley.significance)
-
-  // Cells that are part bone and part stone make the floor wide and flat. Only chance decides where
-  // its lowest point is, so this takes the middle of all that's near that level.
-  level = valley.floor + (min(valley.peaks.0, valley.peaks.1) - valley.floor) / 4
-  floor = valleys.filter(other => other.floor <= level and other.peaks == valley.peaks)
-  (floor[0].bin, floor[floor.size - 1].bin + 1)
-}
-
-// `peaks` are the greatest heights to its left and to its right.
-data Valley { bin: Int, floor: Int, peaks: (Int, Int), significance: F64 }
-
-// A valley is clear if it's at most half as high as the peaks on both sides, and deeper than
-// chance would make it.
-fn clear_valley_at(heights: [Int], bin: Int) -> Valley? {
-  claim if result is not none { dips_by_half(heights, bin) }
-
-  floor = heights[bin]
-  peaks = (try heights[..bin].max(), try heights[bin + 1..].max())
-  lower_peak = min(peaks.0, peaks.1)
-  if lower_peak == 0 or floor * 2 > lower_peak { return none }
-  significance = F64(lower_peak - floor) / (smoothing_variance * F64(lower_peak + floor)).sqrt()
-  if significance < min_significance { return none }
-  Valley { bin, floor, peaks, significance }
-}
-
-spec fn dips_by_half(heights: [Int], bin: Int) -> Bool {
-  0 <= bin < heights.size
-    and (any left in heights[..bin] { 2 * heights[bin] <= left })
-    and (any right in heights[bin + 1..] { 2 * heights[bin] <= right })
-}
-
-const smoothing_weights = [1, 2, 3, 2, 1]
-
-// The variance of a smoothed count, for each unit of its height.
-const smoothing_variance =
-  F64(smoothing_weights.sum(weight => weight * weight)) / F64(smoothing_weights.sum())
-
-fn smoothed(counts: [Int]) -> List<Int> {
-  List.filled_by(counts.size, bin => {
-    var height = 0
-    for i, weight in smoothing_weights {
-      if counts.get(bin + i - smoothing_weights.size / 2) is some(count) {
-        height += weight * count
-      }
-    }
-
-    height
-  })
 }
 
 // A small block has too few readings to make peaks. Its split is still clear if an empty gap covers
@@ -343,30 +197,4 @@ fn gap_between(lighter: [F64], denser: [F64], all: [F64]) -> F64? {
   if not is_wider(low, high, lighter) or not is_wider(low, high, denser) { return none }
   if are_consecutive(low, high, all) { return none }
   round_number_between(low, high)
-}
-
-pub fn differ_only_by_rounding(readings: [F64]) -> Bool {
-  (some(low), some(high)) = (readings.min(), readings.max()) else return true
-  are_consecutive(low, high, readings)
-}
-
-// Whether only rounding parts two readings, as it does 8 and 9 if all are whole numbers.
-fn are_consecutive(low: F64, high: F64, all: [F64]) -> Bool {
-  for places in 0..=15 {
-    if (high - low) * F64(10).powi(places) > 1.5 { return false }
-    if all.all(reading => reading.round_to(places) == reading) { return true }
-  }
-
-  false
-}
-
-// Returns a number above `low` and at most `high` that's near their middle, and is easy to type.
-fn round_number_between(low: F64, high: F64) -> F64 {
-  middle = (low + high) / 2
-  for places in 0..=15 {
-    rounded = middle.round_to(places)
-    if rounded > low and (rounded - middle).abs() <= (high - low) / 4 { return rounded }
-  }
-
-  if middle > low { middle } else { high }
 }

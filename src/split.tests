@@ -183,7 +183,8 @@ test "taking the noise away never hides a split" {
   expect_split_between(draw(groups), min(common, rare), max(common, rare))
 }
 
-// Whole-number readings, in three plateaus that are wide enough to survive smoothing.
+// Whole-number readings, in three plateaus that are wide enough to outlast the mixing of
+// neighboring bins.
 fn plateaus(left: Int, floor: Int, right: Int) -> List<F64> {
   counts = List.filled(8, left) + List.filled(8, floor) + List.filled(8, right)
   List
