@@ -233,7 +233,7 @@ test "a third group is set apart just by gaps that are wider than the groups, as
   groups = [(0, 4), (Int(width) + 2, 4), (Int(width) + 2 + gap, 8), (9001, 8)]
   readings =
     groups.flat_map(((offset, count)) => List.filled(count, decimal(start + offset, places)))
-  expect (gaps_around_middle_group(readings) is not none) == (gap > Int(width) + 2)
+  expect (gaps.around_middle_group(readings) is not none) == (gap > Int(width) + 2)
 }
 
 test "a gap is clear only with a hundredth of the readings on each side" {
