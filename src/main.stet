@@ -10,7 +10,7 @@ import ./depth { Face }
 import ./depth_sheet
 import ./hollows { median_around_hollow, smallest_hollow }
 import ./margin { Margin, Zone }
-import ./materials { Air, BoneDensity, Rule, air_limit }
+import ./materials { Air, BoneDensity, Rule }
 import ./outputs
 import ./practice
 import ./render
@@ -60,9 +60,9 @@ data InventOptions {
 }
 
 data HistogramOptions {
-  air: Air?,           // leave out readings of this density or less; none if the scan has no air
-  under: F64?,         // chart only the readings that are less than this density
-  smooth: Radius = 0,  // replace each reading by the median of those within 1 or 2 cells
+  air: Air = :unknown,  // leave out readings of this density or less; none if the scan has no air
+  under: F64?,          // chart only the readings that are less than this density
+  smooth: Radius = 0,   // replace each reading by the median of those within 1 or 2 cells
 }
 
 data ViewOptions {
@@ -91,7 +91,7 @@ type MapFormat = svg | csv
 data Scan {
   threshold: F64?,  // the density that divides bone from stone, if not chosen from the histogram
   bone: BoneDensity = :denser,  // how bone compares with the stone
-  air: Air?,  // readings of this density or less are air; none if the scan has no air
+  air: Air = :unknown,  // readings of this density or less are air; none if the scan has no air
   smooth: Radius = 0,  // replace each reading by the median of those within 1 or 2 cells
   smallest: CellCount = 8,  // drop fragments of fewer cells as noise
   cell: Millimeters?,  // a cell's size in millimeters
@@ -191,9 +191,8 @@ fn read_block(slices: Slices, out: cli.File? = none) -> Block {
   parser.finish()
 }
 
-fn solid_readings(block: Block, air: Air?) -> List<F64> {
-  limit = air_limit(air)
-  solid = block.readings.filter(reading => not materials.is_air(reading, limit))
+fn solid_readings(block: Block, air: Air) -> List<F64> {
+  solid = block.readings.filter(reading => not materials.is_air(reading, air))
   if solid.is_empty() {
     fail Failure.bad_input("every reading is air, so --air is too high")
   }
@@ -201,7 +200,7 @@ fn solid_readings(block: Block, air: Air?) -> List<F64> {
   solid
 }
 
-fn analyze_solid(block: Block, air: Air?) -> split.Analysis {
+fn analyze_solid(block: Block, air: Air) -> split.Analysis {
   split.analyze(solid_readings(block, air))
 }
 
@@ -218,31 +217,26 @@ fn choose_rule(scanned: Block, block: Block, scan: Scan) -> Rule {
   claim if scan.threshold is some(given) {
     lighter = scanned.readings.filter(reading => reading < given)
     succeeds
-      == (scan.air is not none
+      == (scan.air is not :unknown
         or (split.lowest_valley(lighter) is none and median_around_hollow(scanned, given) is none))
   }
 
   // With no --air, every threshold was checked for a hollow, in the readings as they were scanned.
-  claim if succeeds and scan.air is none { median_around_hollow(scanned, result.threshold) is none }
+  claim if succeeds and scan.air is :unknown {
+    median_around_hollow(scanned, result.threshold) is none
+  }
 
   // With neither option, the split that's used was also checked for air.
-  claim if succeeds and scan.threshold is none and scan.air is none {
+  claim if succeeds and scan.threshold is none and scan.air is :unknown {
     not analyze_solid(block, scan.air).suggests_air(result.threshold)
   }
 
   // Smoothing hides no group below the threshold, even one that was chosen.
-  claim if succeeds and scan.smooth > 0 and scan.air is none {
+  claim if succeeds and scan.smooth > 0 and scan.air is :unknown {
     split.lowest_valley(scanned.readings.filter(reading => reading < result.threshold)) is none
   }
 
-  claim if succeeds { result.bone == scan.bone }
-  claim if succeeds {
-    if scan.air is some(:up_to(given)) {
-      identical(result.air, some(given))
-    } else {
-      result.air is none
-    }
-  }
+  claim if succeeds { result.bone == scan.bone and identical(result.air, scan.air) }
 
   rule = if scan.threshold is some(given) {
     checked_rule(scanned, scan, given)
@@ -250,7 +244,7 @@ fn choose_rule(scanned: Block, block: Block, scan: Scan) -> Rule {
     rule_from_histogram(scanned, block, scan)
   }
 
-  if scan.air is none and median_around_hollow(scanned, rule.threshold) is some(median) {
+  if scan.air is :unknown and median_around_hollow(scanned, rule.threshold) is some(median) {
     fail air_stop(
       "{smallest_hollow} or more touching cells read under a third of {median}, which is the median below the threshold",
       median / 2,
@@ -264,7 +258,7 @@ fn rule_from_histogram(scanned: Block, block: Block, scan: Scan) -> Rule {
   analysis = analyze_solid(block, scan.air)
   threshold = clear_threshold(analysis.split, scan.air)
   rule = checked_rule(scanned, scan, threshold)
-  if scan.air is none and analysis.suggests_air(threshold) {
+  if scan.air is :unknown and analysis.suggests_air(threshold) {
     fail air_stop(
       "the densities part at {threshold}, and the lighter group is under a third as dense as the other",
       threshold,
@@ -276,15 +270,15 @@ fn rule_from_histogram(scanned: Block, block: Block, scan: Scan) -> Rule {
 
 // With no --air, this stops for groups below the threshold.
 fn checked_rule(scanned: Block, scan: Scan, threshold: F64) -> Rule {
-  rule = Rule { threshold, bone: scan.bone, air: air_limit(scan.air) }
-  if scan.air is none and valley_below_threshold(scanned, scan, rule) is some(valley) {
+  rule = Rule { threshold, bone: scan.bone, air: scan.air }
+  if scan.air is :unknown and valley_below_threshold(scanned, scan, rule) is some(valley) {
     fail air_stop(parting(valley), valley)
   }
 
   rule
 }
 
-fn clear_threshold(found: split.Split, air: Air?) -> F64 {
+fn clear_threshold(found: split.Split, air: Air) -> F64 {
   claim succeeds == (found is :clear(_))
   claim if succeeds { found is :clear(threshold) and identical(result, threshold) }
 
@@ -297,7 +291,7 @@ fn clear_threshold(found: split.Split, air: Air?) -> F64 {
     :several(valleys) => fail Failure.no_clear_split(
       "the densities show no clear split, as they part at {valleys.map(at => "{at}").join(" and ")}. "
         + "{request}."
-        + if air is some(:absent) { "" } else { " {air_advice(valleys[0])}." }
+        + if air is :absent { "" } else { " {air_advice(valleys[0])}." }
     )
   }
 }
@@ -319,14 +313,14 @@ fn valley_below_threshold(scanned: Block, scan: Scan, rule: Rule) -> F64? {
   )
 
   // Values such as 0 and 1 may stand for air and stone, but not if the air is already left out.
-  if rule.air is not none and decimals.differ_only_by_rounding(lighter) { return none }
+  if rule.air is :up_to(_) and decimals.differ_only_by_rounding(lighter) { return none }
   split.lowest_valley(lighter)
 }
 
 // The density after --air may be too low to leave out all the air. Returns the warning that it
 // gave, if any, in lines that fit on a sheet.
 fn warn_of_air(scanned: Block, scan: Scan, rule: Rule) -> Text {
-  if rule.air is none { return "" }
+  if rule.air is not :up_to(_) { return "" }
   valley = valley_below_threshold(scanned, scan, rule) else return ""
   lines = ["{parting(valley)}.", "{air_advice(valley)},", "or the maps will be wrong."]
   io.print_error("fossil: warning: {lines.join(" ")}")
@@ -345,7 +339,7 @@ fn examine(slices: Slices, scan: Scan, out: cli.File? = none, margin: Margin = 0
 
   scanned = read_block(slices, out)
   smoothed: Block? = if scan.smooth > 0 {
-    smoothing.smooth(scanned, scan.smooth, air_limit(scan.air))
+    smoothing.smooth(scanned, scan.smooth, scan.air)
   } else {
     none
   }
@@ -412,9 +406,7 @@ fn implied_format(out: cli.File?) -> Text {
 
 fn chart_densities(slices: Slices, options: HistogramOptions) {
   var block = read_block(slices)
-  if options.smooth > 0 {
-    block = smoothing.smooth(block, options.smooth, air_limit(options.air))
-  }
+  if options.smooth > 0 { block = smoothing.smooth(block, options.smooth, options.air) }
 
   var readings = solid_readings(block, options.air)
   if options.under is some(limit) { readings.retain(reading => reading < limit) }

@@ -5,12 +5,19 @@ pub type Material = air | stone | bone
 // How bone compares with the stone around it.
 pub type BoneDensity = denser | lighter
 
-// What the preparator has said about air: that the scan has none, or how dense it can read.
-pub type Air = absent | up_to(density: F64)
+// What the preparator has said about air.
+pub type Air =
+  | unknown              // There was no --air.
+  | absent               // The scan has no air.
+  | up_to(density: F64)  // Readings at or below this are the space around the block.
 
 pub Air is Shown {
   fn text(self) -> Text {
-    if self is :up_to(density) { "{density}" } else { "none" }
+    match self {
+      :unknown => ""  // This keeps --help from naming a default.
+      :absent => "none"
+      :up_to(density) => "{density}"
+    }
   }
 }
 
@@ -22,14 +29,9 @@ pub Air is FromText {
   }
 }
 
-pub fn air_limit(air: Air?) -> F64? {
-  if air is some(:up_to(density)) { density } else { none }
-}
+pub data Rule { threshold: F64, bone: BoneDensity = :denser, air: Air = :unknown }
 
-// Readings at or below `air` are the space around the block.
-pub data Rule { threshold: F64, bone: BoneDensity = :denser, air: F64? = none }
-
-pub fn is_air(reading: F64, air: F64?) -> Bool { air is some(limit) and reading <= limit }
+pub fn is_air(reading: F64, air: Air) -> Bool { air is :up_to(limit) and reading <= limit }
 
 // A reading that equals the threshold goes with the denser material.
 pub fn Rule.material_of(self, reading: F64) -> Material {
@@ -44,7 +46,7 @@ pub fn Rule.material_of(self, reading: F64) -> Material {
 
 test "a reading on the air's limit is air, and one on the threshold is the denser material" {
   readings = [0.0, 0.1, 4.9, 5.0]
-  denser = Rule { threshold: 5, air: 0.0 }
+  denser = Rule { threshold: 5, air: :up_to(0) }
   lighter = Rule { ..denser, bone: :lighter }
   expect readings.map(reading => denser.material_of(reading)) == [:air, :stone, :stone, :bone]
   expect readings.map(reading => lighter.material_of(reading)) == [:air, :bone, :bone, :stone]

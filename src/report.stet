@@ -28,7 +28,7 @@ pub fn rule_line(rule: Rule, was_given: Bool) -> Text {
   }
 
   source = if was_given { "as given" } else { "chosen from the histogram" }
-  air = if rule.air is some(limit) { "Air: density {limit} or less\n" } else { "" }
+  air = if rule.air is :up_to(limit) { "Air: density {limit} or less\n" } else { "" }
   "Bone: density {bone} ({source})\n{air}"
 }
 

@@ -6,7 +6,7 @@ import ./survey { Survey }
 
 pub const bone_reading = 170.0
 pub const stone_reading = 100.0
-pub const sketch_rule = Rule { threshold: 135, air: 0.0 }
+pub const sketch_rule = Rule { threshold: 135, air: :up_to(0) }
 
 // Each word is a row, and a | ends a slice.
 pub fn block_of(sketch: Str) -> Block {

@@ -2,14 +2,14 @@
 import parallel
 import ./block { Block }
 import ./grid { Cell }
-import ./materials { is_air }
+import ./materials { Air, is_air }
 import ./medians
 
 // How many cells a median reaches along each axis.
 pub type Radius = Int where 0 <= it <= 2, "has to be 0, 1 or 2"
 
-// Readings at or below `air` stay as they are, and count in no median.
-pub fn smooth(scanned: Block, radius: Radius, air: F64?) -> Block {
+// Air stays as it is, and counts in no median.
+pub fn smooth(scanned: Block, radius: Radius, air: Air) -> Block {
   claim result.grid == scanned.grid
 
   // It never turns air into rock, or rock into air.
@@ -25,7 +25,7 @@ pub fn smooth(scanned: Block, radius: Radius, air: F64?) -> Block {
   Block { grid: scanned.grid, readings }
 }
 
-fn smoothed_at(block: Block, index: Int, radius: Radius, air: F64?) -> F64 {
+fn smoothed_at(block: Block, index: Int, radius: Radius, air: Air) -> F64 {
   require 0 <= index < block.readings.size
   claim if is_air(block.readings[index], air) {
     identical(result, block.readings[index])
@@ -37,7 +37,7 @@ fn smoothed_at(block: Block, index: Int, radius: Radius, air: F64?) -> F64 {
   medians.of_few(solid_around(block, block.grid.cell_at(index), radius, air))
 }
 
-fn solid_around(block: Block, center: Cell, radius: Radius, air: F64?) -> List<F64> {
+fn solid_around(block: Block, center: Cell, radius: Radius, air: Air) -> List<F64> {
   claim every reading in result { not is_air(reading, air) }
 
   grid = block.grid

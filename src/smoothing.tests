@@ -1,7 +1,7 @@
 import random
 import ./grid { Grid }
 
-fn smooth_row(readings: [F64], radius: Radius, air: F64? = none) -> List<F64> {
+fn smooth_row(readings: [F64], radius: Radius, air: Air = :unknown) -> List<F64> {
   grid = Grid { columns: readings.size, rows: 1, slices: 1 }
   smooth(Block { grid, readings }, radius, air).readings
 }
@@ -12,18 +12,18 @@ test "an edge has fewer readings, and an even count takes the lower middle one" 
 }
 
 test "a crack of air stays open, and a lone cell of rock stays in the air" {
-  expect smooth_row([5.0, 6, -1, 7, 8], 1, air: 0.0) == [5, 5, -1, 7, 7]
-  expect smooth_row([0.0, -2, 5, -1, 0], 2, air: 0.0) == [0, -2, 5, -1, 0]
+  expect smooth_row([5.0, 6, -1, 7, 8], 1, air: :up_to(0)) == [5, 5, -1, 7, 7]
+  expect smooth_row([0.0, -2, 5, -1, 0], 2, air: :up_to(0)) == [0, -2, 5, -1, 0]
 }
 
 // The model looks at every pair of cells, and finds a median by counting.
 test "each reading becomes the median of the solid ones around it" {
   var rng = random.new(each(0..40))
-  (radius, air) = (each(0, 1, 2), each(none, some(-1.0)))
+  (radius, air) = (each(0, 1, 2), each(Air.unknown, Air.up_to(-1)))
   grid = Grid { columns: rng.between(1, 7), rows: rng.between(1, 6), slices: rng.between(1, 6) }
   spread = if rng.chance(0.5) { 3 } else { 1000 }
   readings = List.filled_by(grid.cell_count(), _ => F64(rng.between(-spread, 2 * spread)) / 2)
-  solid = List.filled_by(readings.size, i => i).filter(i => air is none or readings[i] > -1)
+  solid = List.filled_by(readings.size, i => i).filter(i => air is :unknown or readings[i] > -1)
 
   var expected = copy readings
   for i in solid {

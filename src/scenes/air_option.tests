@@ -13,6 +13,13 @@ test "--air takes only a number or none" with scenarios {
   })
 }
 
+test "--help names no default for --air" with scenarios {
+  with_tool(() => {
+    help = run_command("{each("survey", "histogram")} --help").stdout
+    expect help.contains("; none if the scan has no air\n")
+  })
+}
+
 test "with --air none, the lightest group is rock, and nothing is said about air" with scenarios {
   with_tool(() => {
     write_file("block", layers([-1000, -1000, 100, 100, 200, 100]))
