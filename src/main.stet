@@ -3,19 +3,18 @@ import big { Integer }
 import cli
 import io
 import system
+import ./air_signs
 import ./block { Block, Parser, Problem, is_shuffled, write_slices }
 import ./camera { Camera, Viewpoint }
-import ./decimals
 import ./depth { Face }
 import ./depth_sheet
-import ./hollows { median_around_hollow, smallest_hollow }
 import ./margin { Margin, Zone }
-import ./materials { Air, BoneDensity, Rule }
+import ./materials { Air, Rule }
 import ./outputs
 import ./practice
 import ./render
 import ./report
-import ./scale { Millimeters, Scale }
+import ./scan { Scan }
 import ./smoothing { Radius }
 import ./split
 import ./survey { Survey }
@@ -87,26 +86,8 @@ type FragmentNumber = Integer where it.sign() > 0, "has to be at least 1"
 type ViewFormat = svg | ppm
 type MapFormat = svg | csv
 
-// How to interpret the readings.
-data Scan {
-  threshold: F64?,  // the density that divides bone from stone, if not chosen from the histogram
-  bone: BoneDensity = :denser,  // how bone compares with the stone
-  air: Air = :unknown,  // readings of this density or less are air; none if the scan has no air
-  smooth: Radius = 0,  // replace each reading by the median of those within 1 or 2 cells
-  smallest: CellCount = 8,  // drop fragments of fewer cells as noise
-  cell: Millimeters?,  // a cell's size in millimeters
-  spacing: Millimeters?,  // the distance from one slice to the next, if it isn't the cell's size
-} where spacing is none or cell is not none, "--spacing needs --cell"
-
 data Clearance {
   margin: Margin = 0,  // keep this far from the bone, in millimeters with --cell, or else in cells
-}
-
-type CellCount = Int where it >= 1, "has to be at least 1"
-
-fn Scan.scale(self) -> Scale {
-  across = @cell else return Scale {}
-  Scale { across, down: @spacing else across, is_known: true }
 }
 
 Command is cli.Cli
@@ -130,16 +111,6 @@ HistogramOptions is cli.Cli {
 }
 
 Clearance is cli.Cli { margin as "--margin LENGTH" }
-
-Scan is cli.Cli {
-  threshold as "-t --threshold DENSITY",
-  bone as "--bone",
-  smooth as "--smooth N",
-  smallest as "--smallest CELLS",
-  cell as "--cell MM",
-  spacing as "--spacing MM",
-  air as "--air DENSITY"
-}
 
 // The ways that a run can fail. Each one holds the message for the user.
 type Failure = no_clear_split(Text) | may_be_air(Text) | bad_input(Text) | write_failed(Text)
@@ -218,17 +189,17 @@ fn choose_rule(scanned: Block, block: Block, scan: Scan) -> Rule {
     lighter = scanned.readings.filter(reading => reading < given)
     succeeds
       == (scan.air is not :unknown
-        or (split.lowest_valley(lighter) is none and median_around_hollow(scanned, given) is none))
+        or (split.lowest_valley(lighter) is none and air_signs.find_hollow(scanned, given) is none))
   }
 
   // With no --air, every threshold was checked for a hollow, in the readings as they were scanned.
   claim if succeeds and scan.air is :unknown {
-    median_around_hollow(scanned, result.threshold) is none
+    air_signs.find_hollow(scanned, result.threshold) is none
   }
 
   // With neither option, the split that's used was also checked for air.
   claim if succeeds and scan.threshold is none and scan.air is :unknown {
-    not analyze_solid(block, scan.air).suggests_air(result.threshold)
+    not air_signs.has_light_group(analyze_solid(block, scan.air).medians_around(result.threshold))
   }
 
   // Smoothing hides no group below the threshold, even one that was chosen.
@@ -238,44 +209,20 @@ fn choose_rule(scanned: Block, block: Block, scan: Scan) -> Rule {
 
   claim if succeeds { result.bone == scan.bone and identical(result.air, scan.air) }
 
-  rule = if scan.threshold is some(given) {
-    checked_rule(scanned, scan, given)
-  } else {
-    rule_from_histogram(scanned, block, scan)
+  (threshold, groups) = find_threshold(block, scan)
+  if scan.air is :unknown and air_signs.first_sign(scanned, scan, threshold, groups) is some(sign) {
+    fail Failure.may_be_air(sign.question())
   }
 
-  if scan.air is :unknown and median_around_hollow(scanned, rule.threshold) is some(median) {
-    fail air_stop(
-      "{smallest_hollow} or more touching cells read under a third of {median}, which is the median below the threshold",
-      median / 2,
-    )
-  }
-
-  rule
+  Rule { threshold, bone: scan.bone, air: scan.air }
 }
 
-fn rule_from_histogram(scanned: Block, block: Block, scan: Scan) -> Rule {
+// Returns the medians of the two groups too, if the threshold is chosen from their split.
+fn find_threshold(block: Block, scan: Scan) -> (F64, split.Medians?) {
+  if scan.threshold is some(given) { return (given, none) }
   analysis = analyze_solid(block, scan.air)
   threshold = clear_threshold(analysis.split, scan.air)
-  rule = checked_rule(scanned, scan, threshold)
-  if scan.air is :unknown and analysis.suggests_air(threshold) {
-    fail air_stop(
-      "the densities part at {threshold}, and the lighter group is under a third as dense as the other",
-      threshold,
-    )
-  }
-
-  rule
-}
-
-// With no --air, this stops for groups below the threshold.
-fn checked_rule(scanned: Block, scan: Scan, threshold: F64) -> Rule {
-  rule = Rule { threshold, bone: scan.bone, air: scan.air }
-  if scan.air is :unknown and valley_below_threshold(scanned, scan, rule) is some(valley) {
-    fail air_stop(parting(valley), valley)
-  }
-
-  rule
+  (threshold, analysis.medians_around(threshold))
 }
 
 fn clear_threshold(found: split.Split, air: Air) -> F64 {
@@ -291,43 +238,10 @@ fn clear_threshold(found: split.Split, air: Air) -> F64 {
     :several(valleys) => fail Failure.no_clear_split(
       "the densities show no clear split, as they part at {valleys.map(at => "{at}").join(" and ")}. "
         + "{request}."
-        + if air is :absent { "" } else { " {air_advice(valleys[0])}." }
+        + if air is :absent { "" } else { " {air_signs.advice(valleys[0])}." }
     )
   }
 }
-
-fn air_advice(lowest_valley: F64) -> Text {
-  "If the lightest group is air, leave it out with --air={lowest_valley}"
-}
-
-fn air_stop(sign: Str, density: F64) -> Failure {
-  :may_be_air("{sign}. {air_advice(density)}. If the scan has no air, say so with --air=none.")
-}
-
-// A threshold that's given skips the search for a third group, and smoothing can hide a crack from
-// that search. Either way, air would pass for rock.
-fn valley_below_threshold(scanned: Block, scan: Scan, rule: Rule) -> F64? {
-  if scan.threshold is none and scan.smooth == 0 { return none }
-  lighter = scanned.readings.filter(
-    reading => reading < rule.threshold and not materials.is_air(reading, rule.air)
-  )
-
-  // Values such as 0 and 1 may stand for air and stone, but not if the air is already left out.
-  if rule.air is :up_to(_) and decimals.differ_only_by_rounding(lighter) { return none }
-  split.lowest_valley(lighter)
-}
-
-// The density after --air may be too low to leave out all the air. Returns the warning that it
-// gave, if any, in lines that fit on a sheet.
-fn warn_of_air(scanned: Block, scan: Scan, rule: Rule) -> Text {
-  if rule.air is not :up_to(_) { return "" }
-  valley = valley_below_threshold(scanned, scan, rule) else return ""
-  lines = ["{parting(valley)}.", "{air_advice(valley)},", "or the maps will be wrong."]
-  io.print_error("fossil: warning: {lines.join(" ")}")
-  "Warning: {lines.join("\n")}"
-}
-
-fn parting(valley: F64) -> Text { "the densities below the threshold part at {valley}" }
 
 // `summary` says how big the block is, what was taken for bone, and how much was dropped as noise.
 data Examined { block: Block, survey: Survey, summary: Text, air_warning: Text }
@@ -346,7 +260,11 @@ fn examine(slices: Slices, scan: Scan, out: cli.File? = none, margin: Margin = 0
 
   block = smoothed else scanned
   rule = choose_rule(scanned, block, scan)
-  air_warning = warn_of_air(scanned, scan, rule)
+  air_warning = air_signs.warning(scanned, scan, rule.threshold)
+  if air_warning is some(lines) {
+    io.print_error("fossil: warning: {lines.replace("\n", " ")}")
+  }
+
   survey = Survey(block, rule, scan.smallest)
   if survey.cells.count(material => material is :bone)
       > survey.cells.count(material => material is :stone) {
@@ -358,7 +276,12 @@ fn examine(slices: Slices, scan: Scan, out: cli.File? = none, margin: Margin = 0
     + report.rule_line(rule, scan.threshold is not none)
     + report.totals_lines(survey, scan.scale())
     + report.margin_line(margin, scan.scale())
-  Examined { block: smoothed else scanned, survey, summary, air_warning }
+  Examined {
+    block: smoothed else scanned,
+    survey,
+    summary,
+    air_warning: air_warning.map(lines => "Warning: {lines}") else "",
+  }
 }
 
 // Saves what `fill` adds, or prints it if there's no file.

@@ -43,15 +43,12 @@ pub fn analyze(take readings: List<F64>) -> Analysis {
   }
 }
 
-// Whether the median of the readings below a clear split is less than a third of that of the rest.
-pub fn Analysis.suggests_air(self, threshold: F64) -> Bool {
-  middle = @sorted.partition_point(reading => reading < threshold)
-  is_under_a_third(medians.of_sorted(@sorted[..middle]), medians.of_sorted(@sorted[middle..]))
-}
+// Of the two groups of a clear split.
+pub data Medians { lighter: F64, denser: F64 }
 
-// The margin is for floating-point error, which would make 0.7 less than a third of 2.1.
-pub fn is_under_a_third(lighter: F64, denser: F64) -> Bool {
-  denser - 3 * lighter > 2 * F64.epsilon() * denser.abs()
+pub fn Analysis.medians_around(self, threshold: F64) -> Medians {
+  at = @sorted.partition_point(reading => reading < threshold)
+  Medians { lighter: medians.of_sorted(@sorted[..at]), denser: medians.of_sorted(@sorted[at..]) }
 }
 
 // Returns the lowest place where the readings part. Here, two values that are one last digit apart
