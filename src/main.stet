@@ -8,8 +8,9 @@ import ./block { Block, Parser, Problem, is_shuffled, write_slices }
 import ./camera { Camera, Viewpoint }
 import ./depth { Face }
 import ./depth_sheet
+import ./failure { Failure }
 import ./margin { Margin, Zone }
-import ./materials { Air, Rule }
+import ./materials { Air }
 import ./outputs
 import ./practice
 import ./render
@@ -19,6 +20,7 @@ import ./smoothing { Radius }
 import ./split
 import ./survey { Survey }
 import ./svg { Footnote }
+import ./thresholds { choose_rule, solid_readings }
 import ./view_sheet
 
 // No command, present or future, replaces a file that hasn't just been judged expendable.
@@ -112,9 +114,6 @@ HistogramOptions is cli.Cli {
 
 Clearance is cli.Cli { margin as "--margin LENGTH" }
 
-// The ways that a run can fail. Each one holds the message for the user.
-type Failure = no_clear_split(Text) | may_be_air(Text) | bad_input(Text) | write_failed(Text)
-
 // Refuses an input that the output would replace, even one that's redirected to standard input.
 fn open_input(file: cli.FileOrDash, out: cli.File?) -> io.Reader {
   refusal = Failure.bad_input("--out would overwrite the readings")
@@ -160,87 +159,6 @@ fn read_block(slices: Slices, out: cli.File? = none) -> Block {
   }
 
   parser.finish()
-}
-
-fn solid_readings(block: Block, air: Air) -> List<F64> {
-  solid = block.readings.filter(reading => not materials.is_air(reading, air))
-  if solid.is_empty() {
-    fail Failure.bad_input("every reading is air, so --air is too high")
-  }
-
-  solid
-}
-
-fn analyze_solid(block: Block, air: Air) -> split.Analysis {
-  split.analyze(solid_readings(block, air))
-}
-
-// `block` is what's surveyed. It's the same as `scanned`, unless that was smoothed.
-fn choose_rule(scanned: Block, block: Block, scan: Scan) -> Rule {
-  // A threshold is never a guess: it's the one that was given, or that of a clear split.
-  claim if succeeds and scan.threshold is some(given) { identical(result.threshold, given) }
-  claim if succeeds and scan.threshold is none {
-    analyze_solid(block, scan.air).split is :clear(found) and identical(result.threshold, found)
-  }
-
-  // A given threshold is used if --air was given too, or else if all that's below it is one group,
-  // with no hollow.
-  claim if scan.threshold is some(given) {
-    lighter = scanned.readings.filter(reading => reading < given)
-    succeeds
-      == (scan.air is not :unknown
-        or (split.lowest_valley(lighter) is none and air_signs.find_hollow(scanned, given) is none))
-  }
-
-  // With no --air, every threshold was checked for a hollow, in the readings as they were scanned.
-  claim if succeeds and scan.air is :unknown {
-    air_signs.find_hollow(scanned, result.threshold) is none
-  }
-
-  // With neither option, the split that's used was also checked for air.
-  claim if succeeds and scan.threshold is none and scan.air is :unknown {
-    not air_signs.has_light_group(analyze_solid(block, scan.air).medians_around(result.threshold))
-  }
-
-  // Smoothing hides no group below the threshold, even one that was chosen.
-  claim if succeeds and scan.smooth > 0 and scan.air is :unknown {
-    split.lowest_valley(scanned.readings.filter(reading => reading < result.threshold)) is none
-  }
-
-  claim if succeeds { result.bone == scan.bone and identical(result.air, scan.air) }
-
-  (threshold, groups) = find_threshold(block, scan)
-  if scan.air is :unknown and air_signs.first_sign(scanned, scan, threshold, groups) is some(sign) {
-    fail Failure.may_be_air(sign.question())
-  }
-
-  Rule { threshold, bone: scan.bone, air: scan.air }
-}
-
-// Returns the medians of the two groups too, if the threshold is chosen from their split.
-fn find_threshold(block: Block, scan: Scan) -> (F64, split.Medians?) {
-  if scan.threshold is some(given) { return (given, none) }
-  analysis = analyze_solid(block, scan.air)
-  threshold = clear_threshold(analysis.split, scan.air)
-  (threshold, analysis.medians_around(threshold))
-}
-
-fn clear_threshold(found: split.Split, air: Air) -> F64 {
-  claim succeeds == (found is :clear(_))
-  claim if succeeds { found is :clear(threshold) and identical(result, threshold) }
-
-  request = "Look at `fossil histogram`, and give a threshold with --threshold"
-  match found {
-    :clear(threshold) => threshold
-    :one_group => fail Failure.no_clear_split(
-      "the densities show no clear split between bone and stone. {request}."
-    )
-    :several(valleys) => fail Failure.no_clear_split(
-      "the densities show no clear split, as they part at {valleys.map(at => "{at}").join(" and ")}. "
-        + "{request}."
-        + if air is :absent { "" } else { " {air_signs.advice(valleys[0])}." }
-    )
-  }
 }
 
 // `summary` says how big the block is, what was taken for bone, and how much was dropped as noise.
