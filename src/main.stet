@@ -3,11 +3,11 @@ import big { Integer }
 import cli
 import io
 import system
-import ./air_signs
 import ./block { Block, Parser, Problem, is_shuffled, write_slices }
 import ./camera { Camera, Viewpoint }
 import ./depth { Face }
 import ./depth_sheet
+import ./examination { Examined, examine }
 import ./failure { Failure }
 import ./margin { Margin, Zone }
 import ./materials { Air }
@@ -19,7 +19,6 @@ import ./scan { Scan }
 import ./smoothing { Radius }
 import ./split
 import ./survey { Survey }
-import ./svg { Footnote }
 import ./thresholds { choose_rule, solid_readings }
 import ./view_sheet
 
@@ -161,45 +160,18 @@ fn read_block(slices: Slices, out: cli.File? = none) -> Block {
   parser.finish()
 }
 
-// `summary` says how big the block is, what was taken for bone, and how much was dropped as noise.
-data Examined { block: Block, survey: Survey, summary: Text, air_warning: Text }
-
-fn Examined.footnote(self) -> Footnote { Footnote { warning: @air_warning, summary: @summary } }
-
-fn examine(slices: Slices, scan: Scan, out: cli.File? = none, margin: Margin = 0) -> Examined {
-  claim if succeeds { result.survey.smallest == scan.smallest }
-
-  scanned = read_block(slices, out)
-  smoothed: Block? = if scan.smooth > 0 {
-    smoothing.smooth(scanned, scan.smooth, scan.air)
-  } else {
-    none
-  }
-
-  block = smoothed else scanned
-  rule = choose_rule(scanned, block, scan)
-  air_warning = air_signs.warning(scanned, scan, rule.threshold)
-  if air_warning is some(lines) {
+// Reads a block and surveys it, with any warnings on standard error.
+fn read_and_examine(slices: Slices, scan: Scan, out: cli.File? = none) -> Examined {
+  examined = examine(read_block(slices, out), scan)
+  if examined.air_warning is some(lines) {
     io.print_error("fossil: warning: {lines.replace("\n", " ")}")
   }
 
-  survey = Survey(block, rule, scan.smallest)
-  if survey.cells.count(material => material is :bone)
-      > survey.cells.count(material => material is :stone) {
+  if examined.survey.has_more_bone_than_stone() {
     Log.line("fossil: warning: there's more bone than stone. Check --bone, --air and --threshold.")
   }
 
-  summary = report.block_line(block.grid)
-    + report.smoothing_line(scan.smooth)
-    + report.rule_line(rule, scan.threshold is not none)
-    + report.totals_lines(survey, scan.scale())
-    + report.margin_line(margin, scan.scale())
-  Examined {
-    block: smoothed else scanned,
-    survey,
-    summary,
-    air_warning: air_warning.map(lines => "Warning: {lines}") else "",
-  }
+  examined
 }
 
 // Saves what `fill` adds, or prints it if there's no file.
@@ -246,10 +218,8 @@ fn implied_format(out: cli.File?) -> Text {
 }
 
 fn chart_densities(slices: Slices, options: HistogramOptions) {
-  var block = read_block(slices)
-  if options.smooth > 0 { block = smoothing.smooth(block, options.smooth, options.air) }
-
-  var readings = solid_readings(block, options.air)
+  block = smoothing.smooth(Frozen.of(read_block(slices)), options.smooth, options.air)
+  var readings = solid_readings(block.value, options.air)
   if options.under is some(limit) { readings.retain(reading => reading < limit) }
   if readings.is_empty() {
     fail Failure.bad_input("no reading is left to chart, so --under is too low")
@@ -259,11 +229,11 @@ fn chart_densities(slices: Slices, options: HistogramOptions) {
 }
 
 fn print_survey(slices: Slices, scan: Scan, margin: Margin) {
-  examined = examine(slices, scan, margin: margin)
+  examined = read_and_examine(slices, scan)
   zone = Zone(examined.survey, margin, scan.scale())
   maps = Face.all.map(face => depth.measure(zone, face))
   fragments = report.fragments_table(examined.survey, scan.scale())
-  print(examined.summary + fragments + report.cover_table(maps, zone))
+  print(report.summary(examined, zone) + fragments + report.cover_table(maps, zone))
 }
 
 fn draw_view(slices: Slices, scan: Scan, options: ViewOptions) {
@@ -271,18 +241,18 @@ fn draw_view(slices: Slices, scan: Scan, options: ViewOptions) {
     else ViewFormat.from_name(implied_format(options.out))
     else fail Failure.bad_input("--out has to end in .svg or .ppm, unless you give --format")
 
-  examined = examine(slices, scan, options.out)
+  examined = read_and_examine(slices, scan, options.out)
   viewpoint = Viewpoint { turn: options.turn, tilt: options.tilt }
   camera = Camera(examined.block.grid, scan.scale(), viewpoint, options.width)
   view = render.render(examined.survey, examined.block.readings, camera, options.opacity)
+  note = report.footnote(examined)
   file = match format {
-    :svg =>
-      view_sheet.draw(view, camera, examined.survey, scan.scale(), examined.footnote()).into_bytes()
+    :svg => view_sheet.draw(view, camera, examined.survey, scan.scale(), note).into_bytes()
     :ppm => view.picture.ppm()
   }
 
   deliver(options.out, add => add(file))
-  io.print_error(examined.summary.trim_end())
+  io.print_error(note.summary.trim_end())
 }
 
 fn kept_fragment(survey: Survey, asked: FragmentNumber) -> Int {
@@ -304,19 +274,19 @@ fn map_depth(slices: Slices, scan: Scan, margin: Margin, options: DepthOptions) 
     else fail Failure.bad_input("--out has to end in .svg or .csv, unless you give --format")
   if format is :csv and options.face is none { fail Failure.bad_input("a CSV map needs --face") }
 
-  examined = examine(slices, scan, options.out, margin)
+  examined = read_and_examine(slices, scan, options.out)
   faces = Face.all.filter(face => options.face is none or options.face == face)
   fragment = options.fragment.map(asked => kept_fragment(examined.survey, asked))
-  summary = examined.summary + report.mapped_line(fragment)
   zone = Zone(examined.survey, margin, scan.scale(), fragment)
   maps = faces.map(face => depth.measure(zone, face))
+  note = report.footnote(examined, zone)
   text = match format {
-    :svg => depth_sheet.draw(maps, zone, Footnote { ..examined.footnote(), summary })
+    :svg => depth_sheet.draw(maps, zone, note)
     :csv => maps[0].csv(scan.scale())
   }
 
   deliver(options.out, add => add(text))
-  io.print_error(summary.trim_end())
+  io.print_error(note.summary.trim_end())
 }
 
 fn run(command: Command) {
@@ -330,9 +300,9 @@ fn run(command: Command) {
     :view(slices, scan, options) => draw_view(slices, scan, options)
     :depth(slices, scan, clearance, options) => map_depth(slices, scan, clearance.margin, options)
     :labels(slices, scan) => {
-      examined = examine(slices, scan)
+      examined = read_and_examine(slices, scan)
       deliver(none, add => write_slices(examined.survey.grid, examined.survey.numbers, add))
-      io.print_error(examined.summary.trim_end())
+      io.print_error(report.summary(examined).trim_end())
     }
   }
 }

@@ -1,6 +1,7 @@
 // The text that's printed for the preparator.
 import unicode
 import ./depth { DepthMap }
+import ./examination { Examined }
 import ./grid { Grid }
 import ./margin { Margin, Zone }
 import ./materials { Rule }
@@ -9,19 +10,37 @@ import ./smoothing { Radius }
 import ./split { Analysis }
 import ./split/histograms { Histogram }
 import ./survey { Count, Survey }
+import ./svg { Footnote }
 
 const longest_bar = 40
 
-pub fn block_line(grid: Grid) -> Text {
+// The lines that go with every answer. `zone` is what's mapped, if anything is.
+pub fn summary(examined: Examined, zone: read Zone? = none) -> Text {
+  scan = examined.scan
+  block_line(examined.survey.grid)
+    + smoothing_line(scan.smooth)
+    + rule_line(examined.rule, scan.threshold is not none)
+    + totals_lines(examined.survey, scan.scale())
+    + margin_line(zone?.margin else 0, scan.scale())
+    + mapped_line(zone?.focus?.fragment)
+}
+
+// What's written under a sheet.
+pub fn footnote(examined: Examined, zone: read Zone? = none) -> Footnote {
+  warning = if examined.air_warning is some(lines) { "Warning: {lines}" } else { "" }
+  Footnote { warning, summary: summary(examined, zone) }
+}
+
+fn block_line(grid: Grid) -> Text {
   "Block: {grid.columns} x {grid.rows} x {grid.slices} cells (columns x rows x slices)\n"
 }
 
-pub fn smoothing_line(radius: Radius) -> Text {
+fn smoothing_line(radius: Radius) -> Text {
   side = 2 * radius + 1
   if radius == 0 { "" } else { "Smoothed: median of {side} x {side} x {side} cells\n" }
 }
 
-pub fn rule_line(rule: Rule, was_given: Bool) -> Text {
+fn rule_line(rule: Rule, was_given: Bool) -> Text {
   bone = match rule.bone {
     :denser => "{rule.threshold} or more"
     :lighter => "less than {rule.threshold}"
@@ -36,7 +55,7 @@ fn count_text(count: Count, scale: Scale) -> Text {
   "{count.fragments.with_noun("fragment", "fragments")}, {scale.volume_text(count.cells)}"
 }
 
-pub fn totals_lines(survey: Survey, scale: Scale) -> Text {
+fn totals_lines(survey: Survey, scale: Scale) -> Text {
   totals = survey.totals()
   smallest = survey.smallest.with_noun("cell", "cells")
   """
@@ -47,11 +66,11 @@ pub fn totals_lines(survey: Survey, scale: Scale) -> Text {
     """
 }
 
-pub fn margin_line(margin: Margin, scale: Scale) -> Text {
+fn margin_line(margin: Margin, scale: Scale) -> Text {
   if margin > 0 { "Margin: {scale.exact_length_text(margin)}\n" } else { "" }
 }
 
-pub fn mapped_line(fragment: Int?) -> Text {
+fn mapped_line(fragment: Int?) -> Text {
   if fragment is some(number) { "Mapped: fragment {number}\n" } else { "" }
 }
 

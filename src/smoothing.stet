@@ -8,8 +8,9 @@ import ./medians
 // How many cells a median reaches along each axis.
 pub type Radius = Int where 0 <= it <= 2, "has to be 0, 1 or 2"
 
-// Air stays as it is, and counts in no median.
-pub fn smooth(scanned: Block, radius: Radius, air: Air) -> Block {
+// Air stays as it is, and counts in no median. With a radius of 0, the result shares the scanned
+// block, which may be too large to copy.
+pub fn smooth(take scanned: Frozen<Block>, radius: Radius, air: Air) -> Frozen<Block> {
   claim result.grid == scanned.grid
 
   // It never turns air into rock, or rock into air.
@@ -21,8 +22,10 @@ pub fn smooth(scanned: Block, radius: Radius, air: Air) -> Block {
     }
   }
 
-  readings = parallel.filled_by(scanned.readings.size, i => smoothed_at(scanned, i, radius, air))
-  Block { grid: scanned.grid, readings }
+  if radius == 0 { return scanned }
+  readings =
+    parallel.filled_by(scanned.readings.size, i => smoothed_at(scanned.value, i, radius, air))
+  Frozen.of(Block { grid: scanned.grid, readings })
 }
 
 fn smoothed_at(block: Block, index: Int, radius: Radius, air: Air) -> F64 {

@@ -3,7 +3,7 @@ import ./grid { Grid }
 
 fn smooth_row(readings: [F64], radius: Radius, air: Air = :unknown) -> List<F64> {
   grid = Grid { columns: readings.size, rows: 1, slices: 1 }
-  smooth(Block { grid, readings }, radius, air).readings
+  smooth(Frozen.of(Block { grid, readings }), radius, air).readings
 }
 
 test "an edge has fewer readings, and an even count takes the lower middle one" {
@@ -37,5 +37,6 @@ test "each reading becomes the median of the solid ones around it" {
     expected[i] = try upper_half.min()
   }
 
-  expect smooth(Block { grid, readings }, radius, air) == Block { grid, readings: expected }
+  expect smooth(Frozen.of(Block { grid, readings }), radius, air).value
+    == Block { grid, readings: expected }
 }

@@ -41,6 +41,10 @@ pub spec fn Survey.is_fossil(self, cell: Cell) -> Bool {
     and size >= @smallest
 }
 
+pub fn Survey.has_more_bone_than_stone(self) -> Bool {
+  @cells.count(material => material is :bone) > @cells.count(material => material is :stone)
+}
+
 // Which of the kept fragments are meant.
 pub type Choice = all | only(number: Int)
 

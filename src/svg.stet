@@ -28,7 +28,7 @@ pub fn label(
 const line_height = 17.0
 
 // Each part may have any number of lines.
-pub data Footnote { warning: Str = "", summary: Str = "" }
+pub data Footnote { warning: Text = "", summary: Text = "" }
 
 pub fn footnote(x: F64, y: F64, note: Footnote) -> Html {
   var lines = List<Html>()
