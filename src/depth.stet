@@ -256,7 +256,13 @@ pub proof fn a_focus_shows_the_spots_over_it(zone: Zone, face: Face, spot: Int) 
   }
 }
 
+// This is rounded down to the digits that are shown, so that none of them adds any rock.
 pub fn DepthMap.thickness(self, cover: Cover, scale: Scale) -> F64 {
+  rounded_down(@unrounded_thickness(cover, scale))
+}
+
+// This is only for choosing colors. Printed, it could round up.
+pub fn DepthMap.unrounded_thickness(self, cover: Cover, scale: Scale) -> F64 {
   F64(cover.rock) * @face.cell_size(scale).inward
 }
 
@@ -287,7 +293,7 @@ pub fn DepthMap.thinnest(self) -> Spot? {
 pub fn DepthMap.csv(self, scale: Scale) -> Text {
   no_depth = if @fragment is none { "-" } else { "x" }
   fields = @covers.map(spot => if spot is some(cover) {
-    number_text(rounded_down(@thickness(cover, scale)))
+    number_text(@thickness(cover, scale))
   } else {
     no_depth
   })

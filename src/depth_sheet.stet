@@ -82,7 +82,7 @@ fn style_for(maps: [DepthMap], scale: Scale) -> Style {
     (width, height) = real_size(map, scale)
     longest = max(longest, max(width, height))
     thicknesses.append(
-      map.covers.filter_map(spot => spot.map(cover => map.thickness(cover, scale)))
+      map.covers.filter_map(spot => spot.map(cover => map.unrounded_thickness(cover, scale)))
     )
   }
 
@@ -109,7 +109,7 @@ fn Style.aligned(self, pixels: F64) -> F64 {
 
 // Rounds down, so that a color never promises more rock than there is.
 fn Style.band_of(self, map: DepthMap, cover: Cover) -> Int {
-  bands = (map.thickness(cover, @scale) / @band).floor() - @skipped_bands
+  bands = (map.unrounded_thickness(cover, @scale) / @band).floor() - @skipped_bands
   bands.to_int_clamped(0, band_colors.size - 1)
 }
 
@@ -213,7 +213,7 @@ fn panel(map: DepthMap, zone: Zone, style: Style, left: F64, top: F64) -> Html {
       )
     }
 
-    thickness = style.scale.length_text(rounded_down(map.thickness(spot.cover, style.scale)))
+    thickness = style.scale.length_text(map.thickness(spot.cover, style.scale))
     fragment = zone.nearest_fragment(spot.cover.end)
     caption = "{wording_for(zone).ring}: {thickness}, over fragment {fragment}"
     parts.push(label(0, rows.length + 40, caption))

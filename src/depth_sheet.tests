@@ -78,7 +78,7 @@ test "no pixel shows more rock than the map has at a spot, or a blank over a dep
       (across, down) = (F64(spot % map.width) + 0.5, F64(spot / map.width) + 0.5)
       color = drawn.panels[i].color_at(across * cell.across * zoom, down * cell.down * zoom)
       expect drawn.legend.first_where(swatch => color == swatch.color) is some(swatch)
-        and swatch.thickness <= rounded_down(map.thickness(cover, scale))
+        and swatch.thickness <= map.thickness(cover, scale)
     }
   }
 }

@@ -5,7 +5,7 @@ import ./examination { Examined }
 import ./grid { Grid }
 import ./margin { Margin, Zone }
 import ./materials { Rule }
-import ./scale { Scale, rounded_down }
+import ./scale { Scale }
 import ./smoothing { Radius }
 import ./split { Analysis }
 import ./split/histograms { Histogram }
@@ -106,7 +106,7 @@ pub fn cover_table(maps: [DepthMap], zone: Zone) -> Text {
     down = scale.length_text((F64(spot.down) + 0.5) * size.down)
     rows.push([
       map.face.name,
-      scale.length_text(rounded_down(map.thickness(spot.cover, scale))),
+      scale.length_text(map.thickness(spot.cover, scale)),
       "fragment {zone.nearest_fragment(spot.cover.end)}",
       "{across} from the {map.face.beside.name}, {down} from the {map.face.above.name}",
     ])
