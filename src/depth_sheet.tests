@@ -28,12 +28,12 @@ test "a color never promises more rock than there is" (
   scale = Scale { across, down, is_known: true }
   covers = rocks.map(rock => Cover { rock, end: 0 })
   map = DepthMap { face: :left, width: 7, height: 1, covers: covers.map(cover => some(cover)) }
-  style = style_for([map], scale)
+  shading = shading_for([map], scale)
   for cover in covers {
-    band = style.band_of(map, cover)
-    in_bands = F64(cover.rock) * across / style.band - style.skipped_bands
+    band = shading.band_of(map, cover)
+    in_bands = F64(cover.rock) * across / shading.band - shading.skipped_bands
     expect F64(band) <= in_bands
-    expect style.start_of(band) <= F64(cover.rock) * across * (1 + 1e-14)  // floating-point error
+    expect shading.start_of(band) <= F64(cover.rock) * across * (1 + 1e-14)  // floating-point error
     expect in_bands < F64(band + 1) or band == band_colors.size - 1
   }
 }
@@ -70,7 +70,7 @@ test "no pixel shows more rock than the map has at a spot, or a blank over a dep
   (maps, scale) = scattered_maps(seed)
   survey = survey_of("#")
   drawn = read_sheet(draw(maps, Zone(survey, 0, scale), Footnote {}))
-  zoom = style_for(maps, scale).zoom
+  zoom = frames_for(maps, scale)[0].zoom
   for i, map in maps {
     cell = map.face.cell_size(scale)
     for spot, shown in map.covers {
