@@ -51,14 +51,3 @@
 - A spreadsheet's error mark counts only in capitals, and not if a letter follows it, so `#n/a` and `#N/Apply` start comments.
 - `--out` replaces only an empty file, or an SVG or PPM picture. Any other file may hold readings, so it's refused with exit code 2. That includes an invented block, and a CSV map, which looks just like a slice with `-` for its lost readings.
 - Files are stacked in the order given. There's a warning if their numbers go neither up nor down. All the numbers in a name count, from the left, and a name that has none is passed over.
-
-### Limits
-- Smoothing can erase thin bone, which no margin then protects, and can split a tiny barren block by chance. It takes air for rock if that air is neither declared nor noticed.
-- Gaps between readings, `--margin`, `--cell` and `--spacing` are exact to 15 significant digits. Any more may be rounded as they're read.
-- A third group can be missed if it has under 8 cells, or under 0.01% of them, or up to some 60 cells that no wide gap sets apart. If it lies between two large groups, the threshold can go through it. README.md says when a pin can hide the fossil.
-- Among four or more groups that are too small or too exact to make peaks, only the two widest gaps are found. The advice about air names the lower of those.
-- A `--threshold` that's given between the air and the stone leaves only one group below it, so that air isn't noticed.
-- With `--bone lighter`, the blurred skin between air and stone is taken for bone: a shell round the block, with no rock over it. Raising `--air` to just below the bone's density removes most of it.
-- Rounding or chance can still split plain stone: if it's written to three digits and crosses 100, and in one block of 8 cells in ten.
-- Only 0.01% of the readings at each end are ignored as wild, so none in a block of under 10,000 cells. Any more can squeeze the rest into one row of the histogram, and then the command asks for a threshold.
-- Sizes aren't limited to what fits in memory. A huge `invent --columns` runs out, and `view --width 30000` would need about 17 GB.
