@@ -33,9 +33,20 @@ pub data Rule { threshold: F64, bone: BoneDensity = :denser, air: Air = :unknown
 
 pub fn is_air(reading: F64, air: Air) -> Bool { air is :up_to(limit) and reading <= limit }
 
-// A reading that equals the threshold goes with the denser material.
 pub fn Rule.material_of(self, reading: F64) -> Material {
-  if is_air(reading, @air) { return :air }
+  if is_air(reading, @air) { :air } else { @solid_of(reading) }
+}
+
+// This looks at `air` before the loop, which wouldn't be vectorized with that inside it.
+pub fn Rule.materials_of(self, readings: [F64]) -> List<Material> {
+  claim result == readings.map(reading => @material_of(reading))
+
+  :up_to(limit) = @air else return readings.map(reading => @solid_of(reading))
+  readings.map(reading => if reading <= limit { Material.air } else { @solid_of(reading) })
+}
+
+// A reading that equals the threshold goes with the denser material.
+fn Rule.solid_of(self, reading: F64) -> Material {
   is_bone = match @bone {
     :denser => reading >= @threshold
     :lighter => reading < @threshold
@@ -48,6 +59,6 @@ test "a reading on the air's limit is air, and one on the threshold is the dense
   readings = [0.0, 0.1, 4.9, 5.0]
   denser = Rule { threshold: 5, air: :up_to(0) }
   lighter = Rule { ..denser, bone: :lighter }
-  expect readings.map(reading => denser.material_of(reading)) == [:air, :stone, :stone, :bone]
-  expect readings.map(reading => lighter.material_of(reading)) == [:air, :bone, :bone, :stone]
+  expect denser.materials_of(readings) == [:air, :stone, :stone, :bone]
+  expect lighter.materials_of(readings) == [:air, :bone, :bone, :stone]
 }

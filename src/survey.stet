@@ -23,7 +23,7 @@ pub fn Survey.new(block: Block, rule: Rule, smallest: Int) -> Survey {
   claim result.grid == block.grid and result.smallest == smallest
   claim result.cells == block.readings.map(reading => rule.material_of(reading))
 
-  cells = block.readings.map(reading => rule.material_of(reading))
+  cells = rule.materials_of(block.readings)
   numbering = fragments.find(block.grid, cells)
   sizes = fragments.cell_counts(numbering)
   Survey { grid: block.grid, cells, numbers: take numbering.numbers, sizes, smallest }
